@@ -1,0 +1,173 @@
+// Sorts a workweek's minutes into pay categories.
+
+pub type Minutes = Size
+
+pub table Category | title: Str {
+  regular          | "Regular"
+  daily_overtime   | "Daily overtime"
+  weekly_overtime  | "Weekly overtime"
+  double_time      | "Double time"
+}
+
+// How long someone may work in a day before each category begins. None means that it never does.
+pub data DayLimits { overtime: Minutes? = none, double_time: Minutes? = none }
+
+// Unbroken work within one workday. `position` is the caller's number for a job at one rate.
+pub data Stint { position: Size, minutes: Minutes }
+
+// The stints are in the order in which they were worked.
+pub data Workday { stints: List<Stint>, limits: DayLimits }
+
+// Minutes of one position that are all in one category.
+pub data Portion { category: Category, position: Size, minutes: Minutes }
+
+spec fn minutes_in(portions: [Portion], category: Category) -> Int {
+  portions.sum(portion => if portion.category == category { portion.minutes } else { 0 })
+}
+
+spec fn minutes_at(portions: [Portion], position: Int) -> Int {
+  portions.sum(portion => if portion.position == position { portion.minutes } else { 0 })
+}
+
+spec fn worked(stints: [Stint]) -> Int {
+  claim result >= 0
+
+  stints.sum(stint => stint.minutes)
+}
+
+spec fn worked_at(stints: [Stint], position: Int) -> Int {
+  stints.sum(stint => if stint.position == position { stint.minutes } else { 0 })
+}
+
+spec fn capped(minutes: Int, limit: Minutes?) -> Int {
+  if limit is some(most) and most < minutes { most } else { minutes }
+}
+
+// The part of a day's work that's within both of its limits.
+spec fn ordinary(stints: [Stint], limits: DayLimits) -> Int {
+  capped(capped(worked(stints), limits.double_time), limits.overtime)
+}
+
+spec fn doubled(stints: [Stint], limits: DayLimits) -> Int {
+  worked(stints) - capped(worked(stints), limits.double_time)
+}
+
+pub fn classify(days: [Workday], weekly_limit: Minutes?) -> List<Portion> {
+  // **Each minute once.** Every position's portions add up to the time that was worked in it.
+  claim every position: Size {
+    minutes_at(result, position) == days.sum(day => worked_at(day.stints, position))
+  }
+
+  // Regular time is what's within the daily limits, up to the weekly limit. Only the rest of that
+  // is weekly overtime, so a minute of daily overtime never counts toward the weekly limit.
+  claim minutes_in(result, :regular)
+    == capped(days.sum(day => ordinary(day.stints, day.limits)), weekly_limit)
+
+  claim minutes_in(result, :regular) + minutes_in(result, :weekly_overtime)
+    == days.sum(day => ordinary(day.stints, day.limits))
+
+  claim minutes_in(result, :double_time) == days.sum(day => doubled(day.stints, day.limits))
+
+  // **No unpaid overtime.** However the days fall, regular time stays within the weekly limit.
+  claim if weekly_limit is some(most) { minutes_in(result, :regular) <= most }
+
+  var portions = List<Portion>(), regular_so_far: Minutes = 0
+  for at, today in days {
+    invariant every position: Size {
+      minutes_at(portions, position) == days[..at].sum(day => worked_at(day.stints, position))
+    }
+
+    invariant regular_so_far == minutes_in(portions, :regular)
+    invariant regular_so_far
+      == capped(days[..at].sum(day => ordinary(day.stints, day.limits)), weekly_limit)
+
+    invariant regular_so_far + minutes_in(portions, :weekly_overtime)
+      == days[..at].sum(day => ordinary(day.stints, day.limits))
+
+    invariant minutes_in(portions, :double_time)
+      == days[..at].sum(day => doubled(day.stints, day.limits))
+
+    regular_so_far += add_day(edit portions, today, weekly_limit.map(most => most - regular_so_far))
+  }
+
+  portions
+}
+
+// Returns the day's regular minutes. `regular_left` is what remains of the weekly limit.
+fn add_day(edit portions: List<Portion>, day: Workday, regular_left: Minutes?) -> Minutes {
+  // **No unpaid overtime.** A day's regular time stays within that day's limit.
+  claim if day.limits.overtime is some(most) { result <= most }
+
+  claim result == capped(ordinary(day.stints, day.limits), regular_left)
+  claim minutes_in(portions, :regular) == minutes_in(old portions, :regular) + result
+  claim minutes_in(portions, :weekly_overtime)
+    == minutes_in(old portions, :weekly_overtime) + ordinary(day.stints, day.limits) - result
+
+  claim minutes_in(portions, :double_time)
+    == minutes_in(old portions, :double_time) + doubled(day.stints, day.limits)
+
+  claim every position: Size {
+    minutes_at(portions, position)
+      == minutes_at(old portions, position) + worked_at(day.stints, position)
+  }
+
+  var worked_today: Minutes = 0, regular_today: Minutes = 0
+  for at, stint in day.stints {
+    invariant worked_today == worked(day.stints[..at])
+    invariant regular_today == capped(ordinary(day.stints[..at], day.limits), regular_left)
+    invariant minutes_in(portions, :regular) == minutes_in(old portions, :regular) + regular_today
+    invariant minutes_in(portions, :weekly_overtime) + regular_today
+      == minutes_in(old portions, :weekly_overtime) + ordinary(day.stints[..at], day.limits)
+
+    invariant minutes_in(portions, :double_time)
+      == minutes_in(old portions, :double_time) + doubled(day.stints[..at], day.limits)
+
+    invariant every position: Size {
+      minutes_at(portions, position)
+        == minutes_at(old portions, position) + worked_at(day.stints[..at], position)
+    }
+
+    // Each limit cuts off the end of what the one before it left.
+    before_double_time = fitting(day.limits.double_time, worked_today, stint.minutes)
+    before_overtime = fitting(day.limits.overtime, worked_today, before_double_time)
+    regular = fitting(regular_left, regular_today, before_overtime)
+
+    add(edit portions, :regular, stint.position, regular)
+    add(edit portions, :weekly_overtime, stint.position, before_overtime - regular)
+    add(edit portions, :daily_overtime, stint.position, before_double_time - before_overtime)
+    add(edit portions, :double_time, stint.position, stint.minutes - before_double_time)
+
+    worked_today += stint.minutes
+    regular_today += regular
+  }
+
+  regular_today
+}
+
+// Returns how many of these minutes fit within the limit, when some of it is already used.
+fn fitting(limit: Minutes?, used: Minutes, minutes: Minutes) -> Minutes {
+  most = limit else return minutes
+  min(minutes, max(most - used, 0))
+}
+
+// Keeps one portion for each category and position, and none that's empty.
+fn add(edit portions: List<Portion>, category: Category, position: Size, minutes: Minutes) {
+  claim every other: Category {
+    minutes_in(portions, other)
+      == minutes_in(old portions, other) + if other == category { minutes } else { 0 }
+  }
+
+  claim every other: Size {
+    minutes_at(portions, other)
+      == minutes_at(old portions, other) + if other == position { minutes } else { 0 }
+  }
+
+  if minutes == 0 { return }
+
+  found = portions.find_where(each => each.category == category and each.position == position)
+  if found is some(at) {
+    portions[at].minutes += minutes
+  } else {
+    portions.push(Portion { category, position, minutes })
+  }
+}
