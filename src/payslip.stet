@@ -1,0 +1,106 @@
+// A week's itemized wages. Nothing can be proved about the Python that prices them, so its answer
+// is checked here, and the claim says that no Payslip can skip the check.
+import ./overtime { Category, Minutes, Portion }
+import ./pricing { Money, Multiplier, Pricing, Rate, Work }
+
+// A job at one hourly rate. The same job after a raise is another position.
+pub data Position { job: Text, rate: Rate }
+
+pub data Multipliers { overtime: Multiplier, double_time: Multiplier }
+
+// An earned bonus was promised for the work, so it raises the blended rate.
+pub type BonusKind = earned | discretionary
+pub data Bonus { kind: BonusKind, amount: Money }
+
+pub data WageLine {
+  category: Category,
+  position: Position,
+  minutes: Minutes,
+  hourly: Rate,
+  amount: Money,
+}
+
+pub type Payslip {
+  pub readonly wages: List<WageLine>,
+  pub readonly bonuses: List<Bonus>,
+  pub readonly blended_rate: Rate?,  // none if no time was worked
+  pub readonly gross: Money,
+}
+  // **The lines add up** to the gross, to the cent.
+  claim @wages.sum(line => line.amount) + @bonuses.sum(bonus => bonus.amount) == @gross
+
+pub type PricingError = failed(message: Text) | lines_missing | wrong_total
+
+PricingError is Shown {
+  fn text(self) -> Text {
+    match self {
+      :failed(message) => "Python couldn't work out the pay: {message}"
+      :lines_missing => "Python didn't give one price for each pay line"
+      :wrong_total => "Python's pay lines don't add up to its gross pay"
+    }
+  }
+}
+
+fn Multipliers.of(self, category: Category) -> Multiplier {
+  match category {
+    :regular => 1
+    :daily_overtime | :weekly_overtime => @overtime
+    :double_time => @double_time
+  }
+}
+
+// Each portion's position is an index into `positions`.
+pub fn Payslip.price(
+  portions: [Portion],
+  positions: [Position],
+  bonuses: [Bonus],
+  multipliers: Multipliers,
+) -> Payslip {
+  // Every portion gets a line of its own, and every bonus is kept.
+  claim if succeeds {
+    result.wages.size == portions.size and result.bonuses == bonuses
+  }
+
+  claim if succeeds {
+    every at in 0..portions.size {
+      result.wages[at].minutes == portions[at].minutes
+        and result.wages[at].category == portions[at].category
+    }
+  }
+
+  work = portions.map(portion => Work {
+    minutes: portion.minutes,
+    rate: positions[portion.position].rate,
+    multiplier: multipliers.of(portion.category),
+  })
+
+  priced = Pricing.price_week(
+    work,
+    amounts(bonuses, :earned),
+    amounts(bonuses, :discretionary),
+  ) catch e {
+    fail PricingError.failed("{e.message}")
+  }
+
+  if priced.prices.size != portions.size { fail PricingError.lines_missing }
+
+  wages = List.filled_by(portions.size, at => WageLine {
+    category: portions[at].category,
+    position: positions[portions[at].position],
+    minutes: portions[at].minutes,
+    hourly: priced.prices[at].hourly,
+    amount: priced.prices[at].amount,
+  })
+
+  if wages.sum(line => line.amount) + bonuses.sum(bonus => bonus.amount) != priced.gross {
+    fail PricingError.wrong_total
+  }
+
+  Payslip { wages, bonuses: copy bonuses, blended_rate: priced.blended_rate, gross: priced.gross }
+}
+
+fn amounts(bonuses: [Bonus], kind: BonusKind) -> List<Money> {
+  bonuses.filter(bonus => bonus.kind == kind).map(bonus => bonus.amount)
+}
+
+pub fn Payslip.minutes(self) -> Int { @wages.sum(line => line.minutes) }
