@@ -1,0 +1,97 @@
+// The employer's workdays, workweeks and pay periods, in its own time zone.
+import time { Date, TimeOfDay }
+import zone { LocalTime, Zone }
+
+// An instant, in minutes since 1970 in UTC.
+pub type Minute = Int
+
+// A workday, by the number of the date on which it starts. A week goes by its first workday.
+pub type Day = Int
+
+// Every zone has been a whole number of minutes from UTC since 1973, and a date's pay period has to
+// end within the year 9999.
+pub type WorkDate = Date where is_supported(it), "must be in the years 1973 to 9998"
+
+pub fn is_supported(date: Date) -> Bool { 1973 <= date.year <= 9998 }
+
+pub type Frequency = weekly | biweekly | semimonthly | monthly
+
+// `week_start` is the first day of any one workweek. If pay is biweekly, it also opens a period.
+pub data Calendar { zone: Zone, week_start: WorkDate, day_start: TimeOfDay, frequency: Frequency }
+
+// The time from `start` up to, but not including, `end`.
+pub data Span { start: Minute, end: Minute }
+
+pub data Piece { day: Day, minutes: Size }
+
+pub data Period { first: Date, last: Date }
+
+pub fn minute_of(moment: Moment) -> Minute { moment.ms().floor_div(60_000) }
+
+pub fn date_of(day: Day) -> Date { Date.from_day_number(day) }
+
+pub fn Calendar.clock_at(self, minute: Minute) -> LocalTime {
+  @zone.to_local(Moment.from_seconds(minute * 60))
+}
+
+// If the clocks show the starting time twice, the day starts at the first. If they skip it, the day
+// starts when it would have without the change.
+fn Calendar.start_of(self, day: Day) -> Minute {
+  match @zone.to_moment(LocalTime { date: date_of(day), time: @day_start }) {
+    :unique(moment) | :ambiguous(moment, _) | :skipped(_, moment) => minute_of(moment)
+  }
+}
+
+pub fn Calendar.day_at(self, minute: Minute) -> Day {
+  // No zone is a whole day ahead of UTC, so this is the latest that it can be.
+  var day = date_number(minute) + 1
+  while @start_of(day) > minute { day -= 1 }
+  day
+}
+
+fn date_number(minute: Minute) -> Day { time.date(Moment.from_seconds(minute * 60)).day_number() }
+
+pub fn Calendar.week_of(self, day: Day) -> Day {
+  day - (day - @week_start.day_number()).floor_mod(7)
+}
+
+pub fn Calendar.week_at(self, minute: Minute) -> Day { @week_of(@day_at(minute)) }
+
+// Cuts a span wherever a new workday starts.
+pub fn Calendar.split(self, span: Span) -> List<Piece> {
+  require span.start <= span.end
+
+  // No minute is lost or repeated, even on a night when the clocks change.
+  claim result.sum(piece => piece.minutes) == span.end - span.start
+
+  var pieces = List<Piece>(), at = span.start, day = @day_at(span.start)
+  while at < span.end {
+    invariant at <= span.end and pieces.sum(piece => piece.minutes) == at - span.start
+
+    until = min(@start_of(day + 1), span.end)
+    if until > at {  // A zone that crosses the date line can skip a whole day.
+      pieces.push(Piece { day, minutes: until - at })
+      at = until
+    }
+
+    day += 1
+  }
+
+  pieces
+}
+
+// Overtime isn't known until a week is over, so a week belongs to the period in which it ends.
+pub fn Calendar.period_of(self, week: Day) -> Period {
+  last = date_of(week + 6)
+  month = last.year_month()
+  match @frequency {
+    :weekly => Period { first: date_of(week), last }
+    :biweekly => {
+      first = week - (week - @week_start.day_number()).floor_mod(14)
+      Period { first: date_of(first), last: date_of(first + 13) }
+    }
+    :semimonthly if last.day <= 15 => Period { first: month.first_day(), last: last.with_day(15) }
+    :semimonthly => Period { first: last.with_day(16), last: month.last_day() }
+    :monthly => Period { first: month.first_day(), last: month.last_day() }
+  }
+}
