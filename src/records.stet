@@ -1,0 +1,162 @@
+// Reads the rates, punches and bonuses from CSV, and gathers them by person.
+import csv
+import unicode
+import zone
+import ./calendar { Calendar, Day, Minute, WorkDate }
+import ./payslip { Bonus, BonusKind }
+import ./pricing { Money, Rate }
+
+// With these limits, thousands of years of pay still fit in a Money.
+type HourlyRate = Rate where 0 < it <= 1_000_000, "must be above 0 and at most 1,000,000"
+type BonusAmount = Money where 0 <= it <= 100_000_000, "must be from 0 to 100,000,000"
+
+// A rate with no `since` applies from the beginning.
+pub data JobRate { job: Text, rate: Rate, since: Day? }
+
+// `is_clear` is false for a time that the clocks skipped or showed twice, so `at` is only a guess.
+pub data Reading { at: Minute, is_clear: Bool = true }
+
+pub type Punches = both(Reading, Reading) | only_in(Reading) | only_out(Reading)
+
+// One row of the punches file.
+pub data Entry { line: Size, job: Text, punches: Punches }
+
+pub data DatedBonus { day: Day, bonus: Bonus }
+
+pub data Person {
+  name: Text,
+  rates: List<JobRate> = [],
+  entries: List<Entry> = [],
+  bonuses: List<DatedBonus> = [],
+}
+
+// Names and jobs are matched without regard to case, so that "ann" and "Ann" share one week.
+pub type Staff { by_key: Map<Text, Person> = Map() }
+
+pub data InvalidRow { line: Size, message: Text }
+
+InvalidRow is Shown {
+  fn text(self) -> Text { "line {@line}: {@message}" }
+}
+
+data RateRow { employee: Text, job: Text = "", rate: HourlyRate, since: WorkDate? }
+data PunchRow { employee: Text, job: Text = "", clock_in: Text?, clock_out: Text? }
+data BonusRow { employee: Text, date: WorkDate, amount: BonusAmount, kind: BonusKind }
+
+RateRow is csv.Csv { since as "from" }
+PunchRow is csv.Csv { clock_in as "in", clock_out as "out" }
+BonusRow is csv.Csv
+
+pub fn Staff.new() -> Staff { Staff {} }
+
+// Returns everyone, in order of name.
+pub fn Staff.into_people(take self) -> List<Person> {
+  var people = List<Person>()
+  for key in @by_key.keys().sorted() {
+    people.push(@by_key.swap_remove(key) else panic("the key came from this map"))
+  }
+
+  people
+}
+
+pub fn Staff.read_rates(edit self, text: Str) {
+  each_row<RateRow>(text, ["job", "from"], (row, line) => {
+    since: Day? = if row.since is some(date) { date.day_number() } else { none }
+    edit person = @by_key.get_or_insert(key_of(row.employee, line), Person { name: row.employee })
+    if person.rates.any(other => other.since == since and is_same_job(other.job, row.job)) {
+      fail InvalidRow { line, message: "this person already has a rate for this job and date" }
+    }
+
+    person.rates.push(JobRate { job: row.job, rate: row.rate, since })
+  })
+}
+
+pub fn Staff.read_punches(edit self, text: Str, workdays: Calendar) {
+  each_row<PunchRow>(text, ["job"], (row, line) => {
+    punches: Punches = match (row.clock_in, row.clock_out) {
+      (some(start), some(end)) =>
+        :both(reading(start, workdays, line), reading(end, workdays, line))
+      (some(start), none) => :only_in(reading(start, workdays, line))
+      (none, some(end)) => :only_out(reading(end, workdays, line))
+      (none, none) => fail InvalidRow { line, message: "in and out are both empty" }
+    }
+
+    edit person = @by_key.get_or_insert(key_of(row.employee, line), Person { name: row.employee })
+    person.entries.push(Entry { line, job: row.job, punches })
+  })
+}
+
+// A bonus for a stranger is refused, since a misspelled name would lower someone's blended rate.
+pub fn Staff.read_bonuses(edit self, text: Str) {
+  each_row<BonusRow>(text, [], (row, line) => {
+    edit person = @by_key.get(key_of(row.employee, line))
+      else fail InvalidRow { line, message: "{row.employee} has no rates and no punches" }
+    bonus = Bonus { kind: row.kind, amount: row.amount }
+    person.bonuses.push(DatedBonus { day: row.date.day_number(), bonus })
+  })
+}
+
+// Returns the index of the rate that's in force for a job on a workday.
+pub fn Person.rate_on(self, job: Str, day: Day) -> Size? {
+  var found: Size? = none
+  for at, each in @rates {
+    if each.start() > day or not is_same_job(each.job, job) { continue }
+    if found is some(best) and @rates[best].start() > each.start() { continue }
+    found = at
+  }
+
+  found
+}
+
+fn JobRate.start(self) -> Day { @since else Int.min_value() }
+
+fn is_same_job(a: Str, b: Str) -> Bool { a == b or unicode.name_key(a) == unicode.name_key(b) }
+
+fn key_of(name: Str, line: Size) -> Text {
+  key = unicode.name_key(name)
+  if key.is_empty() { fail InvalidRow { line, message: "employee is empty" } }
+  key
+}
+
+// Seconds are dropped, so a punch counts as the minute that the clock showed.
+fn reading(text: Str, workdays: Calendar, line: Size) -> Reading {
+  parsed = parse_time(text)
+    else fail InvalidRow { line, message: "\"{text}\" isn't a time such as 2027-01-04 08:53" }
+  if not calendar.is_supported(parsed.local_time().date) {
+    fail InvalidRow { line, message: "\"{text}\" isn't in the years 1973 to 9998" }
+  }
+
+  match parsed.moment_in(workdays.zone) {
+    :unique(moment) => Reading { at: calendar.minute_of(moment) }
+    :ambiguous(moment, _) | :skipped(_, moment) => Reading {
+      at: calendar.minute_of(moment),
+      is_clear: false,
+    }
+  }
+}
+
+fn parse_time(text: Str) -> zone.ParsedTime? {
+  if not text.has(':') { return none }  // ISO 8601 would take a bare date as midnight.
+  zone.parse_iso8601(text) else zone.parse("%Y-%m-%d %H:%M", text)
+}
+
+// Passes each row that isn't blank to `handle`, with its line number.
+fn each_row<Row: csv.Csv + Owned>(
+  text: Str,
+  optional_columns: [Str],
+  handle: fn(Row, Size) fails InvalidRow,
+) {
+  var reader = csv.named_reader(text, ',')
+  reader.rename_columns(name => name.trim().lower_ascii())
+  for column in csv.column_names<Row>() {
+    if not reader.names.has(column) and not optional_columns.has(column) {
+      fail InvalidRow { line: 1, message: "there's no column named {column}" }
+    }
+  }
+
+  options = csv.RecordOptions { allow_missing: optional_columns, trim_cells: true }
+  while reader.next() {
+    if reader.row.all(cell => cell.is_blank()) { continue }
+    handle(reader.decode<Row>(options), reader.line)
+  }
+}

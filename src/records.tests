@@ -1,0 +1,96 @@
+import time { Date, TimeOfDay }
+import tzdata
+
+fn chicago() -> Calendar {
+  Calendar {
+    zone: tzdata.load("America/Chicago") else panic("that's a zone"),
+    week_start: Date { year: 2027, month: 1, day: 3 },
+    day_start: TimeOfDay.from_ms_since_midnight(0),
+    frequency: :weekly,
+  }
+}
+
+fn read_people(rates: Str, punches: Str = "", bonuses: Str = "") -> List<Person> {
+  var staff = Staff.new()
+  staff.read_rates("employee,job,rate,from\n{rates}")
+  staff.read_punches("employee,job,in,out\n{punches}", chicago())
+  staff.read_bonuses("employee,date,amount,kind\n{bonuses}")
+  staff.into_people()
+}
+
+fn complaint(rates: Str, punches: Str = "", bonuses: Str = "") -> Text {
+  _ = read_people(rates, punches, bonuses) catch e { return "{e}" }
+  "accepted"
+}
+
+fn utc(text: Str) -> Minute {
+  calendar.minute_of(time.parse("{text}:00Z") else panic("that's a time"))
+}
+
+test "rows are gathered by person, whatever their case and spaces" {
+  [ann, bo] = read_people(
+    "Bo,cook,20,\nAnn,cook,21.5,\n",
+    " ANN , Cook ,2027-01-04 08:00, \n,,,\nann,cook,,2027-01-05 17:00\n",
+    "bo,2027-01-04,50,earned\n",
+  ) else panic("there are two people")
+
+  expect ann.name == "Ann"
+    and ann.entries == [
+      Entry { line: 2, job: "Cook", punches: :only_in(Reading { at: utc("2027-01-04T14:00") }) },
+      Entry { line: 4, job: "cook", punches: :only_out(Reading { at: utc("2027-01-05T23:00") }) },
+    ]
+  expect bo.bonuses[0].bonus == Bonus { kind: :earned, amount: 50 }
+}
+
+test "the latest rate that has begun is in force, whatever the order of the rows" {
+  ann = read_people(
+    "Ann,cook,22,2027-02-01\nAnn,cook,20,\nAnn,cook,21,2027-01-01\nAnn,host,9,2027-02-01"
+  )[0]
+  february = Date { year: 2027, month: 2, day: 1 }.day_number()
+  expect ann.rate_on("cook", february - 32) == 1
+  expect ann.rate_on("cook", february - 1) == 2
+  expect ann.rate_on("COOK", february) == 0
+  expect ann.rate_on("host", february - 1) is none
+}
+
+test "the job and from columns may be left out, and no others" {
+  var staff = Staff.new()
+  staff.read_rates("Employee, Rate\nAnn,20")
+  expect staff.read_punches("employee,in\n", chicago()) fails InvalidRow { line: 1, .. }
+  expect staff.read_rates("") fails InvalidRow { line: 1, .. }
+  expect staff.into_people()[0].rates == [JobRate { job: "", rate: 20, since: none }]
+}
+
+test "a time can be written in several ways" {
+  text =
+    each("2027-01-04 8:53", "2027-01-04T08:53:59", "2027-01-04 14:53Z", "2027-01-04 08:53-06:00")
+  expect reading(text, chicago(), 2) == Reading { at: utc("2027-01-04T14:53") }
+}
+
+test "a time that the clocks skip or repeat is unclear without its offset" {
+  expect not reading(each("2027-03-14 02:30", "2027-11-07 01:30"), chicago(), 2).is_clear
+  expect reading("2027-11-07 01:30-06:00", chicago(), 2) == Reading { at: utc("2027-11-07T07:30") }
+}
+
+test "a row that can't be understood is refused, with its line" {
+  expect complaint("Ann,cook,20,\nann,Cook,21,").starts_with("line 3: this person already has")
+  expect complaint(" ,cook,20,") == "line 2: employee is empty"
+  expect complaint("", "Ann,cook,,") == "line 2: in and out are both empty"
+  expect complaint("", "Ann,cook,0027-01-04 08:00,").contains("1973 to 9998")
+  expect complaint("Ann,cook,20,", "", "Anne,2027-01-04,5,earned").contains("Anne has no rates")
+}
+
+test "a time needs a real date and a time of day" {
+  text = each("2027-01-04", "2027-02-30 08:00", "8:00", "2027-01-04 05:00 PM")
+  expect complaint("", "Ann,cook,{text},").contains("isn't a time")
+}
+
+test "a rate has to be in range" {
+  rate = each("0", "-5", "1000001")
+  expect complaint("Ann,cook,{rate},").contains("above 0")
+}
+
+test "a bonus is whole cents, and isn't negative" {
+  amount = each("5.005", "-5")
+  expect complaint("Ann,cook,20,", "", "Ann,2027-01-04,{amount},earned").contains("amount")
+}
