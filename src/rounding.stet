@@ -33,7 +33,7 @@ fn Punch.rounded(self, step: Step, direction: Direction) -> Minute {
   @at - past + if goes_up { step } else { 0 }
 }
 
-spec fn are_in_order(shifts: [Shift]) -> Bool {
+pub spec fn are_in_order(shifts: [Shift]) -> Bool {
   (every shift in shifts { shift.clock_in.at <= shift.clock_out.at })
     and every at in 1..shifts.size { shifts[at - 1].clock_out.at <= shifts[at].clock_in.at }
 }

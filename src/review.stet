@@ -1,0 +1,173 @@
+// Separates a person's sound shifts from the punches that someone has to look at.
+import ./calendar { Calendar, Day, Minute, Span }
+import ./payslip { Position }
+import ./policy { Policy }
+import ./records { Entry, Person, Punches }
+import ./rounding { Punch, Shift, are_in_order }
+
+pub type Fault =
+  | no_clock_out
+  | no_clock_in
+  | unclear_time
+  | out_not_after_in
+  | too_long
+  | no_rate(job: Text)
+  | overlaps(line: Size)
+
+// `held` has the weeks that this row's punches are in. `reachable` has those that its work could
+// have run into, if a punch is missing.
+pub data Problem {
+  line: Size,
+  at: Minute,
+  fault: Fault,
+  held: List<Day>,
+  reachable: List<Day> = [],
+}
+
+// Each shift's position is an index into `positions`.
+pub data Reviewed { shifts: List<Shift>, positions: List<Position>, problems: List<Problem> }
+
+// A row whose own two punches make sense.
+data Pair { line: Size, job: Text, span: Span } where span.start < span.end
+
+pub fn review(person: Person, rules: Policy) -> Reviewed {
+  // Every row is either a shift or a problem, so none is passed over in silence.
+  claim result.shifts.size + result.problems.size == person.entries.size
+
+  // No two of the shifts share a minute.
+  claim are_in_order(result.shifts)
+
+  var pairs = List<Pair>(), problems = List<Problem>()
+  for at, entry in person.entries {
+    invariant pairs.size + problems.size == at
+
+    match pair_up(entry.punches, rules.longest_shift) {
+      :paired(span) => pairs.push(Pair { line: entry.line, job: entry.job, span })
+      :unpaired(fault) => problems.push(unpaired_problem(entry, fault, rules))
+    }
+  }
+
+  pairs.sort_by(pair => pair.span.start)
+  spans = pairs.map(pair => pair.span)
+  overlaps = find_overlaps(spans)
+
+  var shifts = List<Shift>(), positions = List<Position>()
+  for at, pair in pairs {
+    invariant shifts.size + problems.size + pairs.size - at == person.entries.size
+    invariant are_in_order(shifts)
+    invariant if shifts.last() is some(last) {
+      every later in at..pairs.size { last.clock_out.at <= pairs[later].span.start }
+    }
+
+    if overlaps[at] is some(other) {
+      problems.push(pair.problem(:overlaps(pairs[other].line), rules.calendar))
+    } else if person.rate_on(pair.job, rules.calendar.day_at(pair.span.start)) is some(index) {
+      prove every later in at + 1..pairs.size { not overlap(spans[at], spans[later]) }
+      rate = person.rates[index]
+      shifts.push(Shift {
+        clock_in: punch_at(pair.span.start, rules.calendar),
+        clock_out: punch_at(pair.span.end, rules.calendar),
+        position: index_of(Position { job: rate.job, rate: rate.rate }, edit positions),
+      })
+    } else {
+      problems.push(pair.problem(:no_rate(pair.job), rules.calendar))
+    }
+  }
+
+  problems.sort_by(problem => problem.at)
+  Reviewed { shifts, positions, problems }
+}
+
+type Pairing = paired(Span) | unpaired(Fault)
+
+// Many clocks pair a forgotten punch's partner with the next day's, so a very long shift is taken
+// as a missing punch too.
+fn pair_up(punches: Punches, longest_shift: Size) -> Pairing {
+  match punches {
+    :only_in(_) => :unpaired(:no_clock_out)
+    :only_out(_) => :unpaired(:no_clock_in)
+    :both(start, end) if not (start.is_clear and end.is_clear) => :unpaired(:unclear_time)
+    :both(start, end) if end.at <= start.at => :unpaired(:out_not_after_in)
+    :both(start, end) if end.at - start.at > longest_shift => :unpaired(:too_long)
+    :both(start, end) => :paired(Span { start: start.at, end: end.at })
+  }
+}
+
+spec fn overlap(a: Span, b: Span) -> Bool { a.start < b.end and b.start < a.end }
+
+// Returns, for each span, the index of another that it overlaps.
+fn find_overlaps(spans: [Span]) -> List<Size?> {
+  proved require every span in spans { span.start < span.end }
+  proved require every i in 0..spans.size {
+    every j in i..spans.size { spans[i].start <= spans[j].start }
+  }
+
+  // Both sides of every overlap are found, and nothing else.
+  claim result.size == spans.size
+  claim every at in 0..spans.size { is_overlap_of(spans, at, result[at]) }
+
+  var found = List<Size?>(), latest_ending: Size = 0
+  for at, span in spans {
+    invariant found.size == at and (latest_ending < at or at == 0 and latest_ending == 0)
+    invariant every earlier in 0..at { spans[earlier].end <= spans[latest_ending].end }
+    invariant every earlier in 0..at { is_overlap_of(spans, earlier, found[earlier]) }
+
+    if at > 0 and spans[latest_ending].end > span.start {
+      found.push(latest_ending)
+    } else if spans.get(at + 1) is some(next) and next.start < span.end {
+      found.push(at + 1)
+    } else {
+      found.push(none)
+    }
+
+    if span.end > spans[latest_ending].end { latest_ending = at }
+  }
+
+  found
+}
+
+spec fn is_overlap_of(spans: [Span], at: Int, found: Size?) -> Bool {
+  span = spans.get(at) else return false
+  match found {
+    some(other) => other != at and other < spans.size and overlap(span, spans[other])
+    none => every other in 0..spans.size { other == at or not overlap(span, spans[other]) }
+  }
+}
+
+fn Pair.problem(self, take fault: Fault, workdays: Calendar) -> Problem {
+  held = workdays.split(@span).map(piece => workdays.week_of(piece.day))
+  Problem { line: @line, at: @span.start, fault, held }
+}
+
+// Each punch is taken as the only one that's known of some shift. A clock-out belongs to the week
+// of the minute before it, since that's the last one worked.
+fn unpaired_problem(entry: Entry, take fault: Fault, rules: Policy) -> Problem {
+  (at, clock_in, clock_out): (Minute, Minute?, Minute?) = match entry.punches {
+    :both(start, end) => (start.at, start.at, end.at)
+    :only_in(start) => (start.at, start.at, none)
+    :only_out(end) => (end.at, none, end.at)
+  }
+
+  var problem = Problem { line: entry.line, at, fault, held: [] }
+  if clock_in is some(start) {
+    problem.held.push(rules.calendar.week_at(start))
+    problem.reachable.push(rules.calendar.week_at(start + rules.longest_shift - 1))
+  }
+
+  if clock_out is some(end) {
+    problem.held.push(rules.calendar.week_at(end - 1))
+    problem.reachable.push(rules.calendar.week_at(end - rules.longest_shift))
+  }
+
+  problem
+}
+
+fn punch_at(at: Minute, workdays: Calendar) -> Punch {
+  Punch { at, past_hour: workdays.clock_at(at).time.minute }
+}
+
+fn index_of(take position: Position, edit positions: List<Position>) -> Size {
+  if positions.find(position) is some(index) { return index }
+  positions.push(position)
+  positions.size - 1
+}

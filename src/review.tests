@@ -1,0 +1,53 @@
+import ./records { Reading }
+import ./samples { ann }
+
+fn faults(rows: [Str]) -> List<(Size, Fault)> {
+  review(ann(rows), samples.policy()).problems.map(problem => (problem.line, problem.fault))
+}
+
+// Returns the days of the month on which a row's held and reachable weeks start.
+fn weeks(row: Str) -> Text {
+  problem = review(ann([row]), samples.policy()).problems[0]
+  days = [problem.held, problem.reachable].map(each => each.map(week => calendar.date_of(week).day))
+  "{days[0]} {days[1]}"
+}
+
+expect faults(["cook,04 08:00,"]) == [(2, :no_clock_out)]
+expect faults(["cook,,04 08:00"]) == [(2, :no_clock_in)]
+expect faults(["cook,04 22:00,04 06:00"]) == [(2, :out_not_after_in)]
+expect faults(["cook,04 08:00,04 08:00"]) == [(2, :out_not_after_in)]
+expect faults(["cook,04 06:00,05 00:00"]) == []
+expect faults(["cook,04 06:00,05 00:01"]) == [(2, :too_long)]
+expect faults(["chef,04 08:00,04 09:00"]) == [(2, :no_rate("chef"))]
+
+expect pair_up(:both(Reading { at: 0 }, Reading { at: 60, is_clear: false }), 600)
+  == :unpaired(:unclear_time)
+
+test "shifts may touch, but not overlap" {
+  expect faults(["host,04 12:00,04 16:00", "cook,04 08:00,04 12:00"]) == []
+  expect faults(["host,04 12:00,04 16:00", "cook,04 08:00,04 12:01"])
+    == [(3, :overlaps(2)), (2, :overlaps(3))]
+}
+
+test "a repeated row overlaps itself" {
+  expect faults(["cook,04 08:00,04 12:00", "cook,04 08:00,04 12:00"]).size == 2
+}
+
+test "a long shift overlaps everything inside it" {
+  expect faults(["cook,04 08:00,04 20:00", "host,04 09:00,04 10:00", "host,04 11:00,04 12:00"])
+    == [(2, :overlaps(3)), (3, :overlaps(2)), (4, :overlaps(2))]
+}
+
+test "a problem holds the weeks that its punches are in" {
+  expect weeks("cook,06 08:00,") == "[3] [3]"
+  expect weeks("cook,09 22:00,") == "[3] [10]"
+  expect weeks("cook,,10 00:00") == "[3] [3]"
+  expect weeks("cook,,10 06:00") == "[10] [3]"
+  expect weeks("cook,06 08:00,20 17:00") == "[3, 17] [3, 17]"
+  expect weeks("chef,09 22:00,10 06:00") == "[3, 10] []"
+}
+
+test "a shift has the rate of the workday on which it began" {
+  reviewed = review(ann(["cook,20 22:00,21 06:00", "cook,19 22:00,20 06:00"]), samples.policy())
+  expect reviewed.shifts.map(shift => reviewed.positions[shift.position].rate) == [20, 22]
+}
