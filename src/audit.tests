@@ -1,0 +1,74 @@
+import ./samples { ann }
+
+const california = `"daily_hours": 8, "double_time_hours": 12, "seventh_day_hours": 8`
+
+// Describes each of Ann's weeks by its day of the month, and its rounded and actual pay.
+fn weeks(rows: [Str], overtime_rules: Str = "", bonuses: Str = "") -> Text {
+  described = audit(ann(rows, bonuses), samples.policy(overtime_rules)).map(week => {
+    day = calendar.date_of(week.start).day
+    match week.outcome {
+      :held(_) => "{day}: held"
+      :priced(pay) => "{day}: {pay.rounded.gross} {pay.actual.gross}{"?".repeat(pay.cautions.size)}"
+    }
+  })
+
+  described.join(", ")
+}
+
+// Returns a row for each of these days of January.
+fn cooking(first: Int, last: Int, start: Str, end: Str) -> List<Text> {
+  var rows = List<Text>()
+  for day in first..=last {
+    rows.push("cook,{day.zero_pad(2)} {start},{day.zero_pad(2)} {end}")
+  }
+
+  rows
+}
+
+fn weeks_of(rows: [Text], overtime_rules: Str = "") -> Text {
+  weeks(rows.map(row => row[..]), overtime_rules)
+}
+
+expect weeks([]) == ""
+
+test "minutes that rounding takes from a full week are overtime" {
+  expect weeks_of(cooking(4, 8, "07:54", "16:06")) == "3: 800.00 830.00"
+}
+
+test "a day's shifts count together toward its limit" {
+  expect weeks(["cook,04 06:00,04 11:00", "cook,04 13:00,04 18:00"], california)
+    == "3: 220.00 220.00"
+}
+
+test "a night shift is shared between two weeks" {
+  expect weeks(["cook,09 22:00,10 06:00"]) == "3: 40.00 40.00, 10: 120.00 120.00"
+}
+
+test "the seventh day is overtime only if all seven were worked" {
+  last_day = cooking(9, 9, "08:00", "17:00")
+  expect weeks_of(cooking(3, 8, "08:00", "09:00") + last_day, california) == "3: 400.00 400.00"
+  expect weeks_of(cooking(4, 8, "08:00", "09:00") + last_day, california) == "3: 290.00 290.00"
+}
+
+test "a bonus counts in the week of its date" {
+  bonuses = "Ann,2027-01-09,90,earned\nAnn,2027-01-10,25,earned"
+  expect weeks(["cook,04 08:00,04 17:00"], california, bonuses)
+    == "3: 285.00 285.00, 10: 25.00 25.00"
+}
+
+test "a shift that rounds to nothing is all loss" {
+  expect weeks(["cook,04 08:01,04 08:07"]) == "3: 0.00 2.00"
+}
+
+test "a missing punch holds its own week, with its bonus, and no other" {
+  rows = ["cook,04 08:00,04 09:00", "cook,06 08:00,", "cook,11 08:00,11 09:00"]
+  expect weeks(rows, bonuses: "Ann,2027-01-04,25,earned") == "3: held, 10: 20.00 20.00"
+}
+
+test "an overlap holds every week that its shifts are in" {
+  expect weeks(["cook,09 22:00,10 06:00", "host,09 20:00,09 22:01"]) == "3: held, 10: held"
+}
+
+test "a week that an unfinished shift may have reached has a caution" {
+  expect weeks(["cook,09 22:00,", "cook,11 08:00,11 09:00"]) == "3: held, 10: 20.00 20.00?"
+}
