@@ -1,0 +1,43 @@
+import ./audit
+import ./samples { ann }
+
+expect not is_persistent([], 3)
+expect not is_persistent([500, 500], 3)
+expect is_persistent([500, 500], 2)
+expect is_persistent([0.01, 0.01, 0.01], 3)
+expect longest_run([1, 1, 0, 1, 1, 1, -1, 1]) == 3
+
+test "a run counts unless gains have made it up" {
+  expect is_persistent([5, 5, 5, -1, -1, -1, -1], 3)
+  expect not is_persistent([5, 5, 5, -15], 3)
+}
+
+test "small gains now and then don't hide a steady loss" {
+  expect is_persistent([5, 5, -0.01, 5, 5, -0.01], 3)
+  expect is_persistent([5, 0, 5, 0, 5], 3)
+}
+
+test "losses and gains by turns aren't persistent" {
+  expect not is_persistent([5, -4, 5, -4, 5], 3)
+}
+
+test "a held week neither counts nor ends a run" {
+  person = ann([
+    "cook,01 07:54,01 09:00",
+    "cook,04 07:54,04 09:00",
+    "cook,11 07:54,",
+    "cook,25 07:54,25 09:00",
+  ])
+  found = Trend.of(audit.audit(person, samples.policy()), samples.policy())
+  expect found.totals.map(total => total.held_weeks) == [0, 0, 1, 0]
+  expect found.compared == 3 and found.longest_run == 3 and found.net_loss == 6.20
+  expect found.is_persistent
+}
+
+test "a period's weeks are added together" {
+  var rules = samples.policy()
+  rules.calendar.frequency = :biweekly
+  person = ann(["cook,04 07:54,04 09:00", "cook,11 08:03,11 09:00", "cook,18 08:00,18 09:00"])
+  totals = Trend.of(audit.audit(person, rules), rules).totals
+  expect totals.map(total => (total.minutes_lost, total.loss())) == [(3, Money(1)), (0, Money(0))]
+}
