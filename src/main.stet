@@ -8,6 +8,7 @@ import ./audit
 import ./policy { Policy }
 import ./records { Person, Staff }
 import ./report { Findings }
+import ./trend { Trend }
 
 // Recomputes wages from rounded and actual punches. Exits with 1 if anything needs attention.
 data Options {
@@ -52,7 +53,9 @@ fn run(options: Options) -> Bool {
   var everyone = List<Findings>()
   for person in read_people(options, rules) {
     weeks = audit.audit(person, rules) catch e { fail Failure.unfinished("{person.name}: {e}") }
-    if not weeks.is_empty() { everyone.push(Findings { name: person.name, weeks }) }
+    if weeks.is_empty() { continue }
+    trend = Trend.of(weeks, rules)
+    everyone.push(Findings { name: person.name, weeks, trend })
   }
 
   io.write_stdout(report.render(everyone, rules)) catch e {

@@ -24,6 +24,7 @@ test "wages are itemized side by side" with scenarios {
       stdout: """
         1 person: 1 week priced, 0 held for review.
         Gross pay is 160.00 from rounded punches, and 163.00 from actual ones.
+        No rounding losses persist across pay periods.
 
         Ann, week of 2027-01-03
                                 Rounded     Rate     Pay    Actual     Rate     Pay
@@ -34,6 +35,11 @@ test "wages are itemized side by side" with scenarios {
           Gross                    8:00           160.00      8:06           163.00
           Blended rate                   20.0000                    20.0000
           Rounding took 3.00.
+
+        Ann, by pay period
+                                    Rounded  Actual  Minutes lost  Pay lost
+          2027-01-03 to 2027-01-09   160.00  163.00             6      3.00
+          Lost in 1 of 1 pay period. Rounding took 3.00.
 
         """,
     }
@@ -47,6 +53,7 @@ test "one person's missing punch holds nobody else's week" with scenarios {
     expect result.stdout.starts_with("""
       2 people: 1 week priced, 1 held for review.
       Gross pay is 18.00 from rounded punches, and 18.00 from actual ones.
+      No rounding losses persist across pay periods.
 
       HELD FOR REVIEW
         Ann, week of 2027-01-03
@@ -56,7 +63,34 @@ test "one person's missing punch holds nobody else's week" with scenarios {
         HELD FOR REVIEW
         line 2, 2027-01-04 08:00: no clock-out
 
+      Ann, by pay period
+                                  Rounded  Actual  Minutes lost  Pay lost
+        2027-01-03 to 2027-01-09     0.00    0.00             0      0.00  without 1 held week
+        No priced work to compare.
+
       Bo, week of 2027-01-03
+      """)
+  })
+}
+
+test "persistent losses are at the top, the largest first" with scenarios {
+  var rows = ""
+  for day in ["04", "11", "18"] {
+    rows.add("Ann,cook,2027-01-{day} 07:59,2027-01-{day} 09:00\n")
+    rows.add("Bo,cook,2027-01-{day} 07:55,2027-01-{day} 09:00\n")
+  }
+
+  with_punches(rows, () => {
+    result = run_command(arguments)
+    expect result.exit_code == 1
+    expect result.stdout.starts_with("""
+      2 people: 6 weeks priced, 0 held for review.
+      Gross pay is 114.00 from rounded punches, and 119.49 from actual ones.
+
+      PERSISTENT ROUNDING LOSSES
+        Bo: Lost in 3 of 3 pay periods, 3 in a row. Rounding took 4.50.
+        Ann: Lost in 3 of 3 pay periods, 3 in a row. Rounding took 0.99.
+
       """)
   })
 }

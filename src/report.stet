@@ -8,13 +8,16 @@ import ./payslip { Payslip, Position }
 import ./policy { Policy }
 import ./pricing { Money }
 import ./review { Fault, Problem }
+import ./trend { Trend }
 
-pub data Findings { name: Text, weeks: List<Week> }
+pub data Findings { name: Text, weeks: List<Week>, trend: Trend }
 
-pub fn Findings.needs_attention(self) -> Bool { @weeks.any(week => week.outcome is :held(_)) }
+pub fn Findings.needs_attention(self) -> Bool {
+  @trend.is_persistent or @weeks.any(week => week.outcome is :held(_))
+}
 
 pub fn render(everyone: [Findings], rules: Policy) -> Text {
-  var text = totals(everyone) + held_weeks(everyone, rules.calendar)
+  var text = totals(everyone) + persistent_losses(everyone) + held_weeks(everyone, rules.calendar)
   for person in everyone {
     name = printable(person.name)
     for week in person.weeks {
@@ -24,6 +27,8 @@ pub fn render(everyone: [Findings], rules: Policy) -> Text {
         :held(problems) => "  HELD FOR REVIEW\n" + list(problems, "  ", rules.calendar)
       })
     }
+
+    text.add("\n{name}, by pay period\n{periods(person.trend)}")
   }
 
   text
@@ -47,6 +52,51 @@ fn totals(everyone: [Findings]) -> Text {
   people = everyone.size.with_noun("person", "people")
   "{people}: {priced.with_noun("week", "weeks")} priced, {held.with_commas()} held for review.\n"
     + "Gross pay is {money(rounded)} from rounded punches, and {money(actual)} from actual ones.\n"
+}
+
+// The largest loss comes first.
+fn persistent_losses(everyone: [Findings]) -> Text {
+  var entries = List<(Money, Text)>()
+  for person in everyone {
+    if not person.trend.is_persistent { continue }
+    entries.push((person.trend.net_loss, "  {printable(person.name)}: {summary(person.trend)}\n"))
+  }
+
+  if entries.is_empty() { return "No rounding losses persist across pay periods.\n" }
+
+  entries.sort_by(entry => -entry.0)
+  "\nPERSISTENT ROUNDING LOSSES\n" + entries.map(entry => entry.1).join("")
+}
+
+fn summary(history: Trend) -> Text {
+  if history.compared == 0 { return "No priced work to compare." }
+
+  compared = history.compared.with_noun("pay period", "pay periods")
+  run = if history.longest_run > 1 { ", {history.longest_run} in a row" } else { "" }
+  "Lost in {history.losing} of {compared}{run}. {effect_of_rounding(history.net_loss)}"
+}
+
+fn periods(history: Trend) -> Text {
+  var rows: List<List<Text>> = [["", "Rounded", "Actual", "Minutes lost", "Pay lost"]]
+  for total in history.totals {
+    var row: List<Text> = [
+      "  {total.period.first} to {total.period.last}",
+      money(total.rounded),
+      money(total.actual),
+      "{total.minutes_lost}",
+      money(total.loss()),
+    ]
+
+    if total.held_weeks > 0 {
+      row.push("without {total.held_weeks.with_noun("held week", "held weeks")}")
+    }
+
+    rows.push(row)
+  }
+
+  mark = if history.is_persistent { "PERSISTENT: " } else { "" }
+  unicode.format_table(rows, [:left, :right, :right, :right, :right])
+    + "  {mark}{summary(history)}\n"
 }
 
 fn held_weeks(everyone: [Findings], workdays: Calendar) -> Text {
