@@ -1,5 +1,7 @@
 import time { Date, TimeOfDay }
 import tzdata
+import ./audit
+import ./samples
 
 fn chicago() -> Calendar {
   Calendar {
@@ -93,4 +95,22 @@ test "a rate has to be in range" {
 test "a bonus is whole cents, and isn't negative" {
   amount = each("5.005", "-5")
   expect complaint("Ann,cook,20,", "", "Ann,2027-01-04,{amount},earned").contains("amount")
+}
+
+// Changes one byte of a valid file, or cuts the file off there.
+test "damaged punches are audited or refused" (position: u16, new_byte: u8?) {
+  var input = concat([
+    "employee,job,in,out\n\"Ann\",cook,2027-03-13 22:00,2027-03-14T06:00:30-05:00\n",
+    "Ann,cook,2027-03-14 8:00,2027-03-14 09:00\n",
+  ])
+
+  index = Int(position) % input.size
+  if new_byte is some(byte) { input[index] = byte } else { input.truncate(index) }
+
+  var staff = Staff.new()
+  staff.read_rates("employee,job,rate\nAnn,cook,20")
+  staff.read_punches(input.utf8_lossy(), chicago()) catch _ { return }
+  for person in staff.into_people() {
+    expect audit.audit(person, samples.policy()).is_empty() == person.entries.is_empty()
+  }
 }

@@ -1,0 +1,68 @@
+#!/usr/bin/env python3
+"""Runs the built program, $PROGRAM, on a year of punches, and checks the report as it's printed.
+
+The number of people is the first argument.
+"""
+import datetime
+import os
+import random
+import re
+import subprocess
+import sys
+from decimal import Decimal
+
+PEOPLE = int(sys.argv[1]) if len(sys.argv) > 1 else 300
+WEEKS = 52
+FIRST_DAY = datetime.datetime(2027, 1, 3)
+RULES = """{
+  "time_zone": "America/Los_Angeles", "week_start": "2027-01-03", "pay_period": "biweekly",
+  "overtime": {"daily_hours": 8, "double_time_hours": 12}, "rounding": {"minutes": 15}
+}"""
+
+
+def write_files():
+    """Every tenth person comes early and leaves late, and the rest do the opposite."""
+    rng = random.Random(1)
+    with open("rules.json", "w") as rules, open("rates.csv", "w") as rates, open("punches.csv", "w") as punches:
+        rules.write(RULES)
+        rates.write("employee,job,rate\n")
+        punches.write("employee,job,in,out\n")
+        for person in range(PEOPLE):
+            rates.write(f"P{person},cook,{rng.uniform(15, 40):.2f}\nP{person},host,{rng.uniform(15, 40):.4f}\n")
+            extra = 1 if person % 10 == 0 else -1
+            for day in range(WEEKS * 7):
+                if day % 7 == 0:
+                    continue
+                for job, start, end in [("cook", 7, 12), ("host", 13, rng.randint(15, 21))]:
+                    clock_in = FIRST_DAY + datetime.timedelta(day, hours=start, minutes=-extra * rng.randint(0, 7))
+                    clock_out = FIRST_DAY + datetime.timedelta(day, hours=end, minutes=extra * rng.randint(0, 7))
+                    is_forgotten = (person, day) == (7, 10)
+                    punches.write(f"P{person},{job},{clock_in},{'' if is_forgotten else clock_out}\n")
+
+
+def check_sums(report):
+    """Returns the number of weeks whose printed lines were added up, on both sides."""
+    checked = 0
+    sums = [0, 0]
+    for line in report.splitlines():
+        title, *cells = re.split(r"  +", line.strip())
+        if re.match(r"(Regular|Daily overtime|Weekly overtime|Double time), ", title):
+            for side, cell in enumerate([cells[2], cells[5]]):
+                sums[side] += 0 if cell == "-" else Decimal(cell.replace(",", ""))
+        elif title == "Gross":
+            assert sums == [Decimal(cells[at].replace(",", "")) for at in (1, 3)], line
+            sums = [0, 0]
+            checked += 1
+    return checked
+
+
+write_files()
+command = [os.environ["PROGRAM"], "--rules", "rules.json", "--rates", "rates.csv", "--punches", "punches.csv"]
+result = subprocess.run(command, capture_output=True, text=True)
+assert (result.returncode, result.stderr) == (1, ""), result.stderr
+
+_, persistent, held, _ = result.stdout.split("\n\n", 3)
+assert set(re.findall(r"(P\d+): Lost in 26 of 26", persistent)) == {f"P{n}" for n in range(0, PEOPLE, 10)}
+assert len(persistent.splitlines()) == 1 + len(range(0, PEOPLE, 10))
+assert re.findall(r"P\d+, week of .*", held) == ["P7, week of 2027-01-10"]
+assert check_sums(result.stdout) == PEOPLE * WEEKS - 1
