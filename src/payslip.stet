@@ -29,7 +29,10 @@ pub type Payslip {
   // **The lines add up** to the gross, to the cent.
   claim @wages.sum(line => line.amount) + @bonuses.sum(bonus => bonus.amount) == @gross
 
-pub type PricingError = failed(message: Text) | lines_missing | wrong_total
+  // No time is priced below its job's own rate.
+  claim every line in @wages { line.hourly >= line.position.rate }
+
+pub type PricingError = failed(message: Text) | lines_missing | wrong_total | rate_too_low
 
 PricingError is Shown {
   fn text(self) -> Text {
@@ -37,6 +40,7 @@ PricingError is Shown {
       :failed(message) => "Python couldn't work out the pay: {message}"
       :lines_missing => "Python didn't give one price for each pay line"
       :wrong_total => "Python's pay lines don't add up to its gross pay"
+      :rate_too_low => "Python priced some time below its job's rate"
     }
   }
 }
@@ -95,6 +99,8 @@ pub fn Payslip.price(
   if wages.sum(line => line.amount) + bonuses.sum(bonus => bonus.amount) != priced.gross {
     fail PricingError.wrong_total
   }
+
+  if wages.any(line => line.hourly < line.position.rate) { fail PricingError.rate_too_low }
 
   Payslip { wages, bonuses: copy bonuses, blended_rate: priced.blended_rate, gross: priced.gross }
 }

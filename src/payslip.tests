@@ -59,3 +59,14 @@ test "an answer that leaves out a line is refused" {
   Pricing.price_week.answer_next(Priced { blended_rate: 10, prices: [], gross: 0 })
   expect payslip([(:regular, 60, 10)]) fails PricingError.lines_missing
 }
+
+test "an answer below the job's rate is refused" {
+  prices: List<Price> = [Price { hourly: 9, amount: 9 }]
+  Pricing.price_week.answer_next(Priced { blended_rate: 9, prices, gross: 9 })
+  expect payslip([(:regular, 60, 10)]) fails PricingError.rate_too_low
+}
+
+test "a blended rate that's too large to hold is refused" {
+  bonus = Bonus { kind: :earned, amount: 20_000_000_000_000 }
+  expect payslip([(:regular, 1, 10)], [bonus]) fails PricingError.failed(_)
+}

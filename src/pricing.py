@@ -10,6 +10,9 @@ from stet import Price, Priced
 CENT = Decimal("0.01")
 RATE_STEP = Decimal("0.0001")
 
+# Stet's decimals count their steps in 64 bits, and a larger one doesn't reach it intact.
+MAX_STEPS = 2**63 - 1
+
 # An operation that would lose a digit raises an exception.
 EXACT = Context(prec=80, traps=[Inexact, InvalidOperation, DivisionByZero])
 
@@ -45,6 +48,8 @@ def divide_half_up(numerator, denominator, step):
     steps, remainder = divmod(numerator, denominator * step)
     if 2 * remainder >= denominator * step:
         steps += 1
+    if steps > MAX_STEPS:
+        raise OverflowError("a rate or an amount is too large")
     return steps * step
 
 
