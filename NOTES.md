@@ -12,3 +12,27 @@
 4. If one of my punches is missing or overlaps another, my week is held for review and gets no figure. Nobody else's is held for it.
 5. My rounded and actual pay differ only because of the rounding of my punches.
 6. If rounding costs me money period after period, I'm highlighted. If I'm not behind, I'm not.
+
+## Other rules
+**Time**
+- A punch's seconds are dropped. Dates are in the years 1973 to 9998.
+- Minutes are real ones, so a night when the clocks change is an hour shorter or longer.
+- A minute belongs to the workday and week in which it falls, so a night shift is split between two.
+- A week belongs to the pay period in which it ends.
+
+**Rounding**
+- A punch that's exactly halfway goes to the later time.
+- If rounding pushes two shifts into each other, the earlier keeps the shared minutes. A short shift can round to nothing.
+
+**Pay**
+- A minute is double time if it can be, or else daily overtime, or else weekly overtime. Only regular minutes count toward the weekly limit. A seventh day's overtime is shown as daily overtime.
+- A whole shift has the rate of the workday on which it actually began.
+- A week's gross is rounded once, with half a cent going up. Its cents are then shared among the lines, so a line is within a cent of its exact value.
+- A rate is above 0 and at most 1,000,000, with up to four decimals. A bonus is from 0 to 100,000,000. A multiplier is from 1 to 10.
+
+**Holds and refusals**
+- A week is also held for a clock-out that isn't after its clock-in, a job with no rate on that day, or a time with no offset that the clocks skipped or repeated.
+- Shifts that only touch don't overlap. A faulty shift that spans two weeks holds both.
+- A held week, with its bonuses, is left out of all totals. A pay period with no priced work neither counts toward a run of losses nor ends one.
+- Names and jobs match whatever their case. Someone with no punches and no bonuses isn't listed.
+- The whole run is refused for a row that can't be read, a row with neither punch, two rates for one job and date, a bonus for an unknown person, or an unknown name in the rules. Other CSV columns are ignored.
