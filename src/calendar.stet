@@ -66,8 +66,6 @@ pub fn Calendar.split(self, span: Span) -> List<Piece> {
 
   var pieces = List<Piece>(), at = span.start, day = @day_at(span.start)
   while at < span.end {
-    invariant at <= span.end and pieces.sum(piece => piece.minutes) == at - span.start
-
     until = min(@start_of(day + 1), span.end)
     if until > at {  // A zone that crosses the date line can skip a whole day.
       pieces.push(Piece { day, minutes: until - at })

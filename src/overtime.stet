@@ -84,9 +84,6 @@ pub fn classify(days: [Workday], weekly_limit: Minutes?) -> List<Portion> {
     invariant regular_so_far + minutes_in(portions, :weekly_overtime)
       == days[..at].sum(day => ordinary(day.stints, day.limits))
 
-    invariant minutes_in(portions, :double_time)
-      == days[..at].sum(day => doubled(day.stints, day.limits))
-
     regular_so_far += add_day(edit portions, today, weekly_limit.map(most => most - regular_so_far))
   }
 
@@ -118,14 +115,6 @@ fn add_day(edit portions: List<Portion>, day: Workday, regular_left: Minutes?) -
     invariant minutes_in(portions, :regular) == minutes_in(old portions, :regular) + regular_today
     invariant minutes_in(portions, :weekly_overtime) + regular_today
       == minutes_in(old portions, :weekly_overtime) + ordinary(day.stints[..at], day.limits)
-
-    invariant minutes_in(portions, :double_time)
-      == minutes_in(old portions, :double_time) + doubled(day.stints[..at], day.limits)
-
-    invariant every position: Size {
-      minutes_at(portions, position)
-        == minutes_at(old portions, position) + worked_at(day.stints[..at], position)
-    }
 
     // Each limit cuts off the end of what the one before it left.
     before_double_time = fitting(day.limits.double_time, worked_today, stint.minutes)

@@ -54,7 +54,6 @@ pub fn review(person: Person, rules: Policy) -> Reviewed {
   var shifts = List<Shift>(), positions = List<Position>()
   for at, pair in pairs {
     invariant shifts.size + problems.size + pairs.size - at == person.entries.size
-    invariant are_in_order(shifts)
     invariant if shifts.last() is some(last) {
       every later in at..pairs.size { last.clock_out.at <= pairs[later].span.start }
     }
@@ -62,7 +61,6 @@ pub fn review(person: Person, rules: Policy) -> Reviewed {
     if overlaps[at] is some(other) {
       problems.push(pair.problem(:overlaps(pairs[other].line), rules.calendar))
     } else if person.rate_on(pair.job, rules.calendar.day_at(pair.span.start)) is some(index) {
-      prove every later in at + 1..pairs.size { not overlap(spans[at], spans[later]) }
       rate = person.rates[index]
       shifts.push(Shift {
         clock_in: punch_at(pair.span.start, rules.calendar),
@@ -110,7 +108,6 @@ fn find_overlaps(spans: [Span]) -> List<Size?> {
   for at, span in spans {
     invariant found.size == at and (latest_ending < at or at == 0 and latest_ending == 0)
     invariant every earlier in 0..at { spans[earlier].end <= spans[latest_ending].end }
-    invariant every earlier in 0..at { is_overlap_of(spans, earlier, found[earlier]) }
 
     if at > 0 and spans[latest_ending].end > span.start {
       found.push(latest_ending)

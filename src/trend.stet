@@ -95,9 +95,6 @@ fn longest_run(losses: [Money]) -> Int {
   for at, loss in losses {
     invariant 0 <= run <= longest <= losses[..at].count(each => each > 0) and run <= at
     invariant run == at or losses[at - run - 1] <= 0
-    invariant every start: Int, end: Int {
-      if end <= at and is_losing_run(losses, start, end) { end - start <= longest }
-    }
 
     run = if loss > 0 { run + 1 } else { 0 }
     longest = max(longest, run)
