@@ -40,6 +40,17 @@ test "a day's shifts count together toward its limit" {
     == "3: 220.00 220.00"
 }
 
+test "the employer's multipliers are used, however low or high" {
+  // This is eight regular hours at 20, four of overtime and one of double time.
+  rows = ["cook,04 06:00,04 19:00"]
+  expect weeks(rows, california + `, "multiplier": 1.25, "double_time_multiplier": 1.75`)
+    == "3: 295.00 295.00"
+  expect weeks(rows, california + `, "multiplier": 2.5, "double_time_multiplier": 3`)
+    == "3: 420.00 420.00"
+  expect weeks(rows, california + `, "multiplier": 1, "double_time_multiplier": 1`)
+    == "3: 260.00 260.00"
+}
+
 test "a night shift is shared between two weeks" {
   expect weeks(["cook,09 22:00,10 06:00"]) == "3: 40.00 40.00, 10: 120.00 120.00"
 }

@@ -46,6 +46,21 @@ test "wages are itemized side by side" with scenarios {
   })
 }
 
+test "a job has a line for each rate in the week of a raise" with scenarios {
+  rows = "Ann,cook,2027-01-04 08:00,2027-01-04 09:00\nAnn,cook,2027-01-06 07:57,2027-01-06 10:00"
+  with_punches(rows, () => {
+    write_file("rates", "employee,job,rate,from\nAnn,cook,20,\nAnn,cook,22,2027-01-06\n")
+    expect run_command(arguments).stdout.contains("""
+      Ann, week of 2027-01-03
+                       Rounded     Rate    Pay    Actual     Rate    Pay
+        Regular, cook     1:00  20.0000  20.00      1:00  20.0000  20.00
+        Regular, cook     2:00  22.0000  44.00      2:03  22.0000  45.10
+        Gross             3:00           64.00      3:03           65.10
+
+      """)
+  })
+}
+
 test "one person's missing punch holds nobody else's week" with scenarios {
   with_punches("Ann,cook,2027-01-04 08:00,\nBo,cook,2027-01-04 08:00,2027-01-04 09:00", () => {
     result = run_command(arguments)

@@ -1,8 +1,8 @@
 import ./records { Reading }
 import ./samples { ann }
 
-fn faults(rows: [Str]) -> List<(Size, Fault)> {
-  review(ann(rows), samples.policy()).problems.map(problem => (problem.line, problem.fault))
+fn faults(rows: [Str], rules: Policy = samples.policy()) -> List<(Size, Fault)> {
+  review(ann(rows), rules).problems.map(problem => (problem.line, problem.fault))
 }
 
 // Returns the days of the month on which a row's held and reachable weeks start.
@@ -22,6 +22,16 @@ expect faults(["chef,04 08:00,04 09:00"]) == [(2, :no_rate("chef"))]
 
 expect pair_up(:both(Reading { at: 0 }, Reading { at: 60, is_clear: false }), 600)
   == :unpaired(:unclear_time)
+
+test "the employer says how long a shift may be" {
+  strict = samples.policy_with(`"longest_shift_hours": 10`)
+  expect faults(["cook,04 06:00,04 16:00"], strict) == []
+  expect faults(["cook,04 06:00,04 16:01"], strict) == [(2, :too_long)]
+
+  on_call = samples.policy_with(`"longest_shift_hours": 24`)
+  expect faults(["cook,04 06:00,05 06:00"], on_call) == []
+  expect faults(["cook,04 06:00,05 06:01"], on_call) == [(2, :too_long)]
+}
 
 test "shifts may touch, but not overlap" {
   expect faults(["host,04 12:00,04 16:00", "cook,04 08:00,04 12:00"]) == []

@@ -1,6 +1,10 @@
 import ./audit
 import ./samples { ann }
 
+fn trend_of(rows: [Str], rules: Policy, bonuses: Str = "") -> Trend {
+  Trend.of(audit.audit(ann(rows, bonuses), rules), rules)
+}
+
 expect not is_persistent([], 3)
 expect not is_persistent([500, 500], 3)
 expect is_persistent([500, 500], 2)
@@ -40,4 +44,40 @@ test "a period's weeks are added together" {
   person = ann(["cook,04 07:54,04 09:00", "cook,11 08:03,11 09:00", "cook,18 08:00,18 09:00"])
   totals = Trend.of(audit.audit(person, rules), rules).totals
   expect totals.map(total => (total.minutes_lost, total.loss())) == [(3, Money(1)), (0, Money(0))]
+}
+
+test "a period with a held week counts for its other week" {
+  var rules = samples.policy()
+  rules.calendar.frequency = :biweekly
+  found = trend_of(
+    [
+      "cook,01 07:54,01 09:00",
+      "cook,04 07:54,04 09:00",
+      "cook,11 07:54,",
+      "cook,18 07:54,18 09:00",
+    ],
+    rules,
+  )
+
+  expect found.totals.map(total => total.held_weeks) == [0, 1, 0]
+  expect found.compared == 3 and found.net_loss == 6 and found.is_persistent
+}
+
+test "a period with only a bonus neither counts nor ends a run" {
+  rows = ["cook,01 07:54,01 09:00", "cook,04 07:54,04 09:00", "cook,18 07:54,18 09:00"]
+  found = trend_of(rows, samples.policy(), "Ann,2027-01-11,25,{each("earned", "discretionary")}")
+  expect found.totals.size == 4 and found.compared == 3 and found.longest_run == 3
+}
+
+test "a period whose work lost nothing ends a run" {
+  rows = ["cook,04 07:54,04 09:00", "cook,11 08:00,11 09:00", "cook,18 07:54,18 09:00"]
+  found = trend_of(rows, samples.policy())
+  expect found.compared == 3 and found.losing == 2 and found.longest_run == 1
+}
+
+test "the employer says how many losing periods it takes" {
+  rows = ["cook,04 07:54,04 09:00", "cook,11 07:54,11 09:00", "cook,18 07:54,18 09:00"]
+  expect trend_of(rows[..2], samples.policy_with(`"persistent_periods": 2`)).is_persistent
+  expect not trend_of(rows[..2], samples.policy()).is_persistent
+  expect not trend_of(rows, samples.policy_with(`"persistent_periods": 4`)).is_persistent
 }
