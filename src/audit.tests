@@ -80,6 +80,12 @@ test "an overlap holds every week that its shifts are in" {
   expect weeks(["cook,09 22:00,10 06:00", "host,09 20:00,09 22:01"]) == "3: held, 10: held"
 }
 
+test "a shift that overlaps an overlong row is held, in weeks that the row doesn't hold" {
+  expect weeks(["cook,09 22:00,10 06:00", "host,10 01:00,10 23:00"]) == "3: held, 10: held"
+  expect weeks(["cook,06 08:00,20 09:00", "host,12 08:00,12 17:00"])
+    == "3: held, 10: held, 17: held"
+}
+
 test "a week that an unfinished shift may have reached has a caution" {
   expect weeks(["cook,09 22:00,", "cook,11 08:00,11 09:00"]) == "3: held, 10: 20.00 20.00?"
 }

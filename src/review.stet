@@ -27,8 +27,8 @@ pub data Problem {
 // Each shift's position is an index into `positions`.
 pub data Reviewed { shifts: List<Shift>, positions: List<Position>, problems: List<Problem> }
 
-// A row whose own two punches make sense.
-data Pair { line: Size, job: Text, span: Span } where span.start < span.end
+// A row whose clock-out is after its clock-in. `row` is its index among the person's entries.
+data Pair { row: Size, span: Span } where span.start < span.end
 
 pub fn review(person: Person, rules: Policy) -> Reviewed {
   // Every row is either a shift or a problem, so none is passed over in silence.
@@ -37,13 +37,14 @@ pub fn review(person: Person, rules: Policy) -> Reviewed {
   // No two of the shifts share a minute.
   claim are_in_order(result.shifts)
 
+  // A row with a fault of its own still takes part in the search for overlaps.
   var pairs = List<Pair>(), problems = List<Problem>()
-  for at, entry in person.entries {
-    invariant pairs.size + problems.size == at
+  for row, entry in person.entries {
+    invariant pairs.size + problems.size == row
 
-    match pair_up(entry.punches, rules.longest_shift) {
-      :paired(span) => pairs.push(Pair { line: entry.line, job: entry.job, span })
-      :unpaired(fault) => problems.push(unpaired_problem(entry, fault, rules))
+    match pair_up(entry.punches) {
+      :paired(span) => pairs.push(Pair { row, span })
+      :unpaired(fault) => problems.push(punch_problem(entry, fault, rules))
     }
   }
 
@@ -58,9 +59,13 @@ pub fn review(person: Person, rules: Policy) -> Reviewed {
       every later in at..pairs.size { last.clock_out.at <= pairs[later].span.start }
     }
 
-    if overlaps[at] is some(other) {
-      problems.push(pair.problem(:overlaps(pairs[other].line), rules.calendar))
-    } else if person.rate_on(pair.job, rules.calendar.day_at(pair.span.start)) is some(index) {
+    entry = person.entries[pair.row]
+    if doubt_about(entry.punches, rules.longest_shift) is some(fault) {
+      problems.push(punch_problem(entry, fault, rules))
+    } else if overlaps[at] is some(other) {
+      fault: Fault = :overlaps(person.entries[pairs[other].row].line)
+      problems.push(shift_problem(entry.line, pair.span, fault, rules.calendar))
+    } else if person.rate_on(entry.job, rules.calendar.day_at(pair.span.start)) is some(index) {
       rate = person.rates[index]
       shifts.push(Shift {
         clock_in: punch_at(pair.span.start, rules.calendar),
@@ -68,7 +73,7 @@ pub fn review(person: Person, rules: Policy) -> Reviewed {
         position: index_of(Position { job: rate.job, rate: rate.rate }, edit positions),
       })
     } else {
-      problems.push(pair.problem(:no_rate(pair.job), rules.calendar))
+      problems.push(shift_problem(entry.line, pair.span, :no_rate(entry.job), rules.calendar))
     }
   }
 
@@ -78,16 +83,23 @@ pub fn review(person: Person, rules: Policy) -> Reviewed {
 
 type Pairing = paired(Span) | unpaired(Fault)
 
-// Many clocks pair a forgotten punch's partner with the next day's, so a very long shift is taken
-// as a missing punch too.
-fn pair_up(punches: Punches, longest_shift: Size) -> Pairing {
+fn pair_up(punches: Punches) -> Pairing {
   match punches {
     :only_in(_) => :unpaired(:no_clock_out)
     :only_out(_) => :unpaired(:no_clock_in)
-    :both(start, end) if not (start.is_clear and end.is_clear) => :unpaired(:unclear_time)
-    :both(start, end) if end.at <= start.at => :unpaired(:out_not_after_in)
-    :both(start, end) if end.at - start.at > longest_shift => :unpaired(:too_long)
-    :both(start, end) => :paired(Span { start: start.at, end: end.at })
+    :both(start, end) if start.at < end.at => :paired(Span { start: start.at, end: end.at })
+    :both(start, end) if start.is_clear and end.is_clear => :unpaired(:out_not_after_in)
+    :both(_, _) => :unpaired(:unclear_time)
+  }
+}
+
+// Says why two punches that are in order can't be taken as a shift. Many clocks pair a forgotten
+// punch's partner with the next day's, so a very long shift is taken as a missing punch too.
+fn doubt_about(punches: Punches, longest_shift: Size) -> Fault? {
+  match punches {
+    :both(start, end) if not (start.is_clear and end.is_clear) => :unclear_time
+    :both(start, end) if end.at - start.at > longest_shift => :too_long
+    else => none
   }
 }
 
@@ -131,14 +143,14 @@ spec fn is_overlap_of(spans: [Span], at: Int, found: Size?) -> Bool {
   }
 }
 
-fn Pair.problem(self, take fault: Fault, workdays: Calendar) -> Problem {
-  held = workdays.split(@span).map(piece => workdays.week_of(piece.day))
-  Problem { line: @line, at: @span.start, fault, held }
+fn shift_problem(line: Size, span: Span, take fault: Fault, workdays: Calendar) -> Problem {
+  held = workdays.split(span).map(piece => workdays.week_of(piece.day))
+  Problem { line, at: span.start, fault, held }
 }
 
 // Each punch is taken as the only one that's known of some shift. A clock-out belongs to the week
 // of the minute before it, since that's the last one worked.
-fn unpaired_problem(entry: Entry, take fault: Fault, rules: Policy) -> Problem {
+fn punch_problem(entry: Entry, take fault: Fault, rules: Policy) -> Problem {
   (at, clock_in, clock_out): (Minute, Minute?, Minute?) = match entry.punches {
     :both(start, end) => (start.at, start.at, end.at)
     :only_in(start) => (start.at, start.at, none)

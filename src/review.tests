@@ -20,7 +20,10 @@ expect faults(["cook,04 06:00,05 00:00"]) == []
 expect faults(["cook,04 06:00,05 00:01"]) == [(2, :too_long)]
 expect faults(["chef,04 08:00,04 09:00"]) == [(2, :no_rate("chef"))]
 
-expect pair_up(:both(Reading { at: 0 }, Reading { at: 60, is_clear: false }), 600)
+expect doubt_about(:both(Reading { at: 0 }, Reading { at: 60, is_clear: false }), 600)
+  == :unclear_time
+
+expect pair_up(:both(Reading { at: 60 }, Reading { at: 0, is_clear: false }))
   == :unpaired(:unclear_time)
 
 test "the employer says how long a shift may be" {
@@ -46,6 +49,18 @@ test "a repeated row overlaps itself" {
 test "a long shift overlaps everything inside it" {
   expect faults(["cook,04 08:00,04 20:00", "host,04 09:00,04 10:00", "host,04 11:00,04 12:00"])
     == [(2, :overlaps(3)), (3, :overlaps(2)), (4, :overlaps(2))]
+}
+
+test "a shift overlaps a row that has a fault of its own" {
+  expect faults(["cook,04 06:00,05 06:00", "host,04 09:00,04 10:00"])
+    == [(2, :too_long), (3, :overlaps(2))]
+
+  // This is how 01:30 is read on a night when the clocks show it twice.
+  var person = ann(["cook,09 22:00,10 06:00", "host,10 01:30,10 08:00"])
+  :both(start, end) = person.entries[1].punches else panic("it has both punches")
+  person.entries[1].punches = :both(Reading { ..start, is_clear: false }, end)
+  expect review(person, samples.policy()).problems.map(problem => problem.fault)
+    == [:overlaps(3), :unclear_time]
 }
 
 test "a problem holds the weeks that its punches are in" {
