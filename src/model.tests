@@ -1,92 +1,70 @@
 // Compares the audit with a slow model that goes a minute at a time, and prices in whole numbers.
-// It covers three weeks from Sunday 2027-03-07 in Chicago, whose clocks go forward on the 14th.
-import random
-import time
 import ./audit
 import ./payslip { Payslip }
 import ./policy { Policy }
 import ./records { Staff }
+import ./timesheets { BonusRow, Case, Row }
+import ./calendar
 
-const jobs: [Str; 3] = ["cook", "host", "driver"]
-const week_count = 3
+// A pay line's category, job and rate.
+pub type LineName = (Text, Text, Int)
 
-// Times are minutes since the first midnight.
-data Row { job: Size, start: Int, end: Int, has_clock_out: Bool }
+// `hourly` is in ten-thousandths, and the line's exact value is from `floor` to `ceiling` cents.
+pub data Line { minutes: Int, hourly: Int, floor: Int, ceiling: Int }
 
-data Case {
-  day_start_hour: Int,
-  weekly_hours: Int?,
-  daily_hours: Int?,
-  double_time_hours: Int?,
-  seventh_day_hours: Int?,
-  overtime_percent: Int,
-  step: Int,
-  clock_in: Str,
-  clock_out: Str,
-  rates: List<Int>,   // in ten-thousandths, for each job
-  earned: List<Int>,  // in cents, for each week
-  gift: Int,          // in cents, in every week
-  rows: List<Row>,
+pub data Pay { lines: Map<LineName, Line>, minutes: Int, blended_rate: Int?, gross: Int }
+
+// `holding` and `cautions` are lines of the punches file. A week is held if it has any of the
+// first.
+pub data Week {
+  number: Int,
+  holding: List<Int>,
+  cautions: List<Int>,
+  bonuses: List<BonusRow>,
+  rounded: Pay,
+  actual: Pay,
 }
 
-fn pick<T: Copy>(edit rng: random.Rng, choices: [T]) -> T { choices[rng.below(choices.size)] }
-
-fn random_case(edit rng: random.Rng) -> Case {
-  var rows = List<Row>(), at = 600
-  longest_break = pick(edit rng, [600, 1200, 2400])
-  while at < 19 * 1440 {
-    end = at + 1 + rng.below(pick(edit rng, [20, 400, 1000]))
-    rows.push(Row { job: rng.below(3), start: at, end, has_clock_out: rng.below(200) > 0 })
-    at = if rng.below(200) == 0 {
-      end - 1
-    } else {
-      end + rng.below(pick(edit rng, [1, 20, longest_break]))
-    }
-  }
-
-  rng.shuffle(edit rows)
-  directions: [Str; 3] = ["nearest", "up", "down"]
-  Case {
-    day_start_hour: pick(edit rng, [0, 0, 6]),
-    weekly_hours: if rng.below(4) == 0 { none } else { 30 + rng.below(15) },
-    daily_hours: if rng.below(3) == 0 { none } else { 7 + rng.below(4) },
-    double_time_hours: if rng.below(3) == 0 { none } else { 10 + rng.below(3) },
-    seventh_day_hours: if rng.below(2) == 0 { none } else { 4 + rng.below(9) },
-    overtime_percent: pick(edit rng, [150, 125, 175]),
-    step: pick(edit rng, [1, 5, 6, 10, 15, 30, 60]),
-    clock_in: pick(edit rng, directions),
-    clock_out: pick(edit rng, directions),
-    rates: List.filled_by(3, _ => 72_500 + rng.below(500_000)),
-    earned: List.filled_by(week_count, _ => rng.below(2) * rng.below(50_000)),
-    gift: rng.below(5000),
-    rows,
-  }
+fn day_at(case: Case, minute: Int) -> Int {
+  (case.on_the_wall(minute) - case.day_start).floor_div(1440)
 }
 
-fn Case.week_and_day(self, minute: Int) -> (Int, Int) {
-  on_the_wall = if minute >= 7 * 1440 + 120 { minute + 60 } else { minute }
-  day = (on_the_wall - @day_start_hour * 60) / 1440
-  (day / 7, day % 7)
+fn week_at(case: Case, minute: Int) -> Int { day_at(case, minute).floor_div(7) }
+
+fn rate_of(case: Case, row: Row) -> Int? {
+  day = day_at(case, try row.start)
+  begun = case.rates.filter(each => {
+    each.person == row.person and each.job == row.job and (each.since else day) <= day
+  })
+
+  begun.max_by(each => each.since else -1)?.rate
 }
 
-fn Case.is_held(self, week: Int) -> Bool {
-  for at, row in @rows {
-    if not row.has_clock_out {
-      if @week_and_day(row.start).0 == week { return true }
-      continue
-    }
+// Whether the row can't be taken as one whole shift, whatever the other rows are.
+fn is_doubtful(case: Case, row: Row) -> Bool {
+  (some(start), some(end)) = (row.start, row.end) else return true
+  case.is_unclear(start)
+    or case.is_unclear(end)
+    or not (0 < end - start <= case.longest_shift_hours * 60)
+}
 
-    if @week_and_day(row.start).0 != week and @week_and_day(row.end - 1).0 != week { continue }
-    for other_at, other in @rows {
-      if other_at != at
-          and other.has_clock_out
-          and max(row.start, other.start) < min(row.end, other.end) {
-        return true
-      }
-    }
-  }
+fn share_a_minute(a: Row, b: Row) -> Bool {
+  (some(a_start), some(a_end), some(b_start), some(b_end)) =
+    (a.start, a.end, b.start, b.end) else return false
+  a.person == b.person and max(a_start, b_start) < min(a_end, b_end)
+}
 
-  false
+// Every row that spans any time shares a minute with itself.
+fn is_faulty(case: Case, row: Row) -> Bool {
+  is_doubtful(case, row)
+    or rate_of(case, row) is none
+    or case.rows.count(other => share_a_minute(row, other)) > 1
+}
+
+// Whether a shift of this length, with either of the row's punches, has its far end in the week.
+fn reaches(case: Case, row: Row, minutes: Int, week: Int) -> Bool {
+  row.start is some(start) and week_at(case, start + minutes - 1) == week
+    or row.end is some(end) and week_at(case, end - minutes) == week
 }
 
 fn round(minute: Int, step: Int, direction: Str) -> Int {
@@ -97,131 +75,165 @@ fn round(minute: Int, step: Int, direction: Str) -> Int {
   if is_later { later } else { earlier }
 }
 
-// Returns the weekday and the job of each paid minute of a week, in order.
-fn Case.paid_minutes(self, week: Int, step: Int) -> List<(Int, Size)> {
-  var job_at = Map<Int, Size>()
-  for row in @rows.filter(each => each.has_clock_out).sorted_by(each => each.start) {
-    for minute in round(row.start, step, @clock_in)..round(row.end, step, @clock_out) {
-      if @week_and_day(minute).0 == week and not job_at.has(minute) { job_at[minute] = row.job }
+data PaidMinute { weekday: Int, job: Str, rate: Int }
+
+// Returns each week's paid minutes, in order.
+fn paid_minutes(case: Case, shifts: [Row], step: Int) -> Map<Int, List<PaidMinute>> {
+  var taken = Set<Int>(), by_week = Map<Int, List<PaidMinute>>()
+  for row in shifts.sorted_by(each => each.start else 0) {
+    (some(start), some(end), some(rate)) =
+      (row.start, row.end, rate_of(case, row)) else panic("a shift has all three")
+    for minute in round(start, step, case.clock_in)..round(end, step, case.clock_out) {
+      if taken.has(minute) { continue }
+      taken.add(minute)
+      day = day_at(case, minute)
+      by_week.get_or_insert(day / 7, []).push(PaidMinute { weekday: day % 7, job: row.job, rate })
     }
   }
 
-  job_at.keys()
-    .sorted()
-    .map(minute => (@week_and_day(minute).1, job_at.get(minute) else panic("it's a key")))
+  by_week
 }
 
 fn has_reached(minutes: Int, hours: Int?) -> Bool { hours is some(limit) and minutes >= limit * 60 }
 
-// `minutes` is by category and job.
-data Pay { minutes: Map<(Text, Text), Int>, gross_cents: Int }
-
-fn Case.pay(self, week: Int, step: Int) -> Pay {
-  paid = @paid_minutes(week, step)
-  works_every_day = Set.of(paid.map(minute => minute.0)).size == 7
-  var minutes = Map<(Text, Text), Int>(), by_day = [0; 7], regular = 0
-  var straight: i128 = 0, premium_percents: i128 = 0
-  for (day, job) in paid {
-    is_seventh = day == 6 and works_every_day and @seventh_day_hours is not none
-    is_double = has_reached(by_day[day], @double_time_hours)
-      or is_seventh and has_reached(by_day[day], @seventh_day_hours)
-    var category = "regular", percent = @overtime_percent
-    if is_double {
-      (category, percent) = ("double_time", 200)
-    } else if is_seventh or has_reached(by_day[day], @daily_hours) {
-      category = "daily_overtime"
-    } else if has_reached(regular, @weekly_hours) {
-      category = "weekly_overtime"
+fn minutes_by_line(case: Case, paid: [PaidMinute]) -> Map<LineName, Int> {
+  works_every_day = Set.of(paid.map(minute => minute.weekday)).size == 7
+  var minutes = Map<LineName, Int>(), by_day = [0; 7], regular = 0
+  for minute in paid {
+    today = by_day[minute.weekday]
+    is_seventh = minute.weekday == 6 and works_every_day and case.seventh_day_hours is not none
+    var category = "Regular"
+    if has_reached(today, case.double_time_hours)
+        or is_seventh and has_reached(today, case.seventh_day_hours) {
+      category = "Double time"
+    } else if is_seventh or has_reached(today, case.daily_hours) {
+      category = "Daily overtime"
+    } else if has_reached(regular, case.weekly_hours) {
+      category = "Weekly overtime"
     } else {
-      percent = 100
       regular += 1
     }
 
-    minutes.increment((category, "{jobs[job]}"))
-    by_day[day] += 1
-    straight += @rates[job]
-    premium_percents += percent - 100
+    minutes.increment((category, "{minute.job}", minute.rate))
+    by_day[minute.weekday] += 1
   }
 
-  // `straight` is in 6,000ths of a cent, and the wages are numerator / denominator cents.
+  minutes
+}
+
+fn half_up(numerator: i128, denominator: i128) -> Int {
+  Int((2 * numerator + denominator) / (2 * denominator))
+}
+
+fn pay(case: Case, paid: [PaidMinute], bonuses: [BonusRow]) -> Pay {
+  // `straight` is in 6,000ths of a cent, which is what a minute earns at a rate of 0.0001.
+  earned = bonuses.filter(bonus => bonus.is_earned).sum(bonus => bonus.cents)
+  straight = i128(paid.sum(minute => minute.rate) + earned * 6000)
   count = i128(max(paid.size, 1))
-  numerator = straight * count * 100 + (straight + @earned[week] * 6000) * premium_percents
-  denominator = 6000 * count * 100
-  wages = Int((2 * numerator + denominator) / (2 * denominator))
-  Pay { minutes, gross_cents: wages + @earned[week] + @gift }
-}
+  per_cent = 6000 * count * 100
 
-fn timestamp(minute: Int) -> Text {
-  time.format((time.parse("2027-03-07T00:00:00-06:00") else panic("that's a time")) + 1m * minute)
-}
+  var lines = Map<LineName, Line>(), wages: i128 = 0
+  for name, minutes in minutes_by_line(case, paid) {
+    percent = match name.0 {
+      "Regular" => 100
+      "Double time" => case.double_time_percent
+      else => case.overtime_percent
+    }
 
-fn or_null(hours: Int?) -> Text {
-  if hours is some(number) { "{number}" } else { "null" }
-}
-
-// Writes the case out as files, and audits those.
-fn Case.audited(self) -> List<audit.Week> {
-  rules = Policy.read("""
-    \{"time_zone": "America/Chicago", "week_start": "2027-01-03", "pay_period": "weekly",
-      "day_start": "{@day_start_hour.zero_pad(2)}:00",
-      "rounding": \{"minutes": {@step}, "clock_in": "{@clock_in}", "clock_out": "{@clock_out}"},
-      "overtime": \{"weekly_hours": {or_null(@weekly_hours)}, "daily_hours": {or_null(@daily_hours)},
-        "double_time_hours": {or_null(@double_time_hours)}, "multiplier": {@overtime_percent}e-2,
-        "seventh_day_hours": {or_null(@seventh_day_hours)}}}
-    """)
-
-  var rates = "employee,job,rate\n", punches = "employee,job,in,out\n"
-  var bonuses = "employee,date,amount,kind\n"
-  for job, rate in @rates {
-    rates.add("Ann,{jobs[job]},{rate / 10_000}.{(rate % 10_000).zero_pad(4)}\n")
+    hourly = name.2 * count * 100 + straight * (percent - 100)
+    value = hourly * minutes
+    wages += value
+    lines[name] = Line {
+      minutes,
+      hourly: half_up(hourly, count * 100),
+      floor: Int(value / per_cent),
+      ceiling: Int((value + per_cent - 1) / per_cent),
+    }
   }
 
-  for row in @rows {
-    clock_out = if row.has_clock_out { timestamp(row.end) } else { "" }
-    punches.add("Ann,{jobs[row.job]},{timestamp(row.start)},{clock_out}\n")
-  }
-
-  for week, earned in @earned {
-    date = "2027-03-{(7 + 7 * week).zero_pad(2)}"
-    bonuses.add("Ann,{date},{earned / 100}.{(earned % 100).zero_pad(2)},earned\n")
-    bonuses.add("Ann,{date},{@gift / 100}.{(@gift % 100).zero_pad(2)},discretionary\n")
-  }
-
-  var staff = Staff.new()
-  staff.read_rates(rates)
-  staff.read_punches(punches, rules.calendar)
-  staff.read_bonuses(bonuses)
-  audit.audit(staff.into_people()[0], rules)
-}
-
-fn pay_of(slip: Payslip) -> Pay {
   Pay {
-    minutes: Map.of(
-      slip.wages,
-      line => (("{line.category.name}", line.position.job), line.minutes),
-    ),
-    gross_cents: slip.gross.units,
+    lines,
+    minutes: paid.size,
+    blended_rate: if paid.is_empty() { none } else { half_up(straight, count) },
+    gross: half_up(wages, per_cent) + bonuses.sum(bonus => bonus.cents),
+  }
+}
+
+// Returns the weeks that the report should list for a person.
+pub fn weeks_of(case: Case, person: Size) -> List<Week> {
+  var shifts = List<Row>(), faulty = List<(Int, Row)>()
+  for at, row in case.rows {
+    if row.person != person { continue }
+    if is_faulty(case, row) { faulty.push((at + 2, row)) } else { shifts.push(row) }
+  }
+
+  var rounded = paid_minutes(case, shifts, case.step), actual = paid_minutes(case, shifts, 1)
+  var weeks = List<Week>()
+  for number in 0..20 {
+    doubtful = faulty.filter(((_, row)) => is_doubtful(case, row))
+    bonuses = case.bonuses.filter(bonus => bonus.person == person and bonus.day / 7 == number)
+    week = Week {
+      number,
+      holding: faulty.filter(((_, row)) => reaches(case, row, 1, number)).map(each => each.0),
+      cautions: doubtful
+        .filter(((_, row)) => reaches(case, row, case.longest_shift_hours * 60, number))
+        .map(each => each.0),
+      rounded: pay(case, rounded.get_or_insert(number, []), bonuses),
+      actual: pay(case, actual.get_or_insert(number, []), bonuses),
+      bonuses,
+    }
+
+    if week.holding.size + week.bonuses.size + week.rounded.minutes + week.actual.minutes > 0 {
+      weeks.push(week)
+    }
+  }
+
+  weeks
+}
+
+fn expect_same_pay(slip: Payslip, expected: Pay) {
+  expect slip.gross.units == expected.gross
+  expect slip.blended_rate.map(rate => rate.units) == expected.blended_rate
+  expect slip.wages.size == expected.lines.size
+  for name, line in expected.lines {
+    found = slip.wages.first_where(each => {
+      ("{each.category.title}", each.position.job, each.position.rate.units) == name
+    }) else panic("there's no line for {name}")
+
+    expect found.minutes == line.minutes and found.hourly.units == line.hourly
+    expect line.floor <= found.amount.units <= line.ceiling
   }
 }
 
 test "the audit agrees with a model that goes a minute at a time" (seed: u64) {
   set_time_limit(120s)
-  var rng = random.new(seed)
-  case = random_case(edit rng)
-  weeks = case.audited()
-  expect weeks.size == week_count
+  case = Case.random(seed)
+  rules = Policy.read(case.rules_file())
+  var staff = Staff.new()
+  staff.read_rates(case.rates_file())
+  staff.read_punches(case.punches_file(), rules.calendar)
+  staff.read_bonuses(case.bonuses_file())
 
-  for week, found in weeks {
-    expect (found.outcome is :held(_)) == case.is_held(week)
-    :priced(pay) = found.outcome else continue
-    expect pay_of(pay.rounded) == case.pay(week, case.step)
-    expect pay_of(pay.actual) == case.pay(week, 1)
+  people = staff.into_people()
+  expect people.size == timesheets.names.size
+  for index, person in people {
+    (weeks, expected) = (audit.audit(person, rules), weeks_of(case, index))
+    expect weeks.map(week => calendar.date_of(week.start))
+      == expected.map(week => case.date(7 * week.number))
 
-    // Each line is within a cent of its time at the rate shown, which is itself rounded.
-    for line in pay.rounded.wages + pay.actual.wages {
-      expect (line.amount.units * 6000 - line.hourly.units * line.minutes).abs()
-        <= 6000 + line.minutes / 2
-      expect line.hourly >= line.position.rate
+    for at, week in expected {
+      match weeks[at].outcome {
+        :held(problems) => {
+          expect not week.holding.is_empty()
+          expect problems.map(problem => Int(problem.line)).sorted() == week.holding
+        }
+        :priced(found) => {
+          expect week.holding.is_empty()
+          expect found.cautions.map(problem => Int(problem.line)).sorted() == week.cautions
+          expect_same_pay(found.rounded, week.rounded)
+          expect_same_pay(found.actual, week.actual)
+        }
+      }
     }
   }
 }
