@@ -1,7 +1,9 @@
 // These tests run the real main on a simulated machine.
 import server/scenarios { CommandResult, run_command, start_command, write_file }
 import ./pricing { Priced, Pricing }
+import ./printed
 import ./samples
+import ./timesheets { Case }
 
 const arguments = "--rules rules --rates rates --punches punches"
 
@@ -43,6 +45,21 @@ test "wages are itemized side by side" with scenarios {
 
         """,
     }
+  })
+}
+
+test "the printed report agrees with the model" (seed: u64) with scenarios {
+  set_time_limit(120s)
+  case = Case.random(seed)
+  with_punches("", () => {
+    write_file("rules", case.rules_file())
+    write_file("rates", case.rates_file())
+    write_file("punches", case.punches_file())
+    write_file("bonuses", case.bonuses_file())
+
+    result = run_command("{arguments} --bonuses bonuses")
+    expect result.stderr == ""
+    expect result.exit_code == if printed.expect_report(result.stdout, case) { 1 } else { 0 }
   })
 }
 

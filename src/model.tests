@@ -191,6 +191,62 @@ pub fn weeks_of(case: Case, person: Size) -> List<Week> {
   weeks
 }
 
+// The sums are of the priced weeks.
+pub data Period {
+  dates: Text,
+  rounded: Int = 0,
+  actual: Int = 0,
+  minutes_lost: Int = 0,
+  has_work: Bool = false,
+  held_weeks: Int = 0,
+}
+
+// Numbers the pay periods, so that two days have the same number just if they share one.
+fn period_number(case: Case, day: Int) -> Int {
+  date = case.date(day)
+  match case.pay_period {
+    "weekly" => day.floor_div(7)
+    "biweekly" => (day - 7 * case.opening_week).floor_div(14)
+    "semimonthly" => 2 * date.month + if date.day > 15 { 1 } else { 0 }
+    else => date.month
+  }
+}
+
+fn period_dates(case: Case, day: Int) -> Text {
+  var first = day, last = day
+  while period_number(case, first - 1) == period_number(case, day) { first -= 1 }
+  while period_number(case, last + 1) == period_number(case, day) { last += 1 }
+  "{case.date(first)} to {case.date(last)}"
+}
+
+// `losses` has one for each period with some priced work.
+pub data History { periods: List<Period>, losses: List<Int>, longest_run: Int, is_persistent: Bool }
+
+pub fn history_of(case: Case, weeks: [Week]) -> History {
+  var by_dates = Map<Text, Period>()
+  for week in weeks {
+    dates = period_dates(case, 7 * week.number + 6)
+    edit period = by_dates.get_or_insert(dates, Period { dates })
+    if not week.holding.is_empty() {
+      period.held_weeks += 1
+      continue
+    }
+
+    period.rounded += week.rounded.gross
+    period.actual += week.actual.gross
+    period.minutes_lost += week.actual.minutes - week.rounded.minutes
+    if week.actual.minutes > 0 or week.rounded.minutes > 0 { period.has_work = true }
+  }
+
+  periods = by_dates.values()
+  losses = periods.filter(period => period.has_work).map(period => period.actual - period.rounded)
+  longest_run = losses.split_where(loss => loss <= 0).map(run => run.size).max() else 0
+  (losing, gaining) = (losses.count(loss => loss > 0), losses.count(loss => loss < 0))
+  is_steady = losing >= case.persistent_periods and losing >= 2 * gaining
+  is_persistent = losses.sum() > 0 and (longest_run >= case.persistent_periods or is_steady)
+  History { periods, losses, longest_run, is_persistent }
+}
+
 fn expect_same_pay(slip: Payslip, expected: Pay) {
   expect slip.gross.units == expected.gross
   expect slip.blended_rate.map(rate => rate.units) == expected.blended_rate
