@@ -1,5 +1,5 @@
 // Works out each of a person's weeks twice, from rounded punches and from actual ones.
-import ./calendar { Day }
+import ./calendar { Day, Period }
 import ./overtime { Stint, Workday }
 import ./payslip { Bonus, Payslip, Position }
 import ./policy { Policy }
@@ -13,7 +13,7 @@ pub data Comparison { rounded: Payslip, actual: Payslip, cautions: List<Problem>
 
 pub type Outcome = priced(Comparison) | held(List<Problem>)
 
-pub data Week { start: Day, outcome: Outcome }
+pub data Week { start: Day, period: Period, outcome: Outcome }
 
 // What rounding cost the worker. It's negative if they gained.
 pub fn Comparison.loss(self) -> Money { @actual.gross - @rounded.gross }
@@ -47,7 +47,11 @@ pub fn audit(person: Person, rules: Policy) -> List<Week> {
 
   cards.keys().sorted().map(start => {
     card = cards.get(start) else panic("the week came from this map")
-    Week { start, outcome: card.outcome(start, reviewed.problems, reviewed.positions, rules) }
+    Week {
+      start,
+      period: rules.calendar.period_of(start),
+      outcome: card.outcome(start, reviewed.problems, reviewed.positions, rules),
+    }
   })
 }
 

@@ -27,9 +27,65 @@ pub data Trend {
   is_persistent: Bool,
 }
 
-// The weeks have to be in order.
+// What rounding cost in a week, in cents. A held week has no figure, so it adds nothing.
+spec fn cents_lost(week: Week) -> Int {
+  if week.outcome is :priced(pay) { pay.actual.gross.units - pay.rounded.gross.units } else { 0 }
+}
+
+spec fn priced_minutes(week: Week) -> Int {
+  if week.outcome is :priced(pay) { pay.actual.wages.sum(line => line.minutes) } else { 0 }
+}
+
+spec fn sum_in(period: Period, weeks: [Week], amount: fn(Week) -> Int) -> Int {
+  weeks.sum(week => if week.period == period { amount(week) } else { 0 })
+}
+
+spec fn is_total_of(total: PeriodTotal, weeks: [Week]) -> Bool {
+  total.actual.units - total.rounded.units == sum_in(total.period, weeks, cents_lost)
+    and total.minutes_worked == sum_in(total.period, weeks, priced_minutes)
+}
+
+// Each week's period is there just once, in order of date, with the loss and the time of its weeks.
+spec fn are_totals_of(totals: [PeriodTotal], weeks: [Week]) -> Bool {
+  (every week in weeks { totals.any(total => total.period == week.period) })
+    and (every total in totals { is_total_of(total, weeks) })
+    and every i in 0..totals.size {
+      every j in i + 1..totals.size {
+        totals[i].period != totals[j].period
+          and totals[i].period.first.day_number() <= totals[j].period.first.day_number()
+      }
+    }
+}
+
+// A period is judged if it has any priced work or any difference in pay, whatever else it has.
+spec fn judged_cents(totals: [PeriodTotal]) -> [Int] {
+  totals
+    .filter(total => total.minutes_worked > 0 or total.actual != total.rounded)
+    .map(total => total.actual.units - total.rounded.units)
+}
+
+spec fn is_losing_run(losses: [Int], start: Int, end: Int) -> Bool {
+  0 <= start <= end <= losses.size and every at in start..end { losses[at] > 0 }
+}
+
+// The rule in NOTES.md.
+spec fn persists(losses: [Int], periods: Int) -> Bool {
+  (losing, gaining) = (losses.count(loss => loss > 0), losses.count(loss => loss < 0))
+  has_run = any start in 0..=losses.size { is_losing_run(losses, start, start + periods) }
+  losses.sum() > 0 and (has_run or losing >= periods and losing >= 2 * gaining)
+}
+
 pub fn Trend.of(weeks: [Week], rules: Policy) -> Trend {
-  totals = period_totals(weeks, rules)
+  // **The losses come from the weeks' pay,** and are judged by the employer's number of periods.
+  claim are_totals_of(result.totals, weeks)
+  claim result.is_persistent == persists(judged_cents(result.totals), rules.persistent_periods)
+
+  // **No false alarm.** The net loss is that of all the priced weeks, however they fall in periods,
+  // and nobody is highlighted without one.
+  claim result.net_loss.units == weeks.sum(cents_lost)
+  claim if result.is_persistent { weeks.sum(cents_lost) > 0 }
+
+  totals = period_totals(weeks)
   losses =
     totals.filter(total => total.minutes_worked > 0 or total.loss() != 0).map(total => total.loss())
   Trend {
@@ -42,36 +98,59 @@ pub fn Trend.of(weeks: [Week], rules: Policy) -> Trend {
   }
 }
 
-fn period_totals(weeks: [Week], rules: Policy) -> List<PeriodTotal> {
-  var totals = List<PeriodTotal>()
-  for week in weeks {
-    period = rules.calendar.period_of(week.start)
-    if totals.last()?.period != period { totals.push(PeriodTotal { period }) }
+fn period_totals(weeks: [Week]) -> List<PeriodTotal> {
+  claim are_totals_of(result, weeks)
+  claim result.sum(total => total.actual.units - total.rounded.units) == weeks.sum(cents_lost)
 
-    edit total = totals[totals.size - 1]
-    match week.outcome {
-      :held(_) => total.held_weeks += 1
-      :priced(pay) => {
-        total.rounded += pay.rounded.gross
-        total.actual += pay.actual.gross
-        total.minutes_worked += pay.actual.minutes()
-        total.minutes_lost += pay.actual.minutes() - pay.rounded.minutes()
-      }
+  var totals = List<PeriodTotal>()
+  for done, week in weeks {
+    invariant every each in weeks[..done] { totals.any(total => total.period == each.period) }
+
+    invariant every total in totals { is_total_of(total, weeks[..done]) }
+    invariant every i in 0..totals.size {
+      every j in i + 1..totals.size { totals[i].period != totals[j].period }
     }
+
+    invariant totals.sum(total => total.actual.units - total.rounded.units)
+      == weeks[..done].sum(cents_lost)
+
+    at = totals.find_last_where(total => total.period == week.period) else totals.size
+    if at == totals.size {
+      prove every each in weeks[..done] { each.period != week.period }
+      prove is_total_of(PeriodTotal { period: week.period }, weeks[..done])
+      totals.push(PeriodTotal { period: week.period })
+    }
+
+    totals[at].add(week)
   }
 
+  totals.sort_by(total => total.period.first.day_number())
   totals
 }
 
-spec fn is_losing_run(losses: [Money], start: Int, end: Int) -> Bool {
-  0 <= start <= end <= losses.size and every at in start..end { losses[at] > 0 }
+fn PeriodTotal.add(edit self, week: Week) {
+  match week.outcome {
+    :held(_) => @held_weeks += 1
+    :priced(pay) => {
+      @rounded += pay.rounded.gross
+      @actual += pay.actual.gross
+      @minutes_worked += pay.actual.minutes()
+      @minutes_lost += pay.actual.minutes() - pay.rounded.minutes()
+    }
+  }
 }
+
+spec fn in_cents(losses: [Money]) -> [Int] { losses.map(loss => loss.units) }
 
 // A run isn't the only sign, or an occasional gain of a cent would hide a steady loss.
 fn is_persistent(losses: [Money], periods: PeriodCount) -> Bool {
+  claim result == persists(in_cents(losses), periods)
+
   // **Nobody is missed** who is behind overall, and lost in enough periods running.
   claim every start: Int, end: Int {
-    if losses.sum() > 0 and is_losing_run(losses, start, end) and end - start >= periods { result }
+    if losses.sum() > 0 and is_losing_run(in_cents(losses), start, end) and end - start >= periods {
+      result
+    }
   }
 
   // **No false alarm** for someone who isn't behind, or who lost only now and then.
@@ -88,15 +167,21 @@ fn is_persistent(losses: [Money], periods: PeriodCount) -> Bool {
 fn longest_run(losses: [Money]) -> Int {
   claim result <= losses.count(loss => loss > 0)
   claim every start: Int, end: Int {
-    if is_losing_run(losses, start, end) { end - start <= result }
+    if is_losing_run(in_cents(losses), start, end) { end - start <= result }
   }
 
+  claim any start in 0..=losses.size { is_losing_run(in_cents(losses), start, start + result) }
+
   var longest = 0, run = 0
+  spec var longest_start = 0
   for at, loss in losses {
+    invariant is_losing_run(in_cents(losses), at - run, at)
+    invariant is_losing_run(in_cents(losses), longest_start, longest_start + longest)
     invariant 0 <= run <= longest <= losses[..at].count(each => each > 0) and run <= at
     invariant run == at or losses[at - run - 1] <= 0
 
     run = if loss > 0 { run + 1 } else { 0 }
+    spec longest_start = if run > longest { at + 1 - run } else { longest_start }
     longest = max(longest, run)
   }
 
