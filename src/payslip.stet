@@ -53,6 +53,25 @@ fn Multipliers.of(self, category: Category) -> Multiplier {
   }
 }
 
+spec fn is_work_for(
+  work: Work,
+  portion: Portion,
+  positions: [Position],
+  multipliers: Multipliers,
+) -> Bool {
+  work.minutes == portion.minutes
+    and positions.get(portion.position)?.rate == work.rate
+    and match portion.category {
+      :regular => work.multiplier == 1
+      :daily_overtime | :weekly_overtime => work.multiplier == multipliers.overtime
+      :double_time => work.multiplier == multipliers.double_time
+    }
+}
+
+spec fn cents_of(bonuses: [Bonus], kind: BonusKind) -> Int {
+  bonuses.sum(bonus => if bonus.kind == kind { bonus.amount.units } else { 0 })
+}
+
 // Each portion's position is an index into `positions`.
 pub fn Payslip.price(
   portions: [Portion],
@@ -60,7 +79,7 @@ pub fn Payslip.price(
   bonuses: [Bonus],
   multipliers: Multipliers,
 ) -> Payslip {
-  // Every portion gets a line of its own, and every bonus is kept.
+  // Every portion gets a line of its own, which keeps its job and rate, and every bonus is kept.
   claim if succeeds {
     result.wages.size == portions.size and result.bonuses == bonuses
   }
@@ -69,7 +88,18 @@ pub fn Payslip.price(
     every at in 0..portions.size {
       result.wages[at].minutes == portions[at].minutes
         and result.wages[at].category == portions[at].category
+        and positions.get(portions[at].position) == result.wages[at].position
     }
+  }
+
+  // Python is asked about just this work and these bonuses, with the employer's own multipliers.
+  claim before Pricing.price_week(asked, earned, discretionary) {
+    asked.size == portions.size
+      and (every at in 0..portions.size {
+        is_work_for(asked[at], portions[at], positions, multipliers)
+      })
+      and earned.sum(amount => amount.units) == cents_of(bonuses, :earned)
+      and discretionary.sum(amount => amount.units) == cents_of(bonuses, :discretionary)
   }
 
   work = portions.map(portion => Work {
