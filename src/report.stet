@@ -4,7 +4,7 @@ import unicode
 import ./audit { Comparison, Week }
 import ./calendar { Calendar, date_of }
 import ./overtime { Category }
-import ./payslip { Payslip, Position }
+import ./payslip { Payslip, Position, WageLine }
 import ./policy { Policy }
 import ./pricing { Money }
 import ./review { Fault, Problem }
@@ -140,16 +140,10 @@ fn wages(pay: Comparison, workdays: Calendar) -> Text {
   (rounded, actual) = (pay.rounded, pay.actual)
   var rows: List<List<Text>> = [["", "Rounded", "Rate", "Pay", "  Actual", "Rate", "Pay"]]
 
-  for (category, position) in line_names(pay) {
-    title = if position.job.is_empty() {
-      "{category.title}"
-    } else {
-      "{category.title}, {position.job}"
-    }
-
-    var row: List<Text> = ["  {title}"]
-    row.append(wage_cells(rounded, category, position))
-    row.append(wage_cells(actual, category, position))
+  for pair in side_by_side(rounded, actual) {
+    var row: List<Text> = ["  {pair.title()}"]
+    row.append(wage_cells(pair.rounded))
+    row.append(wage_cells(pair.actual))
     rows.push(row)
   }
 
@@ -174,21 +168,71 @@ fn wages(pay: Comparison, workdays: Calendar) -> Text {
     + list(pay.cautions, "  Caution, this may have run into the week: ", workdays)
 }
 
-// Lists the lines that either payslip has, so that the two can be shown side by side.
-fn line_names(pay: Comparison) -> List<(Category, Position)> {
-  var names = List<(Category, Position)>()
-  for line in pay.rounded.wages + pay.actual.wages {
-    names.push_unique((line.category, line.position))
-  }
-
-  names.sort_by(name => Int(name.0))
-  names
+// What each payslip has, if anything, for one category of one job at one rate.
+data LinePair {
+  category: Category,
+  position: Position,
+  rounded: WageLine? = none,
+  actual: WageLine? = none,
 }
 
-fn wage_cells(slip: Payslip, category: Category, position: Position) -> List<Text> {
-  line = slip.wages.first_where(each => each.category == category and each.position == position)
-    else return ["-", "-", "-"]
-  [hours(line.minutes), "{line.hourly}", money(line.amount)]
+spec fn belongs_in(pair: LinePair, line: WageLine?) -> Bool {
+  found = line else return true
+  found.category == pair.category and found.position == pair.position
+}
+
+spec fn cents(line: WageLine?) -> Int {
+  if line is some(found) { found.amount.units } else { 0 }
+}
+
+spec fn minutes(line: WageLine?) -> Int {
+  if line is some(found) { found.minutes } else { 0 }
+}
+
+spec fn bonus_cents(slip: Payslip) -> Int { slip.bonuses.sum(bonus => bonus.amount.units) }
+
+fn side_by_side(rounded: Payslip, actual: Payslip) -> List<LinePair> {
+  // **The lines that are shown add up,** in each column, to its gross pay and its time.
+  claim result.sum(pair => cents(pair.rounded)) + bonus_cents(rounded) == rounded.gross.units
+  claim result.sum(pair => cents(pair.actual)) + bonus_cents(actual) == actual.gross.units
+  claim result.sum(pair => minutes(pair.rounded)) == rounded.wages.sum(line => line.minutes)
+  claim result.sum(pair => minutes(pair.actual)) == actual.wages.sum(line => line.minutes)
+
+  // No line is shown under another category or job, or beside one with another rate.
+  claim every pair in result {
+    belongs_in(pair, pair.rounded) and belongs_in(pair, pair.actual)
+  }
+
+  var pairs = rounded.wages.map(line => {
+    LinePair { category: line.category, position: line.position, rounded: line }
+  })
+
+  for done, line in actual.wages {
+    invariant pairs.sum(pair => cents(pair.actual))
+      == actual.wages[..done].sum(each => each.amount.units)
+
+    found = pairs.find_where(pair => {
+      pair.category == line.category and pair.position == line.position and pair.actual is none
+    })
+
+    if found is some(at) {
+      pairs[at].actual = line
+    } else {
+      pairs.push(LinePair { category: line.category, position: line.position, actual: line })
+    }
+  }
+
+  pairs.sort_by(pair => Int(pair.category))
+  pairs
+}
+
+fn LinePair.title(self) -> Text {
+  if @position.job.is_empty() { "{@category.title}" } else { "{@category.title}, {@position.job}" }
+}
+
+fn wage_cells(line: WageLine?) -> List<Text> {
+  found = line else return ["-", "-", "-"]
+  [hours(found.minutes), "{found.hourly}", money(found.amount)]
 }
 
 fn blended_rate(slip: Payslip) -> Text {
