@@ -43,15 +43,23 @@ fn Calendar.start_of(self, day: Day) -> Minute {
 }
 
 pub fn Calendar.day_at(self, minute: Minute) -> Day {
-  // No zone is a whole day ahead of UTC, so this is the latest that it can be.
-  var day = date_number(minute) + 1
+  claim @start_of(result) <= minute < @start_of(result + 1)
+
+  var day = date_number(minute)
+  while @start_of(day + 1) <= minute { day += 1 }
   while @start_of(day) > minute { day -= 1 }
   day
 }
 
 fn date_number(minute: Minute) -> Day { time.date(Moment.from_seconds(minute * 60)).day_number() }
 
+pub spec fn Calendar.starts_week(self, day: Int) -> Bool {
+  (day - @week_start.day_number()) % 7 == 0
+}
+
 pub fn Calendar.week_of(self, day: Day) -> Day {
+  claim @starts_week(result) and result <= day < result + 7
+
   day - (day - @week_start.day_number()).floor_mod(7)
 }
 
@@ -64,8 +72,26 @@ pub fn Calendar.split(self, span: Span) -> List<Piece> {
   // No minute is lost or repeated, even on a night when the clocks change.
   claim result.sum(piece => piece.minutes) == span.end - span.start
 
+  // No workday gets more of the span than falls within it, and none comes twice.
+  claim every piece in result {
+    0
+      < piece.minutes
+      <= min(span.end, @start_of(piece.day + 1)) - max(span.start, @start_of(piece.day))
+  }
+
+  claim every at in 1..result.size { result[at - 1].day < result[at].day }
+  claim if span.start < span.end { result.first()?.day == @day_at(span.start) }
+
   var pieces = List<Piece>(), at = span.start, day = @day_at(span.start)
   while at < span.end {
+    invariant span.start <= at <= span.end and (at == span.end or @start_of(day) <= at)
+    invariant every piece in pieces { piece.day < day }
+    invariant if pieces.is_empty() {
+      at == span.start and day == @day_at(span.start)
+    } else {
+      pieces[0].day == @day_at(span.start)
+    }
+
     until = min(@start_of(day + 1), span.end)
     if until > at {  // A zone that crosses the date line can skip a whole day.
       pieces.push(Piece { day, minutes: until - at })
@@ -80,6 +106,10 @@ pub fn Calendar.split(self, span: Span) -> List<Piece> {
 
 // Overtime isn't known until a week is over, so a week belongs to the period in which it ends.
 pub fn Calendar.period_of(self, week: Day) -> Period {
+  claim if @starts_week(week) {
+    result.first.day_number() <= week + 6 <= result.last.day_number()
+  }
+
   last = date_of(week + 6)
   month = last.year_month()
   match @frequency {

@@ -96,8 +96,22 @@ pub fn Staff.read_bonuses(edit self, text: Str) {
   })
 }
 
+spec fn has_begun(rate: JobRate, job: Str, day: Day) -> Bool {
+  is_same_job(rate.job, job) and (rate.since else day) <= day
+}
+
 // Returns the index of the rate that's in force for a job on a workday.
 pub fn Person.rate_on(self, job: Str, day: Day) -> Size? {
+  // Of the job's rates that have begun, it's the one that began last.
+  claim match result {
+    none => every rate in @rates { not has_begun(rate, job, day) }
+    some(at) => at < @rates.size and has_begun(@rates[at], job, day) and every rate in @rates {
+      if has_begun(rate, job, day) and rate.since is some(since) {
+        since <= (@rates[at].since else Int.min_value())
+      }
+    }
+  }
+
   var found: Size? = none
   for at, each in @rates {
     if each.start() > day or not is_same_job(each.job, job) { continue }
