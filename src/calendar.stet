@@ -65,6 +65,9 @@ pub fn Calendar.week_of(self, day: Day) -> Day {
 
 pub fn Calendar.week_at(self, minute: Minute) -> Day { @week_of(@day_at(minute)) }
 
+// A clock-out belongs to the week of the minute before it, since that's the last one worked.
+pub fn Calendar.week_of_clock_out(self, minute: Minute) -> Day { @week_at(minute - 1) }
+
 // Cuts a span wherever a new workday starts.
 pub fn Calendar.split(self, span: Span) -> List<Piece> {
   require span.start <= span.end
@@ -102,6 +105,14 @@ pub fn Calendar.split(self, span: Span) -> List<Piece> {
   }
 
   pieces
+}
+
+// Claims call `split` through this, since a proof reads a call that may not return as none.
+fn Calendar.pieces_of(self, span: Span) -> List<Piece>? { @split(span) }
+
+pub spec fn Calendar.is_partly_in(self, span: Span, week: Day) -> Bool {
+  pieces = @pieces_of(span) else return false
+  @starts_week(week) and pieces.any(piece => week <= piece.day < week + 7)
 }
 
 // Overtime isn't known until a week is over, so a week belongs to the period in which it ends.

@@ -1,5 +1,6 @@
 // Separates a person's sound shifts from the punches that someone has to look at.
 import ./calendar { Calendar, Day, Minute, Span }
+import ./meaning { has_fault_in, holds_week, is_complete, is_in_week, overlaps_another, span_of }
 import ./payslip { Position }
 import ./policy { Policy }
 import ./records { Entry, Person, Punches }
@@ -37,10 +38,21 @@ pub fn review(person: Person, rules: Policy) -> Reviewed {
   // No two of the shifts share a minute.
   claim are_in_order(result.shifts)
 
+  // **Held for review.** A week has a problem just when a faulty row is in it.
+  claim every week: Day {
+    result.problems.any(problem => problem.held.has(week)) == has_fault_in(person, week, rules)
+  }
+
   // A row with a fault of its own still takes part in the search for overlaps.
   var pairs = List<Pair>(), problems = List<Problem>()
   for row, entry in person.entries {
     invariant pairs.size + problems.size == row
+    invariant are_pairs_of(pairs, person.entries, row)
+    invariant every week: Day {
+      problems.count(problem => problem.held.has(week))
+          + pairs.count(pair => holds_week(person, pair.row, week, rules))
+        == range_list(0, row).count(each => holds_week(person, each, week, rules))
+    }
 
     match pair_up(entry.punches) {
       :paired(span) => pairs.push(Pair { row, span })
@@ -49,36 +61,92 @@ pub fn review(person: Person, rules: Policy) -> Reviewed {
   }
 
   pairs.sort_by(pair => pair.span.start)
+  prove are_pairs_of(pairs, person.entries, person.entries.size)
   spans = pairs.map(pair => pair.span)
   overlaps = find_overlaps(spans)
 
   var shifts = List<Shift>(), positions = List<Position>()
   for at, pair in pairs {
     invariant shifts.size + problems.size + pairs.size - at == person.entries.size
+    invariant every week: Day {
+      problems.count(problem => problem.held.has(week))
+          + pairs[at..].count(each => holds_week(person, each.row, week, rules))
+        == range_list(0, person.entries.size).count(row => holds_week(person, row, week, rules))
+    }
+
     invariant if shifts.last() is some(last) {
       every later in at..pairs.size { last.clock_out.at <= pairs[later].span.start }
     }
 
-    entry = person.entries[pair.row]
-    if doubt_about(entry.punches, rules.longest_shift) is some(fault) {
-      problems.push(punch_problem(entry, fault, rules))
-    } else if overlaps[at] is some(other) {
-      fault: Fault = :overlaps(person.entries[pairs[other].row].line)
-      problems.push(shift_problem(entry.line, pair.span, fault, rules.calendar))
-    } else if person.rate_on(entry.job, rules.calendar.day_at(pair.span.start)) is some(index) {
-      rate = person.rates[index]
-      shifts.push(Shift {
+    proof overlap_by_row(pairs, spans, person.entries, at, overlaps[at])
+    match judge(pair, overlaps[at].map(other => pairs[other].row), person, rules) {
+      :faulty(problem) => problems.push(problem)
+      :sound(position) => shifts.push(Shift {
         clock_in: punch_at(pair.span.start, rules.calendar),
         clock_out: punch_at(pair.span.end, rules.calendar),
-        position: index_of(Position { job: rate.job, rate: rate.rate }, edit positions),
+        position: index_of(position, edit positions),
       })
-    } else {
-      problems.push(shift_problem(entry.line, pair.span, :no_rate(entry.job), rules.calendar))
     }
   }
 
   problems.sort_by(problem => problem.at)
+  prove every week: Day {
+    problems.any(problem => problem.held.has(week)) == has_fault_in(person, week, rules)
+  } by {
+    prove problems.count(problem => problem.held.has(week))
+      == range_list(0, person.entries.size).count(row => holds_week(person, row, week, rules))
+    prove problems.any(problem => problem.held.has(week))
+      == (problems.count(problem => problem.held.has(week)) > 0)
+  }
+
   Reviewed { shifts, positions, problems }
+}
+
+// There's one pair for each of the first `rows` entries whose punches are in order.
+spec fn are_pairs_of(pairs: [Pair], entries: [Entry], rows: Int) -> Bool {
+  rows <= entries.size
+    and (every pair in pairs { pair.row < rows and span_of(entries[pair.row]) == pair.span })
+    and (every row in 0..rows {
+      span_of(entries[row]) is none or pairs.any(pair => pair.row == row)
+    })
+    and every i in 0..pairs.size {
+      every j in 0..pairs.size { i == j or pairs[i].row != pairs[j].row }
+    }
+}
+
+proof fn overlap_by_row(pairs: [Pair], spans: [Span], entries: [Entry], at: Int, found: Size?) {
+  require are_pairs_of(pairs, entries, entries.size), spans == pairs.map(pair => pair.span)
+  require 0 <= at < pairs.size, is_overlap_of(spans, at, found)
+
+  claim (found is not none) == overlaps_another(entries, pairs[at].row)
+}
+
+type Verdict = sound(Position) | faulty(Problem)
+
+// `overlapped` is another row that shares a minute with this one.
+fn judge(pair: Pair, overlapped: Size?, person: Person, rules: Policy) -> Verdict {
+  proved require pair.row < person.entries.size and span_of(person.entries[pair.row]) == pair.span
+  proved require (overlapped is not none) == overlaps_another(person.entries, pair.row)
+
+  claim if result is :sound(_) { overlapped is none }
+  claim every week: Day {
+    (result is :faulty(problem) and problem.held.has(week))
+      == holds_week(person, pair.row, week, rules)
+  }
+
+  entry = person.entries[pair.row]
+  if doubt_about(entry.punches, rules.longest_shift) is some(fault) {
+    return :faulty(punch_problem(entry, fault, rules))
+  }
+
+  if overlapped is some(other) {
+    fault: Fault = :overlaps(person.entries[other].line)
+    return :faulty(shift_problem(entry.line, pair.span, fault, rules.calendar))
+  }
+
+  index = person.rate_on(entry.job, rules.calendar.day_at(pair.span.start))
+    else return :faulty(shift_problem(entry.line, pair.span, :no_rate(entry.job), rules.calendar))
+  :sound(Position { job: person.rates[index].job, rate: person.rates[index].rate })
 }
 
 type Pairing = paired(Span) | unpaired(Fault)
@@ -144,13 +212,21 @@ spec fn is_overlap_of(spans: [Span], at: Int, found: Size?) -> Bool {
 }
 
 fn shift_problem(line: Size, span: Span, take fault: Fault, workdays: Calendar) -> Problem {
+  proved require span.start < span.end
+
+  claim every week: Day { result.held.has(week) == workdays.is_partly_in(span, week) }
+  claim result.held.has(workdays.week_at(span.start))
+
   held = workdays.split(span).map(piece => workdays.week_of(piece.day))
   Problem { line, at: span.start, fault, held }
 }
 
-// Each punch is taken as the only one that's known of some shift. A clock-out belongs to the week
-// of the minute before it, since that's the last one worked.
+// Each punch is taken as the only one that's known of some shift.
 fn punch_problem(entry: Entry, take fault: Fault, rules: Policy) -> Problem {
+  proved require not is_complete(entry, rules)
+
+  claim every week: Day { result.held.has(week) == is_in_week(entry, week, rules) }
+
   (at, clock_in, clock_out): (Minute, Minute?, Minute?) = match entry.punches {
     :both(start, end) => (start.at, start.at, end.at)
     :only_in(start) => (start.at, start.at, none)
@@ -164,7 +240,7 @@ fn punch_problem(entry: Entry, take fault: Fault, rules: Policy) -> Problem {
   }
 
   if clock_out is some(end) {
-    problem.held.push(rules.calendar.week_at(end - 1))
+    problem.held.push(rules.calendar.week_of_clock_out(end))
     problem.reachable.push(rules.calendar.week_at(end - rules.longest_shift))
   }
 

@@ -1,0 +1,69 @@
+// The terms of the claims about holds and worked time. They go by a person's rows as they were
+// read, in any order, and none of them runs.
+import ./calendar { Calendar, Day, Span }
+import ./policy { Policy }
+import ./records { Entry, Person }
+
+// From the clock-in to the clock-out, if the row has both and they're in that order.
+pub spec fn span_of(entry: Entry) -> Span? {
+  :both(start, end) = entry.punches else return none
+  if start.at < end.at { Span { start: start.at, end: end.at } } else { none }
+}
+
+// The row has two clear punches, in order, and no further apart than the employer allows.
+pub spec fn is_complete(entry: Entry, rules: Policy) -> Bool {
+  :both(start, end) = entry.punches else return false
+  start.is_clear and end.is_clear and 0 < end.at - start.at <= rules.longest_shift
+}
+
+pub spec fn rows_overlap(a: Entry, b: Entry) -> Bool {
+  span_of(a) is some(first)
+    and span_of(b) is some(second)
+    and max(first.start, second.start) < min(first.end, second.end)
+}
+
+pub spec fn overlaps_another(entries: [Entry], row: Int) -> Bool {
+  entry = entries.get(row) else return false
+  any other in 0..entries.size { other != row and rows_overlap(entry, entries[other]) }
+}
+
+// The index of the rate that was in force when the row's work began.
+pub spec fn rate_for(entry: Entry, person: Person, workdays: Calendar) -> Size? {
+  person.rate_on(entry.job, workdays.day_at((try span_of(entry)).start))
+}
+
+pub spec fn is_faulty(person: Person, row: Int, rules: Policy) -> Bool {
+  entry = person.entries.get(row) else return false
+  not is_complete(entry, rules)
+    or overlaps_another(person.entries, row)
+    or rate_for(entry, person, rules.calendar) is none
+}
+
+// A complete row is in each week in which it has a minute, and any other in those of its punches.
+pub spec fn is_in_week(entry: Entry, week: Day, rules: Policy) -> Bool {
+  workdays = rules.calendar
+  match entry.punches {
+    :only_in(start) => workdays.week_at(start.at) == week
+    :only_out(end) => workdays.week_of_clock_out(end.at) == week
+    :both(start, end) if is_complete(entry, rules) => workdays.week_at(start.at) == week
+      or workdays.is_partly_in(Span { start: start.at, end: end.at }, week)
+    :both(start, end) =>
+      workdays.week_at(start.at) == week or workdays.week_of_clock_out(end.at) == week
+  }
+}
+
+pub spec fn holds_week(person: Person, row: Int, week: Day, rules: Policy) -> Bool {
+  opaque
+
+  is_faulty(person, row, rules)
+    and person.entries.get(row) is some(entry)
+    and is_in_week(entry, week, rules)
+}
+
+pub spec fn has_fault_in(person: Person, week: Day, rules: Policy) -> Bool {
+  opaque
+
+  claim result == any row in 0..person.entries.size { holds_week(person, row, week, rules) }
+
+  range_list(0, person.entries.size).count(row => holds_week(person, row, week, rules)) > 0
+}
