@@ -110,6 +110,13 @@ pub fn Calendar.split(self, span: Span) -> List<Piece> {
 // Claims call `split` through this, since a proof reads a call that may not return as none.
 fn Calendar.pieces_of(self, span: Span) -> List<Piece>? { @split(span) }
 
+pub spec fn Calendar.minutes_on(self, span: Span, day: Int) -> Int {
+  claim result >= 0
+
+  pieces = @pieces_of(span) else return 0
+  pieces.sum(piece => if piece.day == day { piece.minutes } else { 0 })
+}
+
 pub spec fn Calendar.is_partly_in(self, span: Span, week: Day) -> Bool {
   pieces = @pieces_of(span) else return false
   @starts_week(week) and pieces.any(piece => week <= piece.day < week + 7)

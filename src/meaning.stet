@@ -1,6 +1,7 @@
 // The terms of the claims about holds and worked time. They go by a person's rows as they were
 // read, in any order, and none of them runs.
 import ./calendar { Calendar, Day, Span }
+import ./payslip { Position }
 import ./policy { Policy }
 import ./records { Entry, Person }
 
@@ -66,4 +67,39 @@ pub spec fn has_fault_in(person: Person, week: Day, rules: Policy) -> Bool {
   claim result == any row in 0..person.entries.size { holds_week(person, row, week, rules) }
 
   range_list(0, person.entries.size).count(row => holds_week(person, row, week, rules)) > 0
+}
+
+pub spec fn position_of(entry: Entry, person: Person, workdays: Calendar) -> Position? {
+  rate = try person.rates.get(try rate_for(entry, person, workdays))
+  Position { job: rate.job, rate: rate.rate }
+}
+
+// Here and below, `wanted` is one job at one rate, or none for all of them together.
+pub spec fn is_wanted(position: Position?, wanted: Position?) -> Bool {
+  wanted is none or position == wanted
+}
+
+pub spec fn row_minutes(
+  person: Person,
+  row: Int,
+  day: Int,
+  wanted: Position?,
+  rules: Policy,
+) -> Int {
+  opaque
+
+  claim result >= 0
+
+  entry = person.entries.get(row) else return 0
+  span = span_of(entry) else return 0
+  if is_complete(entry, rules) and is_wanted(position_of(entry, person, rules.calendar), wanted) {
+    rules.calendar.minutes_on(span, day)
+  } else {
+    0
+  }
+}
+
+// The time on a workday that lies between the actual punches of the person's complete rows.
+pub spec fn minutes_worked(person: Person, day: Int, wanted: Position?, rules: Policy) -> Int {
+  range_list(0, person.entries.size).sum(row => row_minutes(person, row, day, wanted, rules))
 }

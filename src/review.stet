@@ -1,6 +1,9 @@
 // Separates a person's sound shifts from the punches that someone has to look at.
 import ./calendar { Calendar, Day, Minute, Span }
-import ./meaning { has_fault_in, holds_week, is_complete, is_in_week, overlaps_another, span_of }
+import ./meaning {
+  has_fault_in, holds_week, is_complete, is_faulty, is_in_week, is_wanted, minutes_worked,
+  overlaps_another, row_minutes, span_of,
+}
 import ./payslip { Position }
 import ./policy { Policy }
 import ./records { Entry, Person, Punches }
@@ -31,6 +34,29 @@ pub data Reviewed { shifts: List<Shift>, positions: List<Position>, problems: Li
 // A row whose clock-out is after its clock-in. `row` is its index among the person's entries.
 data Pair { row: Size, span: Span } where span.start < span.end
 
+pub spec fn are_distinct(positions: [Position]) -> Bool {
+  every i in 0..positions.size {
+    every j in 0..positions.size { i == j or positions[i] != positions[j] }
+  }
+}
+
+pub spec fn shift_minutes(
+  shift: Shift,
+  positions: [Position],
+  day: Int,
+  wanted: Position?,
+  workdays: Calendar,
+) -> Int {
+  span = Span { start: shift.clock_in.at, end: shift.clock_out.at }
+  if is_wanted(positions.get(shift.position), wanted) { workdays.minutes_on(span, day) } else { 0 }
+}
+
+spec fn sound_minutes(person: Person, row: Int, day: Int, wanted: Position?, rules: Policy) -> Int {
+  opaque
+
+  if is_faulty(person, row, rules) { 0 } else { row_minutes(person, row, day, wanted, rules) }
+}
+
 pub fn review(person: Person, rules: Policy) -> Reviewed {
   // Every row is either a shift or a problem, so none is passed over in silence.
   claim result.shifts.size + result.problems.size == person.entries.size
@@ -43,6 +69,20 @@ pub fn review(person: Person, rules: Policy) -> Reviewed {
     result.problems.any(problem => problem.held.has(week)) == has_fault_in(person, week, rules)
   }
 
+  // Outside those weeks, the shifts have all the time that the rows have, at the same jobs and
+  // rates.
+  claim every week: Day, day: Int, wanted: Position? {
+    if rules.calendar.starts_week(week)
+        and week <= day < week + 7
+        and not has_fault_in(person, week, rules) {
+      result.shifts.sum(
+        shift => shift_minutes(shift, result.positions, day, wanted, rules.calendar)
+      ) == minutes_worked(person, day, wanted, rules)
+    }
+  }
+
+  claim are_distinct(result.positions)
+
   // A row with a fault of its own still takes part in the search for overlaps.
   var pairs = List<Pair>(), problems = List<Problem>()
   for row, entry in person.entries {
@@ -52,6 +92,11 @@ pub fn review(person: Person, rules: Policy) -> Reviewed {
       problems.count(problem => problem.held.has(week))
           + pairs.count(pair => holds_week(person, pair.row, week, rules))
         == range_list(0, row).count(each => holds_week(person, each, week, rules))
+    }
+
+    invariant every day: Int, wanted: Position? {
+      pairs.sum(pair => sound_minutes(person, pair.row, day, wanted, rules))
+        == range_list(0, row).sum(each => sound_minutes(person, each, day, wanted, rules))
     }
 
     match pair_up(entry.punches) {
@@ -74,6 +119,12 @@ pub fn review(person: Person, rules: Policy) -> Reviewed {
         == range_list(0, person.entries.size).count(row => holds_week(person, row, week, rules))
     }
 
+    invariant are_distinct(positions) and every shift in shifts { shift.position < positions.size }
+    invariant every day: Int, wanted: Position? {
+      shifts.sum(shift => shift_minutes(shift, positions, day, wanted, rules.calendar))
+        == pairs[..at].sum(each => sound_minutes(person, each.row, day, wanted, rules))
+    }
+
     invariant if shifts.last() is some(last) {
       every later in at..pairs.size { last.clock_out.at <= pairs[later].span.start }
     }
@@ -81,12 +132,23 @@ pub fn review(person: Person, rules: Policy) -> Reviewed {
     proof overlap_by_row(pairs, spans, person.entries, at, overlaps[at])
     match judge(pair, overlaps[at].map(other => pairs[other].row), person, rules) {
       :faulty(problem) => problems.push(problem)
-      :sound(position) => shifts.push(Shift {
-        clock_in: punch_at(pair.span.start, rules.calendar),
-        clock_out: punch_at(pair.span.end, rules.calendar),
-        position: index_of(position, edit positions),
-      })
+      :sound(position) =>
+        add_shift(edit shifts, edit positions, pair.span, position, rules.calendar)
     }
+  }
+
+  prove every week: Day, day: Int, wanted: Position? {
+    if rules.calendar.starts_week(week)
+        and week <= day < week + 7
+        and not has_fault_in(person, week, rules) {
+      shifts.sum(shift => shift_minutes(shift, positions, day, wanted, rules.calendar))
+        == minutes_worked(person, day, wanted, rules)
+    }
+  } by {
+    faulty_rows_are_elsewhere(person, week, day, wanted, rules)
+    prove pairs.sum(pair => sound_minutes(person, pair.row, day, wanted, rules))
+      == range_list(0, person.entries.size)
+        .sum(row => sound_minutes(person, row, day, wanted, rules))
   }
 
   problems.sort_by(problem => problem.at)
@@ -121,6 +183,28 @@ proof fn overlap_by_row(pairs: [Pair], spans: [Span], entries: [Entry], at: Int,
   claim (found is not none) == overlaps_another(entries, pairs[at].row)
 }
 
+proof fn faulty_rows_are_elsewhere(
+  person: Person,
+  week: Day,
+  day: Int,
+  wanted: Position?,
+  rules: Policy,
+) {
+  require rules.calendar.starts_week(week),
+    week <= day < week + 7,
+    not has_fault_in(person, week, rules)
+
+  claim range_list(0, person.entries.size)
+      .sum(row => sound_minutes(person, row, day, wanted, rules))
+    == minutes_worked(person, day, wanted, rules)
+
+  prove every row in 0..person.entries.size {
+    sound_minutes(person, row, day, wanted, rules) == row_minutes(person, row, day, wanted, rules)
+  } by {
+    prove not holds_week(person, row, week, rules)
+  }
+}
+
 type Verdict = sound(Position) | faulty(Problem)
 
 // `overlapped` is another row that shares a minute with this one.
@@ -132,6 +216,15 @@ fn judge(pair: Pair, overlapped: Size?, person: Person, rules: Policy) -> Verdic
   claim every week: Day {
     (result is :faulty(problem) and problem.held.has(week))
       == holds_week(person, pair.row, week, rules)
+  }
+
+  claim every day: Int, wanted: Position? {
+    sound_minutes(person, pair.row, day, wanted, rules)
+      == if result is :sound(position) and is_wanted(position, wanted) {
+        rules.calendar.minutes_on(pair.span, day)
+      } else {
+        0
+      }
   }
 
   entry = person.entries[pair.row]
@@ -245,6 +338,34 @@ fn punch_problem(entry: Entry, take fault: Fault, rules: Policy) -> Problem {
   }
 
   problem
+}
+
+fn add_shift(
+  edit shifts: List<Shift>,
+  edit positions: List<Position>,
+  span: Span,
+  take position: Position,
+  workdays: Calendar,
+) {
+  proved require are_distinct(positions)
+    and every shift in shifts { shift.position < positions.size }
+
+  claim are_distinct(positions) and every shift in shifts { shift.position < positions.size }
+  claim shifts.last() is some(last)
+    and shifts == old shifts + [last]
+    and last.clock_in.at == span.start
+    and last.clock_out.at == span.end
+  claim every day: Int, wanted: Position? {
+    shifts.sum(shift => shift_minutes(shift, positions, day, wanted, workdays))
+      == (old shifts).sum(shift => shift_minutes(shift, old positions, day, wanted, workdays))
+        + if is_wanted(old position, wanted) { workdays.minutes_on(span, day) } else { 0 }
+  }
+
+  shifts.push(Shift {
+    clock_in: punch_at(span.start, workdays),
+    clock_out: punch_at(span.end, workdays),
+    position: index_of(position, edit positions),
+  })
 }
 
 fn punch_at(at: Minute, workdays: Calendar) -> Punch {
