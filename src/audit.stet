@@ -1,13 +1,15 @@
 // Works out each of a person's weeks twice, from rounded punches and from actual ones.
-import ./calendar { Day, Period }
-import ./meaning { has_fault_in, holds_week, rows_overlap, span_of }
-import ./overtime { Stint, Workday }
-import ./payslip { Bonus, Payslip, Position }
+part proofs/audit
+
+import ./calendar { Calendar, Day, Period, Span }
+import ./meaning { has_fault_in, holds_week, is_wanted, minutes_worked, rows_overlap, span_of }
+import ./overtime { Category, Portion, Stint, Workday, capped, minutes_at, worked, worked_at }
+import ./payslip { Bonus, Payslip, Position, WageLine }
 import ./policy { Policy }
 import ./pricing { Money }
 import ./records { DatedBonus, Person }
-import ./review { Problem, Reviewed }
-import ./rounding { Rounding, Shift }
+import ./review { Problem, Reviewed, are_distinct, shift_minutes }
+import ./rounding { Rounding, are_in_order }
 
 // `cautions` are problems in a neighboring week whose work may have run into this one.
 pub data Comparison { rounded: Payslip, actual: Payslip, cautions: List<Problem> }
@@ -19,11 +21,68 @@ pub data Week { start: Day, period: Period, outcome: Outcome }
 // What rounding cost the worker. It's negative if they gained.
 pub fn Comparison.loss(self) -> Money { @actual.gross - @rounded.gross }
 
-// The stints of each of a week's seven workdays.
-type Days = [List<Stint>; 7]
+// Each workday's stints, in the order in which they were worked.
+type Timecard = Map<Day, List<Stint>>
 
-// All that the records say about one week.
-data Timecard { rounded: Days = [[]; 7], actual: Days = [[]; 7], bonuses: List<Bonus> = [] }
+spec fn minutes_paid(slip: Payslip, wanted: Position?) -> Int {
+  slip.wages.sum(line => if is_wanted(line.position, wanted) { line.minutes } else { 0 })
+}
+
+spec fn span_minutes(
+  reviewed: Reviewed,
+  spans: [Span],
+  at: Int,
+  day: Int,
+  wanted: Position?,
+  workdays: Calendar,
+) -> Int {
+  (some(shift), some(span)) = (reviewed.shifts.get(at), spans.get(at)) else return 0
+  if is_wanted(reviewed.positions.get(shift.position), wanted) {
+    workdays.minutes_on(span, day)
+  } else {
+    0
+  }
+}
+
+// The time on a workday that lies between the shifts' punches, once the clock has rounded them.
+spec fn minutes_clocked(
+  reviewed: Reviewed,
+  clock: Rounding,
+  day: Int,
+  wanted: Position?,
+  workdays: Calendar,
+) -> Int {
+  opaque
+
+  spans = clock.spans(reviewed.shifts)
+  range_list(0, reviewed.shifts.size)
+    .sum(at => span_minutes(reviewed, spans, at, day, wanted, workdays))
+}
+
+// The payslip's lines have just the time that `minutes` gives for the week's days, in all and for
+// each job and rate. A line has one category, so no minute is paid twice or left out.
+spec fn pays_for(slip: Payslip, week: Day, minutes: fn(Int, Position?) -> Int) -> Bool {
+  every wanted: Position? {
+    minutes_paid(slip, wanted) == range_list(0, 7).sum(weekday => minutes(week + weekday, wanted))
+  }
+}
+
+spec fn is_priced_from(
+  pay: Comparison,
+  week: Day,
+  person: Person,
+  reviewed: Reviewed,
+  rules: Policy,
+) -> Bool {
+  opaque
+
+  pays_for(pay.actual, week, (day, wanted) => minutes_worked(person, day, wanted, rules))
+    and pays_for(
+      pay.rounded,
+      week,
+      (day, wanted) => minutes_clocked(reviewed, rules.rounding, day, wanted, rules.calendar),
+    )
+}
 
 // The week is listed as held, and has no figure anywhere in the list.
 spec fn is_held(weeks: [Week], start: Day) -> Bool {
@@ -37,6 +96,28 @@ pub fn audit(person: Person, rules: Policy) -> List<Week> {
   claim if succeeds {
     (every at in 1..result.size { result[at - 1].start < result[at].start })
       and every week in result { week.period == rules.calendar.period_of(week.start) }
+  }
+
+  claim if succeeds {
+    every week in result { rules.calendar.starts_week(week.start) }
+  }
+
+  // **Each minute once.** A priced week pays for just the time that was worked in it, and no week
+  // with any time is left out.
+  claim if succeeds and review.review(person, rules) returns reviewed {
+    every week in result {
+      if week.outcome is :priced(pay) { is_priced_from(pay, week.start, person, reviewed, rules) }
+    }
+  }
+
+  claim if succeeds {
+    every start: Day, day: Day {
+      if rules.calendar.starts_week(start)
+          and start <= day < start + 7
+          and minutes_worked(person, day, none, rules) > 0 {
+        result.any(week => week.start == start)
+      }
+    }
   }
 
   // **Held for review.** A week is held just when one of this person's faulty rows is in it.
@@ -67,10 +148,12 @@ pub fn audit(person: Person, rules: Policy) -> List<Week> {
   }
 
   reviewed = review.review(person, rules)
-  cards = timecards(reviewed, person.bonuses, rules)
+  rounded = timecard(reviewed, rules.rounding, rules.calendar)
+  actual = timecard(reviewed, rounding.exact, rules.calendar)
+  days = rounded.keys() + actual.keys() + person.bonuses.map(dated => dated.day)
+  starts = weeks_to_list(days, reviewed.problems, rules.calendar)
 
   var weeks = List<Week>()
-  starts = cards.keys().sorted()
   for done, start in starts {
     invariant weeks.size == done
     invariant every at in 0..done {
@@ -80,8 +163,11 @@ pub fn audit(person: Person, rules: Policy) -> List<Week> {
           == reviewed.problems.any(problem => problem.held.has(starts[at]))
     }
 
-    card = cards.get(start) else panic("the week came from this map")
-    outcome = card.outcome(start, reviewed.problems, reviewed.positions, rules)
+    invariant every week in weeks {
+      if week.outcome is :priced(pay) { is_priced_from(pay, week.start, person, reviewed, rules) }
+    }
+
+    outcome = outcome_of(start, rounded, actual, person, reviewed, rules)
     weeks.push(Week { start, period: rules.calendar.period_of(start), outcome })
   }
 
@@ -90,6 +176,20 @@ pub fn audit(person: Person, rules: Policy) -> List<Week> {
   }
 
   prove every start: Day { is_held(weeks, start) == has_fault_in(person, start, rules) }
+  prove every start: Day, day: Day {
+    if rules.calendar.starts_week(start)
+        and start <= day < start + 7
+        and minutes_worked(person, day, none, rules) > 0 {
+      weeks.any(week => week.start == start)
+    }
+  } by {
+    if not has_fault_in(person, start, rules) {
+      prove time_on(actual, day, reviewed.positions, none) > 0
+      prove days.has(day)
+      prove starts.has(start)
+    }
+  }
+
   prove every row in 0..person.entries.size {
     every start: Day {
       if holds_week(person, row, start, rules) { is_held(weeks, start) }
@@ -99,67 +199,191 @@ pub fn audit(person: Person, rules: Policy) -> List<Week> {
   weeks
 }
 
-fn timecards(reviewed: Reviewed, bonuses: [DatedBonus], rules: Policy) -> Map<Day, Timecard> {
-  claim every problem in reviewed.problems {
+fn timecard(reviewed: Reviewed, clock: Rounding, workdays: Calendar) -> Timecard {
+  claim is_timecard_of(result, reviewed, clock, workdays)
+
+  // A clock that doesn't round leaves the shifts as they are.
+  claim if clock.minutes == 1 and are_in_order(reviewed.shifts) {
+    every day: Day, wanted: Position? {
+      time_on(result, day, reviewed.positions, wanted) == reviewed.shifts.sum(
+        shift => shift_minutes(shift, reviewed.positions, day, wanted, workdays)
+      )
+    }
+  }
+
+  var card = Timecard()
+  spans = clock.spans(reviewed.shifts)
+  for at, span in spans {
+    invariant every day: Day, wanted: Position? {
+      time_on(card, day, reviewed.positions, wanted)
+        == range_list(0, at).sum(each => span_minutes(reviewed, spans, each, day, wanted, workdays))
+    }
+
+    add_stints(edit card, span, reviewed.shifts[at].position, workdays)
+  }
+
+  prove if clock.minutes == 1 and are_in_order(reviewed.shifts) {
+    every day: Day, wanted: Position? {
+      time_on(card, day, reviewed.positions, wanted) == reviewed.shifts.sum(
+        shift => shift_minutes(shift, reviewed.positions, day, wanted, workdays)
+      )
+    }
+  } by {
+    prove every at in 0..spans.size {
+      spans[at]
+        == Span { start: reviewed.shifts[at].clock_in.at, end: reviewed.shifts[at].clock_out.at }
+    }
+
+    prove every day: Day, wanted: Position? {
+      range_list(0, spans.size).sum(at => span_minutes(reviewed, spans, at, day, wanted, workdays))
+        == reviewed.shifts.sum(
+          shift => shift_minutes(shift, reviewed.positions, day, wanted, workdays)
+        )
+    }
+  }
+
+  card
+}
+
+fn add_stints(edit card: Timecard, span: Span, position: Size, workdays: Calendar) {
+  claim every day: Day, positions: List<Position>, wanted: Position? {
+    time_on(card, day, positions, wanted)
+      == time_on(old card, day, positions, wanted)
+        + if is_wanted(positions.get(position), wanted) {
+          workdays.minutes_on(span, day)
+        } else {
+          0
+        }
+  }
+
+  pieces = workdays.split(span)
+  for done, piece in pieces {
+    invariant every day: Day, positions: List<Position>, wanted: Position? {
+      time_on(card, day, positions, wanted)
+        == time_on(old card, day, positions, wanted)
+          + if is_wanted(positions.get(position), wanted) {
+            pieces[..done].sum(each => if each.day == day { each.minutes } else { 0 })
+          } else {
+            0
+          }
+    }
+
+    card.get_or_insert(piece.day, []).push(Stint { position, minutes: piece.minutes })
+  }
+}
+
+// Returns the weeks that these days are in and those that the problems hold, in order.
+fn weeks_to_list(days: [Day], problems: [Problem], workdays: Calendar) -> List<Day> {
+  proved require every problem in problems {
+    every week in problem.held { workdays.starts_week(week) }
+  }
+
+  claim every at in 1..result.size { result[at - 1] < result[at] }
+  claim every week in result { workdays.starts_week(week) }
+  claim every day in days { result.any(week => week <= day < week + 7) }
+  claim every problem in problems {
     every week in problem.held { result.has(week) }
   }
 
-  var cards = Map<Day, Timecard>()
-  each_stint(reviewed.shifts, rules.rounding, rules, (week, weekday, stint) => {
-    cards.get_or_insert(week, Timecard {}).rounded[weekday].push(stint)
-  })
-
-  each_stint(reviewed.shifts, rounding.exact, rules, (week, weekday, stint) => {
-    cards.get_or_insert(week, Timecard {}).actual[weekday].push(stint)
-  })
-
-  for dated in bonuses {
-    cards.get_or_insert(rules.calendar.week_of(dated.day), Timecard {}).bonuses.push(dated.bonus)
-  }
-
-  for problem in reviewed.problems {
-    for week in problem.held { _ = cards.get_or_insert(week, Timecard {}) }
-  }
-
-  cards
-}
-
-// Passes the paid time to `visit` in order, with its week and its day within that week.
-fn each_stint(shifts: [Shift], clock: Rounding, rules: Policy, visit: fn(Day, Int, Stint)) {
-  for at, span in clock.spans(shifts) {
-    for piece in rules.calendar.split(span) {
-      week = rules.calendar.week_of(piece.day)
-      visit(week, piece.day - week, Stint { position: shifts[at].position, minutes: piece.minutes })
+  var weeks = Set<Day>()
+  for done, day in days {
+    invariant every week in weeks { workdays.starts_week(week) }
+    invariant every each in days[..done] {
+      any week in weeks { week <= each < week + 7 }
     }
+
+    weeks.add(workdays.week_of(day))
   }
+
+  for done, problem in problems {
+    invariant every week in weeks { workdays.starts_week(week) }
+    invariant every each in days {
+      any week in weeks { week <= each < week + 7 }
+    }
+
+    invariant every each in problems[..done] {
+      every week in each.held { weeks.has(week) }
+    }
+
+    weeks.extend(problem.held)
+  }
+
+  weeks.keys().sorted()
 }
 
-fn Timecard.outcome(
-  self,
+fn outcome_of(
   week: Day,
-  problems: [Problem],
-  positions: [Position],
+  rounded: Timecard,
+  actual: Timecard,
+  person: Person,
+  reviewed: Reviewed,
   rules: Policy,
 ) -> Outcome {
+  proved require are_distinct(reviewed.positions)
+  proved require is_timecard_of(rounded, reviewed, rules.rounding, rules.calendar)
+  proved require reviewed.problems.any(problem => problem.held.has(week))
+    or every day: Day, wanted: Position? {
+      if week <= day < week + 7 {
+        time_on(actual, day, reviewed.positions, wanted)
+          == minutes_worked(person, day, wanted, rules)
+      }
+    }
+
   // **Held for review.** A week gets a figure just when no problem is in it.
   claim if succeeds {
-    (result is :held(_)) == problems.any(problem => problem.held.has(week))
+    (result is :held(_)) == reviewed.problems.any(problem => problem.held.has(week))
   }
 
-  holding = problems.filter(problem => problem.held.has(week))
+  claim if succeeds and result is :priced(pay) {
+    is_priced_from(pay, week, person, reviewed, rules)
+  }
+
+  holding = reviewed.problems.filter(problem => problem.held.has(week))
   if not holding.is_empty() { return :held(holding) }
 
+  bonuses = person.bonuses.filter(dated => week <= dated.day < week + 7).map(dated => dated.bonus)
   :priced(Comparison {
-    rounded: price(@rounded, @bonuses, positions, rules),
-    actual: price(@actual, @bonuses, positions, rules),
-    cautions: problems.filter(problem => problem.reachable.has(week)),
+    rounded: price(week, rounded, bonuses, reviewed.positions, rules),
+    actual: price(week, actual, bonuses, reviewed.positions, rules),
+    cautions: reviewed.problems.filter(problem => problem.reachable.has(week)),
   })
 }
 
-fn price(days: Days, bonuses: [Bonus], positions: [Position], rules: Policy) -> Payslip {
-  var workdays = days.map(stints => Workday { stints, limits: rules.day_limits })
-  if days.all(stints => not stints.is_empty()) { workdays[6].limits = rules.seventh_day_limits }
+fn price(
+  week: Day,
+  card: Timecard,
+  bonuses: [Bonus],
+  positions: [Position],
+  rules: Policy,
+) -> Payslip {
+  proved require are_distinct(positions)
+
+  claim if succeeds {
+    pays_for(result, week, (day, wanted) => time_on(card, day, positions, wanted))
+  }
+
+  var workdays = List.filled_by(7, weekday => Workday {
+    stints: card.get(week + weekday) else [],
+    limits: rules.day_limits,
+  })
+
+  if workdays.all(day => day.stints.any(stint => stint.minutes > 0)) {
+    workdays[6].limits = rules.seventh_day_limits
+  }
 
   portions = overtime.classify(workdays, rules.weekly_limit)
-  Payslip.price(portions, positions, bonuses, rules.multipliers)
+  slip = Payslip.price(portions, positions, bonuses, rules.multipliers)
+  prove every wanted: Position? {
+    minutes_paid(slip, wanted)
+      == range_list(0, 7).sum(weekday => time_on(card, week + weekday, positions, wanted))
+  } by {
+    same_time(portions, workdays, positions, wanted)
+    lines_match(slip.wages, portions, positions, wanted)
+    prove every weekday in 0..7 {
+      time_in(workdays[weekday].stints, positions, wanted)
+        == time_on(card, week + weekday, positions, wanted)
+    }
+  }
+
+  slip
 }

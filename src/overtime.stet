@@ -21,34 +21,34 @@ pub data Workday { stints: List<Stint>, limits: DayLimits }
 // Minutes of one position that are all in one category.
 pub data Portion { category: Category, position: Size, minutes: Minutes }
 
-spec fn minutes_in(portions: [Portion], category: Category) -> Int {
+pub spec fn minutes_in(portions: [Portion], category: Category) -> Int {
   portions.sum(portion => if portion.category == category { portion.minutes } else { 0 })
 }
 
-spec fn minutes_at(portions: [Portion], position: Int) -> Int {
+pub spec fn minutes_at(portions: [Portion], position: Int) -> Int {
   portions.sum(portion => if portion.position == position { portion.minutes } else { 0 })
 }
 
-spec fn worked(stints: [Stint]) -> Int {
+pub spec fn worked(stints: [Stint]) -> Int {
   claim result >= 0
 
   stints.sum(stint => stint.minutes)
 }
 
-spec fn worked_at(stints: [Stint], position: Int) -> Int {
+pub spec fn worked_at(stints: [Stint], position: Int) -> Int {
   stints.sum(stint => if stint.position == position { stint.minutes } else { 0 })
 }
 
-spec fn capped(minutes: Int, limit: Minutes?) -> Int {
+pub spec fn capped(minutes: Int, limit: Minutes?) -> Int {
   if limit is some(most) and most < minutes { most } else { minutes }
 }
 
 // The part of a day's work that's within both of its limits.
-spec fn ordinary(stints: [Stint], limits: DayLimits) -> Int {
+pub spec fn ordinary(stints: [Stint], limits: DayLimits) -> Int {
   capped(capped(worked(stints), limits.double_time), limits.overtime)
 }
 
-spec fn doubled(stints: [Stint], limits: DayLimits) -> Int {
+pub spec fn doubled(stints: [Stint], limits: DayLimits) -> Int {
   worked(stints) - capped(worked(stints), limits.double_time)
 }
 
@@ -57,6 +57,8 @@ pub fn classify(days: [Workday], weekly_limit: Minutes?) -> List<Portion> {
   claim every position: Size {
     minutes_at(result, position) == days.sum(day => worked_at(day.stints, position))
   }
+
+  claim result.sum(portion => portion.minutes) == days.sum(day => worked(day.stints))
 
   // Regular time is what's within the daily limits, up to the weekly limit. Only the rest of that
   // is weekly overtime, so a minute of daily overtime never counts toward the weekly limit.
@@ -103,6 +105,8 @@ fn add_day(edit portions: List<Portion>, day: Workday, regular_left: Minutes?) -
   claim minutes_in(portions, :double_time)
     == minutes_in(old portions, :double_time) + doubled(day.stints, day.limits)
 
+  claim portions.sum(portion => portion.minutes)
+    == (old portions).sum(portion => portion.minutes) + worked(day.stints)
   claim every position: Size {
     minutes_at(portions, position)
       == minutes_at(old portions, position) + worked_at(day.stints, position)
@@ -146,6 +150,8 @@ fn add(edit portions: List<Portion>, category: Category, position: Size, minutes
       == minutes_in(old portions, other) + if other == category { minutes } else { 0 }
   }
 
+  claim portions.sum(portion => portion.minutes)
+    == (old portions).sum(portion => portion.minutes) + minutes
   claim every other: Size {
     minutes_at(portions, other)
       == minutes_at(old portions, other) + if other == position { minutes } else { 0 }

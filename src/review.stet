@@ -1,4 +1,6 @@
 // Separates a person's sound shifts from the punches that someone has to look at.
+part proofs/review
+
 import ./calendar { Calendar, Day, Minute, Span }
 import ./meaning {
   has_fault_in, holds_week, is_complete, is_faulty, is_in_week, is_wanted, minutes_worked,
@@ -51,12 +53,6 @@ pub spec fn shift_minutes(
   if is_wanted(positions.get(shift.position), wanted) { workdays.minutes_on(span, day) } else { 0 }
 }
 
-spec fn sound_minutes(person: Person, row: Int, day: Int, wanted: Position?, rules: Policy) -> Int {
-  opaque
-
-  if is_faulty(person, row, rules) { 0 } else { row_minutes(person, row, day, wanted, rules) }
-}
-
 pub fn review(person: Person, rules: Policy) -> Reviewed {
   // Every row is either a shift or a problem, so none is passed over in silence.
   claim result.shifts.size + result.problems.size == person.entries.size
@@ -82,6 +78,9 @@ pub fn review(person: Person, rules: Policy) -> Reviewed {
   }
 
   claim are_distinct(result.positions)
+  claim every problem in result.problems {
+    every week in problem.held { rules.calendar.starts_week(week) }
+  }
 
   // A row with a fault of its own still takes part in the search for overlaps.
   var pairs = List<Pair>(), problems = List<Problem>()
@@ -162,47 +161,6 @@ pub fn review(person: Person, rules: Policy) -> Reviewed {
   }
 
   Reviewed { shifts, positions, problems }
-}
-
-// There's one pair for each of the first `rows` entries whose punches are in order.
-spec fn are_pairs_of(pairs: [Pair], entries: [Entry], rows: Int) -> Bool {
-  rows <= entries.size
-    and (every pair in pairs { pair.row < rows and span_of(entries[pair.row]) == pair.span })
-    and (every row in 0..rows {
-      span_of(entries[row]) is none or pairs.any(pair => pair.row == row)
-    })
-    and every i in 0..pairs.size {
-      every j in 0..pairs.size { i == j or pairs[i].row != pairs[j].row }
-    }
-}
-
-proof fn overlap_by_row(pairs: [Pair], spans: [Span], entries: [Entry], at: Int, found: Size?) {
-  require are_pairs_of(pairs, entries, entries.size), spans == pairs.map(pair => pair.span)
-  require 0 <= at < pairs.size, is_overlap_of(spans, at, found)
-
-  claim (found is not none) == overlaps_another(entries, pairs[at].row)
-}
-
-proof fn faulty_rows_are_elsewhere(
-  person: Person,
-  week: Day,
-  day: Int,
-  wanted: Position?,
-  rules: Policy,
-) {
-  require rules.calendar.starts_week(week),
-    week <= day < week + 7,
-    not has_fault_in(person, week, rules)
-
-  claim range_list(0, person.entries.size)
-      .sum(row => sound_minutes(person, row, day, wanted, rules))
-    == minutes_worked(person, day, wanted, rules)
-
-  prove every row in 0..person.entries.size {
-    sound_minutes(person, row, day, wanted, rules) == row_minutes(person, row, day, wanted, rules)
-  } by {
-    prove not holds_week(person, row, week, rules)
-  }
 }
 
 type Verdict = sound(Position) | faulty(Problem)
@@ -347,6 +305,7 @@ fn add_shift(
   take position: Position,
   workdays: Calendar,
 ) {
+  proved require span.start < span.end
   proved require are_distinct(positions)
     and every shift in shifts { shift.position < positions.size }
 

@@ -1,0 +1,76 @@
+// Follows the minutes from a timecard to the lines of a payslip.
+part of audit
+
+spec fn time_in(stints: [Stint], positions: [Position], wanted: Position?) -> Int {
+  stints.sum(stint => if is_wanted(positions.get(stint.position), wanted) {
+    stint.minutes
+  } else {
+    0
+  })
+}
+
+spec fn time_on(card: Timecard, day: Int, positions: [Position], wanted: Position?) -> Int {
+  if card.get(day) is some(stints) { time_in(stints, positions, wanted) } else { 0 }
+}
+
+spec fn is_timecard_of(
+  card: Timecard,
+  reviewed: Reviewed,
+  clock: Rounding,
+  workdays: Calendar,
+) -> Bool {
+  every day: Day, wanted: Position? {
+    time_on(card, day, reviewed.positions, wanted)
+      == minutes_clocked(reviewed, clock, day, wanted, workdays)
+  }
+}
+
+spec fn portions_time(portions: [Portion], positions: [Position], wanted: Position?) -> Int {
+  portions.sum(portion => if is_wanted(positions.get(portion.position), wanted) {
+    portion.minutes
+  } else {
+    0
+  })
+}
+
+proof fn lines_match(
+  wages: [WageLine],
+  portions: [Portion],
+  positions: [Position],
+  wanted: Position?,
+) {
+  require wages.size == portions.size
+  require every at in 0..portions.size {
+    wages[at].minutes == portions[at].minutes
+      and positions.get(portions[at].position) == wages[at].position
+  }
+
+  claim wages.sum(line => if is_wanted(line.position, wanted) { line.minutes } else { 0 })
+    == portions_time(portions, positions, wanted)
+}
+
+// `classify` knows a position by its index, which comes to the same as its job and rate.
+proof fn same_time(portions: [Portion], days: [Workday], positions: [Position], wanted: Position?) {
+  require are_distinct(positions)
+  require portions.sum(portion => portion.minutes) == days.sum(day => worked(day.stints))
+  require every index: Size {
+    minutes_at(portions, index) == days.sum(day => worked_at(day.stints, index))
+  }
+
+  claim portions_time(portions, positions, wanted)
+    == days.sum(day => time_in(day.stints, positions, wanted))
+
+  if wanted is some(position) {
+    if positions.find(position) is some(index) {
+      prove portions_time(portions, positions, wanted) == minutes_at(portions, index)
+      prove every day in days {
+        time_in(day.stints, positions, wanted) == worked_at(day.stints, index)
+      }
+    } else {
+      prove portions_time(portions, positions, wanted) == 0
+      prove every day in days { time_in(day.stints, positions, wanted) == 0 }
+    }
+  } else {
+    prove every day in days { time_in(day.stints, positions, wanted) == worked(day.stints) }
+  }
+}
