@@ -3,7 +3,10 @@ part proofs/audit
 
 import ./calendar { Calendar, Day, Period, Span }
 import ./meaning { has_fault_in, holds_week, is_wanted, minutes_worked, rows_overlap, span_of }
-import ./overtime { Category, Portion, Stint, Workday, capped, minutes_at, worked, worked_at }
+import ./overtime {
+  Category, DayLimits, Portion, Stint, Workday, capped, minutes_at, within_limits, worked,
+  worked_at,
+}
 import ./payslip { Bonus, Payslip, Position, WageLine }
 import ./policy { Policy }
 import ./pricing { Money }
@@ -67,6 +70,40 @@ spec fn pays_for(slip: Payslip, week: Day, minutes: fn(Int, Position?) -> Int) -
   }
 }
 
+spec fn minutes_as(slip: Payslip, category: Category) -> Int {
+  slip.wages.sum(line => if line.category == category { line.minutes } else { 0 })
+}
+
+spec fn by_day(week: Day, minutes: fn(Int, Position?) -> Int) -> [Int] {
+  range_list(0, 7).map(weekday => minutes(week + weekday, none))
+}
+
+spec fn limits_on(weekday: Int, days: [Int], rules: Policy) -> DayLimits {
+  if weekday == 6 and days.all(minutes => minutes > 0) {
+    rules.seventh_day_limits
+  } else {
+    rules.day_limits
+  }
+}
+
+// Given each day's minutes, regular time is what's within that day's limits, up to the weekly
+// limit. The rest of that is weekly overtime, and what's past a day's last limit is double time.
+spec fn keeps_limits(slip: Payslip, days: [Int], rules: Policy) -> Bool {
+  within_days =
+    range_list(0, days.size).sum(at => within_limits(days[at], limits_on(at, days, rules)))
+  doubled = range_list(0, days.size)
+    .sum(at => days[at] - capped(days[at], limits_on(at, days, rules).double_time))
+  minutes_as(slip, :regular) == capped(within_days, rules.weekly_limit)
+    and minutes_as(slip, :regular) + minutes_as(slip, :weekly_overtime) == within_days
+    and minutes_as(slip, :double_time) == doubled
+}
+
+spec fn bonuses_in(week: Day, person: Person) -> [Bonus] {
+  person.bonuses.filter(dated => week <= dated.day < week + 7).map(dated => dated.bonus)
+}
+
+// The two payslips have the same rules and bonuses. One has the time between the rows' own punches,
+// and the other the time between rounded ones.
 spec fn is_priced_from(
   pay: Comparison,
   week: Day,
@@ -77,11 +114,26 @@ spec fn is_priced_from(
   opaque
 
   pays_for(pay.actual, week, (day, wanted) => minutes_worked(person, day, wanted, rules))
+    and keeps_limits(
+      pay.actual,
+      by_day(week, (day, wanted) => minutes_worked(person, day, wanted, rules)),
+      rules,
+    )
     and pays_for(
       pay.rounded,
       week,
       (day, wanted) => minutes_clocked(reviewed, rules.rounding, day, wanted, rules.calendar),
     )
+    and keeps_limits(
+      pay.rounded,
+      by_day(
+        week,
+        (day, wanted) => minutes_clocked(reviewed, rules.rounding, day, wanted, rules.calendar),
+      ),
+      rules,
+    )
+    and pay.actual.bonuses == bonuses_in(week, person)
+    and pay.rounded.bonuses == bonuses_in(week, person)
 }
 
 // The week is listed as held, and has no figure anywhere in the list.
@@ -103,7 +155,7 @@ pub fn audit(person: Person, rules: Policy) -> List<Week> {
   }
 
   // **Each minute once.** A priced week pays for just the time that was worked in it, and no week
-  // with any time is left out.
+  // with any time or bonus is left out.
   claim if succeeds and review.review(person, rules) returns reviewed {
     every week in result {
       if week.outcome is :priced(pay) { is_priced_from(pay, week.start, person, reviewed, rules) }
@@ -116,6 +168,19 @@ pub fn audit(person: Person, rules: Policy) -> List<Week> {
           and start <= day < start + 7
           and minutes_worked(person, day, none, rules) > 0 {
         result.any(week => week.start == start)
+      }
+    }
+  }
+
+  claim if succeeds {
+    every dated in person.bonuses { result.any(week => week.start <= dated.day < week.start + 7) }
+  }
+
+  // **No unpaid overtime.** Whichever punches are used, regular time stays within the weekly limit.
+  claim if succeeds and rules.weekly_limit is some(most) {
+    every week in result {
+      if week.outcome is :priced(pay) {
+        max(minutes_as(pay.rounded, :regular), minutes_as(pay.actual, :regular)) <= most
       }
     }
   }
@@ -341,7 +406,18 @@ fn outcome_of(
   holding = reviewed.problems.filter(problem => problem.held.has(week))
   if not holding.is_empty() { return :held(holding) }
 
-  bonuses = person.bonuses.filter(dated => week <= dated.day < week + 7).map(dated => dated.bonus)
+  next_week = week + 7
+  bonuses = person.bonuses.filter(dated => week <= dated.day < next_week).map(dated => dated.bonus)
+  proof same_week(
+    week,
+    (day, wanted) => time_on(actual, day, reviewed.positions, wanted),
+    (day, wanted) => minutes_worked(person, day, wanted, rules),
+  )
+  proof same_week(
+    week,
+    (day, wanted) => time_on(rounded, day, reviewed.positions, wanted),
+    (day, wanted) => minutes_clocked(reviewed, rules.rounding, day, wanted, rules.calendar),
+  )
   :priced(Comparison {
     rounded: price(week, rounded, bonuses, reviewed.positions, rules),
     actual: price(week, actual, bonuses, reviewed.positions, rules),
@@ -361,6 +437,16 @@ fn price(
   claim if succeeds {
     pays_for(result, week, (day, wanted) => time_on(card, day, positions, wanted))
   }
+
+  claim if succeeds {
+    keeps_limits(
+      result,
+      by_day(week, (day, wanted) => time_on(card, day, positions, wanted)),
+      rules,
+    )
+  }
+
+  claim if succeeds { result.bonuses == bonuses }
 
   var workdays = List.filled_by(7, weekday => Workday {
     stints: card.get(week + weekday) else [],
@@ -385,5 +471,21 @@ fn price(
     }
   }
 
+  spec days = by_day(week, (day, wanted) => time_on(card, day, positions, wanted))
+  prove every weekday in 0..7 { days[weekday] == worked(workdays[weekday].stints) }
+  prove every weekday in 0..7 {
+    (days[weekday] > 0) == workdays[weekday].stints.any(stint => stint.minutes > 0)
+  }
+
+  prove every weekday in 0..7 { workdays[weekday].limits == limits_on(weekday, days, rules) }
+  prove every category: Category {
+    minutes_as(slip, category) == overtime.minutes_in(portions, category)
+  }
+
+  prove range_list(0, 7).sum(at => within_limits(days[at], limits_on(at, days, rules)))
+    == workdays.sum(day => overtime.ordinary(day.stints, day.limits))
+  prove range_list(0, 7)
+      .sum(at => days[at] - capped(days[at], limits_on(at, days, rules).double_time))
+    == workdays.sum(day => overtime.doubled(day.stints, day.limits))
   slip
 }

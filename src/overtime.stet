@@ -44,8 +44,12 @@ pub spec fn capped(minutes: Int, limit: Minutes?) -> Int {
 }
 
 // The part of a day's work that's within both of its limits.
+pub spec fn within_limits(minutes: Int, limits: DayLimits) -> Int {
+  capped(capped(minutes, limits.double_time), limits.overtime)
+}
+
 pub spec fn ordinary(stints: [Stint], limits: DayLimits) -> Int {
-  capped(capped(worked(stints), limits.double_time), limits.overtime)
+  within_limits(worked(stints), limits)
 }
 
 pub spec fn doubled(stints: [Stint], limits: DayLimits) -> Int {

@@ -3,7 +3,7 @@ import json { Json }
 import time { TimeOfDay }
 import tzdata
 import ./calendar { Calendar, Frequency, WorkDate }
-import ./overtime { DayLimits, Minutes }
+import ./overtime { DayLimits, Minutes, capped, within_limits }
 import ./payslip { Multipliers }
 import ./pricing { Multiplier }
 import ./rounding { Rounding }
@@ -94,6 +94,11 @@ fn RulesFile.calendar(self) -> Calendar {
 
 // A seventh day is overtime from its first minute, and double time no later than any other day.
 fn seventh_day_limits(usual: DayLimits, seventh_day_hours: Hours?) -> DayLimits {
+  claim every worked: Minutes {
+    within_limits(worked, result) <= within_limits(worked, usual)
+      and capped(worked, result.double_time) <= capped(worked, usual.double_time)
+  }
+
   limit = minutes(seventh_day_hours else return usual)
   DayLimits { overtime: 0, double_time: min(limit, usual.double_time else limit) }
 }

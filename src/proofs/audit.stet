@@ -74,3 +74,15 @@ proof fn same_time(portions: [Portion], days: [Workday], positions: [Position], 
     prove every day in days { time_in(day.stints, positions, wanted) == worked(day.stints) }
   }
 }
+
+proof fn same_week(week: Day, a: fn(Int, Position?) -> Int, b: fn(Int, Position?) -> Int) {
+  require every day in week..week + 7 {
+    every wanted: Position? { a(day, wanted) == b(day, wanted) }
+  }
+
+  claim by_day(week, a) == by_day(week, b)
+  claim every wanted: Position? {
+    range_list(0, 7).sum(weekday => a(week + weekday, wanted))
+      == range_list(0, 7).sum(weekday => b(week + weekday, wanted))
+  }
+}
