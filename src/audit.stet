@@ -2,7 +2,10 @@
 part proofs/audit
 
 import ./calendar { Calendar, Day, Period, Span }
-import ./meaning { has_fault_in, holds_week, is_wanted, minutes_worked, rows_overlap, span_of }
+import ./meaning {
+  bonuses_in, by_day, has_fault_in, holds_week, is_payslip_for, is_wanted, limits_on, minutes_as,
+  minutes_paid, minutes_worked, rows_overlap, span_of,
+}
 import ./overtime {
   Category, DayLimits, Portion, Stint, Workday, capped, minutes_at, within_limits, worked,
   worked_at,
@@ -26,10 +29,6 @@ pub fn Comparison.loss(self) -> Money { @actual.gross - @rounded.gross }
 
 // Each workday's stints, in the order in which they were worked.
 type Timecard = Map<Day, List<Stint>>
-
-spec fn minutes_paid(slip: Payslip, wanted: Position?) -> Int {
-  slip.wages.sum(line => if is_wanted(line.position, wanted) { line.minutes } else { 0 })
-}
 
 spec fn span_minutes(
   reviewed: Reviewed,
@@ -62,46 +61,6 @@ spec fn minutes_clocked(
     .sum(at => span_minutes(reviewed, spans, at, day, wanted, workdays))
 }
 
-// The payslip's lines have just the time that `minutes` gives for the week's days, in all and for
-// each job and rate. A line has one category, so no minute is paid twice or left out.
-spec fn pays_for(slip: Payslip, week: Day, minutes: fn(Int, Position?) -> Int) -> Bool {
-  every wanted: Position? {
-    minutes_paid(slip, wanted) == range_list(0, 7).sum(weekday => minutes(week + weekday, wanted))
-  }
-}
-
-spec fn minutes_as(slip: Payslip, category: Category) -> Int {
-  slip.wages.sum(line => if line.category == category { line.minutes } else { 0 })
-}
-
-spec fn by_day(week: Day, minutes: fn(Int, Position?) -> Int) -> [Int] {
-  range_list(0, 7).map(weekday => minutes(week + weekday, none))
-}
-
-spec fn limits_on(weekday: Int, days: [Int], rules: Policy) -> DayLimits {
-  if weekday == 6 and days.all(minutes => minutes > 0) {
-    rules.seventh_day_limits
-  } else {
-    rules.day_limits
-  }
-}
-
-// Given each day's minutes, regular time is what's within that day's limits, up to the weekly
-// limit. The rest of that is weekly overtime, and what's past a day's last limit is double time.
-spec fn keeps_limits(slip: Payslip, days: [Int], rules: Policy) -> Bool {
-  within_days =
-    range_list(0, days.size).sum(at => within_limits(days[at], limits_on(at, days, rules)))
-  doubled = range_list(0, days.size)
-    .sum(at => days[at] - capped(days[at], limits_on(at, days, rules).double_time))
-  minutes_as(slip, :regular) == capped(within_days, rules.weekly_limit)
-    and minutes_as(slip, :regular) + minutes_as(slip, :weekly_overtime) == within_days
-    and minutes_as(slip, :double_time) == doubled
-}
-
-spec fn bonuses_in(week: Day, person: Person) -> [Bonus] {
-  person.bonuses.filter(dated => week <= dated.day < week + 7).map(dated => dated.bonus)
-}
-
 // The two payslips have the same rules and bonuses. One has the time between the rows' own punches,
 // and the other the time between rounded ones.
 spec fn is_priced_from(
@@ -113,24 +72,18 @@ spec fn is_priced_from(
 ) -> Bool {
   opaque
 
-  pays_for(pay.actual, week, (day, wanted) => minutes_worked(person, day, wanted, rules))
-    and keeps_limits(
-      pay.actual,
-      by_day(week, (day, wanted) => minutes_worked(person, day, wanted, rules)),
-      rules,
-    )
-    and pays_for(
+  (clock, workdays) = (rules.rounding, rules.calendar)
+  is_payslip_for(
+    pay.actual,
+    week,
+    rules,
+    (day, wanted) => minutes_worked(person, day, wanted, rules),
+  )
+    and is_payslip_for(
       pay.rounded,
       week,
-      (day, wanted) => minutes_clocked(reviewed, rules.rounding, day, wanted, rules.calendar),
-    )
-    and keeps_limits(
-      pay.rounded,
-      by_day(
-        week,
-        (day, wanted) => minutes_clocked(reviewed, rules.rounding, day, wanted, rules.calendar),
-      ),
       rules,
+      (day, wanted) => minutes_clocked(reviewed, clock, day, wanted, workdays),
     )
     and pay.actual.bonuses == bonuses_in(week, person)
     and pay.rounded.bonuses == bonuses_in(week, person)
@@ -154,14 +107,14 @@ pub fn audit(person: Person, rules: Policy) -> List<Week> {
     every week in result { rules.calendar.starts_week(week.start) }
   }
 
-  // **Each minute once.** A priced week pays for just the time that was worked in it, and no week
-  // with any time or bonus is left out.
+  // **Each minute once.** A priced week pays for just the time that was worked in it.
   claim if succeeds and review.review(person, rules) returns reviewed {
     every week in result {
       if week.outcome is :priced(pay) { is_priced_from(pay, week.start, person, reviewed, rules) }
     }
   }
 
+  // No week with any work or any bonus is left out.
   claim if succeeds {
     every start: Day, day: Day {
       if rules.calendar.starts_week(start)
@@ -435,15 +388,7 @@ fn price(
   proved require are_distinct(positions)
 
   claim if succeeds {
-    pays_for(result, week, (day, wanted) => time_on(card, day, positions, wanted))
-  }
-
-  claim if succeeds {
-    keeps_limits(
-      result,
-      by_day(week, (day, wanted) => time_on(card, day, positions, wanted)),
-      rules,
-    )
+    is_payslip_for(result, week, rules, (day, wanted) => time_on(card, day, positions, wanted))
   }
 
   claim if succeeds { result.bonuses == bonuses }

@@ -1,7 +1,9 @@
-// The terms of the claims about holds and worked time. They go by a person's rows as they were
-// read, in any order, and none of them runs.
+// The terms of the audit's claims: which rows hold a week, how long someone worked, and what a
+// payslip has to show for it. They go by the rows as they were read, in any order. None of them
+// runs.
 import ./calendar { Calendar, Day, Span }
-import ./payslip { Position }
+import ./overtime { Category, DayLimits, capped, within_limits }
+import ./payslip { Bonus, Payslip, Position }
 import ./policy { Policy }
 import ./records { Entry, Person }
 
@@ -102,4 +104,57 @@ pub spec fn row_minutes(
 // The time on a workday that lies between the actual punches of the person's complete rows.
 pub spec fn minutes_worked(person: Person, day: Int, wanted: Position?, rules: Policy) -> Int {
   range_list(0, person.entries.size).sum(row => row_minutes(person, row, day, wanted, rules))
+}
+
+pub spec fn minutes_paid(slip: Payslip, wanted: Position?) -> Int {
+  slip.wages.sum(line => if is_wanted(line.position, wanted) { line.minutes } else { 0 })
+}
+
+// The payslip's lines have just the time that `minutes` gives for the week's days, in all and for
+// each job and rate. A line has one category, so no minute is paid twice or left out.
+pub spec fn pays_for(slip: Payslip, week: Day, minutes: fn(Int, Position?) -> Int) -> Bool {
+  every wanted: Position? {
+    minutes_paid(slip, wanted) == range_list(0, 7).sum(weekday => minutes(week + weekday, wanted))
+  }
+}
+
+pub spec fn minutes_as(slip: Payslip, category: Category) -> Int {
+  slip.wages.sum(line => if line.category == category { line.minutes } else { 0 })
+}
+
+pub spec fn by_day(week: Day, minutes: fn(Int, Position?) -> Int) -> [Int] {
+  range_list(0, 7).map(weekday => minutes(week + weekday, none))
+}
+
+pub spec fn limits_on(weekday: Int, days: [Int], rules: Policy) -> DayLimits {
+  if weekday == 6 and days.all(minutes => minutes > 0) {
+    rules.seventh_day_limits
+  } else {
+    rules.day_limits
+  }
+}
+
+// Given each day's minutes, regular time is what's within that day's limits, up to the weekly
+// limit. The rest of that is weekly overtime, and what's past a day's last limit is double time.
+pub spec fn keeps_limits(slip: Payslip, days: [Int], rules: Policy) -> Bool {
+  within_days =
+    range_list(0, days.size).sum(at => within_limits(days[at], limits_on(at, days, rules)))
+  doubled = range_list(0, days.size)
+    .sum(at => days[at] - capped(days[at], limits_on(at, days, rules).double_time))
+  minutes_as(slip, :regular) == capped(within_days, rules.weekly_limit)
+    and minutes_as(slip, :regular) + minutes_as(slip, :weekly_overtime) == within_days
+    and minutes_as(slip, :double_time) == doubled
+}
+
+pub spec fn is_payslip_for(
+  slip: Payslip,
+  week: Day,
+  rules: Policy,
+  minutes: fn(Int, Position?) -> Int,
+) -> Bool {
+  pays_for(slip, week, minutes) and keeps_limits(slip, by_day(week, minutes), rules)
+}
+
+pub spec fn bonuses_in(week: Day, person: Person) -> [Bonus] {
+  person.bonuses.filter(dated => week <= dated.day < week + 7).map(dated => dated.bonus)
 }
