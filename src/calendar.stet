@@ -88,6 +88,9 @@ pub fn Calendar.split(self, span: Span) -> List<Piece> {
   var pieces = List<Piece>(), at = span.start, day = @day_at(span.start)
   while at < span.end {
     invariant span.start <= at <= span.end and (at == span.end or @start_of(day) <= at)
+
+    // The pieces so far reach up to `at`, and are all of earlier days.
+    invariant pieces.sum(piece => piece.minutes) == at - span.start
     invariant every piece in pieces { piece.day < day }
     invariant if pieces.is_empty() {
       at == span.start and day == @day_at(span.start)

@@ -121,6 +121,8 @@ fn add_day(edit portions: List<Portion>, day: Workday, regular_left: Minutes?) -
     invariant worked_today == worked(day.stints[..at])
     invariant regular_today == capped(ordinary(day.stints[..at], day.limits), regular_left)
     invariant minutes_in(portions, :regular) == minutes_in(old portions, :regular) + regular_today
+
+    // What's within the day's limits, and isn't regular, is weekly overtime.
     invariant minutes_in(portions, :weekly_overtime) + regular_today
       == minutes_in(old portions, :weekly_overtime) + ordinary(day.stints[..at], day.limits)
 

@@ -176,6 +176,8 @@ fn longest_run(losses: [Money]) -> Int {
   spec var longest_start = 0
   for at, loss in losses {
     invariant is_losing_run(in_cents(losses), at - run, at)
+
+    // The longest run so far really is one, so the result isn't only an upper bound.
     invariant is_losing_run(in_cents(losses), longest_start, longest_start + longest)
     invariant 0 <= run <= longest <= losses[..at].count(each => each > 0) and run <= at
     invariant run == at or losses[at - run - 1] <= 0

@@ -63,15 +63,7 @@ proof fn same_time(portions: [Portion], days: [Workday], positions: [Position], 
   if wanted is some(position) {
     if positions.find(position) is some(index) {
       prove portions_time(portions, positions, wanted) == minutes_at(portions, index)
-      prove every day in days {
-        time_in(day.stints, positions, wanted) == worked_at(day.stints, index)
-      }
-    } else {
-      prove portions_time(portions, positions, wanted) == 0
-      prove every day in days { time_in(day.stints, positions, wanted) == 0 }
     }
-  } else {
-    prove every day in days { time_in(day.stints, positions, wanted) == worked(day.stints) }
   }
 }
 

@@ -43,7 +43,5 @@ proof fn faulty_rows_are_elsewhere(
 
   prove every row in 0..person.entries.size {
     sound_minutes(person, row, day, wanted, rules) == row_minutes(person, row, day, wanted, rules)
-  } by {
-    prove not holds_week(person, row, week, rules)
   }
 }
