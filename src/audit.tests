@@ -71,6 +71,33 @@ test "a shift that rounds to nothing is all loss" {
   expect weeks(["cook,04 08:01,04 08:07"]) == "3: 0.00 2.00"
 }
 
+test "rounding goes by the clock on the wall, where that isn't whole hours from UTC" {
+  rules = Policy.read(
+    samples.rules_text(rounding: `"minutes": 60`).replace("America/Chicago", "Asia/Kolkata")
+  )
+
+  // The sample's punches are Chicago's, so in Kolkata this is from 19:50 to 21:10.
+  :priced(pay) = audit(ann(["cook,04 08:20,04 09:40"]), rules)[0].outcome else panic("it's sound")
+  expect pay.rounded.minutes() == 60 and pay.actual.minutes() == 80
+}
+
+test "a week that only rounding reaches is still priced" {
+  rules = samples.policy_with(`"day_start": "06:10"`)
+  found = audit(ann(["cook,10 05:00,10 06:09"]), rules).map(week => {
+    :priced(pay) = week.outcome else panic("it's sound")
+    (pay.rounded.minutes(), pay.actual.minutes())
+  })
+
+  expect found == [(70, 69), (5, 0)]
+}
+
+test "punches that rounding doesn't move give the same payslip twice" {
+  rows = ["cook,19 06:00,19 14:15", "host,19 14:15,19 19:30", "cook,20 22:45,21 09:00"]
+  person = ann(rows, "Ann,2027-01-19,33.33,earned")
+  :priced(pay) = audit(person, samples.policy(california))[0].outcome else panic("it's sound")
+  expect pay.rounded.wages == pay.actual.wages and pay.loss() == 0
+}
+
 test "a missing punch holds its own week, with its bonus, and no other" {
   rows = ["cook,04 08:00,04 09:00", "cook,06 08:00,", "cook,11 08:00,11 09:00"]
   expect weeks(rows, bonuses: "Ann,2027-01-04,25,earned") == "3: held, 10: 20.00 20.00"

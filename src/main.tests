@@ -148,6 +148,22 @@ test "bad input is refused with its file and line" with scenarios {
   })
 }
 
+test "a bad rate or bonus is refused with its own file" with scenarios {
+  with_punches("Ann,cook,2027-01-04 08:00,2027-01-04 09:00", () => {
+    write_file("bonuses", "employee,date,amount,kind\nAnne,2027-01-04,20,earned\n")
+    expect run_command("{arguments} --bonuses bonuses") == CommandResult {
+      exit_code: 2,
+      stderr: "overtime-audit: bonuses: line 2: Anne has no rates and no punches\n",
+    }
+
+    write_file("rates", "employee,job,rate\nAnn,cook,20\nAnn,cook,21\n")
+    expect run_command(arguments) == CommandResult {
+      exit_code: 2,
+      stderr: "overtime-audit: rates: line 3: this person already has a rate for this job and date\n",
+    }
+  })
+}
+
 test "no report is printed if Python's answer is wrong" with scenarios {
   with_punches("Ann,cook,2027-01-04 08:00,2027-01-04 09:00", () => {
     Pricing.price_week.answer_next(Priced { blended_rate: 20, prices: [], gross: 20 })
