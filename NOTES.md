@@ -4,6 +4,7 @@
 - **Which law?** The spec names none, so the limits and multipliers come from the employer's rules. The method is the US federal one: a week's blended rate is its straight-time pay and earned bonuses divided by all its hours. California's formula for flat-sum bonuses, and agreements to pay overtime at the rate of the job in hand, aren't offered.
 - **When does a loss "persist"?** We highlight someone who is behind overall, and who lost in three pay periods running, or in at least three periods and at least twice as often as they gained. The rules can change the three. This errs toward the worker: over a year, even fair rounding gives many people such a run by chance.
 - **Which week does a missing punch hold?** The week of the punch that's there. If the shift could have reached the week before or after, that week is still priced, with a caution.
+- **Can a row that's too long overlap another?** We say that it can, and the same goes for one with an unclear time, since holding is safer than paying for the same time twice. So one mistyped date holds every week that has a shift between the row's two punches. A lone punch overlaps nothing.
 
 ## Rules that must always hold
 1. Every minute that I worked is paid in exactly one category. Daily and weekly overtime never count it twice.
@@ -32,7 +33,7 @@
 
 **Holds and refusals**
 - A week is also held for a clock-out that isn't after its clock-in, a job with no rate on that day, or a time with no offset that the clocks skipped or repeated.
-- Shifts that only touch don't overlap. A faulty shift that spans two weeks holds both. A shift is held for overlapping a row that's too long or has an unclear time, just as for any other row.
+- Shifts that only touch don't overlap. A faulty shift that spans two weeks holds both.
 - A held week, with its bonuses, is left out of all totals. A pay period with no priced work neither counts toward a run of losses nor ends one.
 - Names and jobs match whatever their case. Someone with no punches and no bonuses isn't listed.
 - The whole run is refused for a row that can't be read, a row with neither punch, two rates for one job and date, a bonus for an unknown person, or an unknown name in the rules. Other CSV columns are ignored.

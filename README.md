@@ -63,13 +63,24 @@ The rules are JSON, as in [example/rules.json](example/rules.json).
 An overtime hour pays its job's rate plus a premium on the week's blended rate: half of it, at a multiplier of 1.5. [NOTES.md](NOTES.md) has the finer rules, and says when a loss counts as persistent.
 
 ## How far to trust it
+The proofs start from one person's rows and the rules, as they were read, and end before anything is turned into text. They cover the runs that finish. [src/meaning.stet](src/meaning.stet) defines their terms.
+
 **Proved:**
-- Cutting a shift into workdays keeps its length. Sorting a week's time into categories keeps each job's total, so no minute is counted twice or dropped there.
-- Regular time stays within the daily and weekly limits, and daily overtime doesn't count toward the weekly limit.
-- Rounding never makes two shifts overlap, and moves no punch by a whole step.
-- Every row of punches that was read becomes either a shift or a problem, and no two of a person's shifts overlap. A week is held just when a problem is assigned to it.
-- Given a person's loss in each pay period, they count as persistent if they're behind overall and lost in enough periods running. They don't if they aren't behind, or lost in too few periods.
+- **Each minute once.** In a priced week, the actual lines for each job and rate have just the minutes between that work's punches. No week with any work or bonus is left out, and none comes twice.
+- **The limits.** Each priced week has just as much regular time, daily overtime, weekly overtime and double time as its days' minutes and limits give, with the seventh day's limits if all seven were worked. Daily overtime doesn't count toward the weekly limit. Which job the overtime falls on is only tested.
+- **Rounded against actual.** The rounded lines account in the same way for the shifts' rounded time, with the same limits, multipliers and bonuses. Rounding never makes two shifts overlap, and moves no punch by a whole step. That a shift's punches go the employer's way, by the local clock, is only tested.
+- **Holds.** A row with a missing punch, and each of two rows that overlap, leaves its week held and without a figure. A week is held just when one of that person's rows in it has one of the faults in NOTES.md.
+- **Rates.** A shift has its job's latest rate that had begun on its first workday. Python is asked to price each line's minutes at that rate, with the employer's multiplier for its category and the week's bonuses.
+- **The lines in the report.** In each column, the lines that are paired up for printing, with their payslip's bonuses, add up to its gross. None is paired with another category, job or rate.
+- **Persistence.** A pay period's loss is that of its priced weeks. A period counts if it has priced work or any difference in pay, even if it also has a held week. Someone is marked as persistent just when they're behind overall, and lost either in `persistent_periods` periods running, or in that many and at least twice as often as they gained.
+- **The calendar.** Given when each workday starts, a punch is in the right workday and week, and a night shift is cut where the workday changes. A week's pay period includes its last day.
 
 **Checked on every run:** Python's pay lines add up to its gross, to the cent, and none has an hourly rate below its job's own. Otherwise there's no report.
 
-**Only tested:** Python's arithmetic, reading the files, finding the day, week and pay period of a punch or a problem, choosing the rate and the seventh day, adding up each period's loss, passing values between these steps, and printing. Generated timesheets are compared with a model that goes a minute at a time. A year's punches for 3,000 people (1.9 million rows) took about half a minute.
+**Only tested:**
+- Python's arithmetic, and copying its prices to the right lines.
+- Reading the rules and the CSV files, which includes telling people and jobs apart, and so that one person's fault holds nobody else's week.
+- When a workday starts in the employer's zone, which week a lone clock-out is in, and where a pay period begins and ends.
+- The cautions and the reasons for a hold, the report's other totals and counts, its text, and the exit code.
+
+The tests run the command on generated files, and compare its report with a model that goes a minute at a time. Those have three people, raises, bonuses, each kind of faulty row and pay period, both of Chicago's clock changes, and varied values of every other rule. A script checks the built program on a year's punches. For 3,000 people (1.9 million rows), that took about half a minute.
