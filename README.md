@@ -81,6 +81,7 @@ The proofs start from one person's rows and the rules, as they were read, and en
 - Python's arithmetic, and copying its prices to the right lines.
 - Reading the rules and the CSV files, which includes telling people and jobs apart, and so that one person's fault holds nobody else's week.
 - When a workday starts in the employer's zone, which week a lone clock-out is in, and where a pay period begins and ends.
+- Passing each person's weeks from the audit to the persistence rule and the report.
 - The cautions and the reasons for a hold, the report's other totals and counts, its text, and the exit code.
 
-The tests run the command on generated files, and compare its report with a model that goes a minute at a time. Those have three people, raises, bonuses, each kind of faulty row and pay period, both of Chicago's clock changes, and varied values of every other rule. A script checks the built program on a year's punches. For 3,000 people (1.9 million rows), that took about half a minute.
+The tests run the command on generated files, and compare its report with a model that goes a minute at a time. Those have three people, raises, bonuses, each kind of faulty row and pay period, both of Chicago's clock changes, and varied values of every other rule. A script checks the built program on a year's punches. For 3,000 people (1.9 million rows), that took 25 to 40 seconds.

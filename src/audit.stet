@@ -138,6 +138,9 @@ pub fn audit(person: Person, rules: Policy) -> List<Week> {
     }
   }
 
+  // Every payslip, rounded or actual, is priced with the employer's multipliers.
+  claim before Payslip.price(_, _, _, multipliers) { multipliers == rules.multipliers }
+
   // **Held for review.** A week is held just when one of this person's faulty rows is in it.
   claim if succeeds {
     every start: Day { is_held(result, start) == has_fault_in(person, start, rules) }
