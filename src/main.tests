@@ -164,6 +164,16 @@ test "a bad rate or bonus is refused with its own file" with scenarios {
   })
 }
 
+test "a second file of the same kind is refused, so that neither is left out" with scenarios {
+  with_punches("Ann,cook,2027-01-04 08:00,", () => {
+    write_file("bonuses", "employee,date,amount,kind\n")
+    kind = each("rules", "rates", "punches", "bonuses")
+    result = run_command("{arguments} --bonuses bonuses --{kind} {kind}")
+    expect result.exit_code == 2 and result.stdout == ""
+    expect result.stderr.contains("--{kind} was given twice")
+  })
+}
+
 test "no report is printed if Python's answer is wrong" with scenarios {
   with_punches("Ann,cook,2027-01-04 08:00,2027-01-04 09:00", () => {
     Pricing.price_week.answer_next(Priced { blended_rate: 20, prices: [], gross: 20 })
