@@ -32,7 +32,7 @@ The report begins like this:
 It exits with 0 if nothing needs attention, 1 if a week is held or a loss persists, 2 for bad input, and 3 if the audit couldn't be finished.
 
 ## The files
-The CSV files are UTF-8, with a header. Give whole workweeks, and several pay periods of them if you want to see a trend.
+There is one file of each kind, and a second is refused. The CSV files are UTF-8, with a header. Give whole workweeks, and several pay periods of them if you want to see a trend.
 
 | File | Columns |
 |-|-|

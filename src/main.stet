@@ -70,7 +70,10 @@ fn report_error(exit_code: u8, message: Str) -> u8 {
 }
 
 fn main() -> u8 {
-  options = cli.read<Options>("overtime-audit") catch e { return cli.report(e) }
+  options = cli.read<Options>("overtime-audit", reject_repeats: true) catch e {
+    return cli.report(e)
+  }
+
   needs_attention = run(options) catch failure {
     return match failure {
       :bad_input(message) => report_error(2, message)
