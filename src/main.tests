@@ -127,6 +127,26 @@ test "persistent losses are at the top, the largest first" with scenarios {
   })
 }
 
+test "a name with a no-break space is the same person, with one day's limit" with scenarios {
+  rows = "Ann Lee,cook,2027-01-04 08:00,2027-01-04 16:00\n"
+    + "Ann\u{a0}Lee,host,2027-01-04 17:00,2027-01-04 21:00"
+  with_punches(rows, () => {
+    write_file("rates", "employee,job,rate\nAnn Lee,cook,20\nAnn\u{a0}Lee,host,20\n")
+    expect run_command(arguments).stdout.starts_with("""
+      1 person: 1 week priced, 0 held for review.
+      Gross pay is 280.00 from rounded punches, and 280.00 from actual ones.
+
+      """)
+  })
+}
+
+test "a raise counts though its row has an extra space in the job" with scenarios {
+  with_punches("Ann,line cook,2027-01-04 08:00,2027-01-04 09:00", () => {
+    write_file("rates", "employee,job,rate,from\nAnn,line cook,20,\nAnn,line  cook,25,2027-01-01\n")
+    expect run_command(arguments).stdout.contains("Gross pay is 25.00 from rounded punches")
+  })
+}
+
 test "a name can't put control characters in the report" with scenarios {
   with_punches("\"E\u{1b}[2J\nve\",\u{1b}x,2027-01-04 08:00,2027-01-04 09:00", () => {
     result = run_command(arguments)
