@@ -1,3 +1,4 @@
+import random
 import time { Date, TimeOfDay }
 import tzdata
 import ./audit
@@ -42,6 +43,50 @@ test "rows are gathered by person, whatever their case and spaces" {
       Entry { line: 4, job: "cook", punches: :only_out(Reading { at: utc("2027-01-05T23:00") }) },
     ]
   expect bo.bonuses[0].bonus == Bonus { kind: :earned, amount: 50 }
+}
+
+const gaps: [Str; 7] = [" ", "\t", "\n", "\u{a0}", "\u{2009}", "\u{202f}", "\u{3000}"]
+const unseen: [Str; 6] = ["\u{ad}", "\u{200b}", "\u{200d}", "\u{200e}", "\u{2060}", "\u{feff}"]
+
+// Returns a CSV cell that a person would read as the same words.
+fn respell(edit rng: random.Rng, words: Str) -> Text {
+  var cell = ""
+  for char in " {words} ".chars {
+    if char == ' ' {
+      for _ in 0..=rng.below(2) { cell.add(gaps[rng.below(gaps.size)]) }
+    } else {
+      cell.add(if rng.below(4) == 0 { "{char}".upper_ascii() } else { "{char}" })
+    }
+
+    if rng.below(8) == 0 { cell.add(unseen[rng.below(unseen.size)]) }
+  }
+
+  "\"{cell}\""
+}
+
+test "names and jobs match just when they read the same, in every file" (seed: u64) {
+  names: [Str; 3] = ["jo ann lee", "jo anne lee", "joann lee"]
+  jobs: [Str; 2] = ["line cook", "line cook 2"]
+  var rng = random.new(seed), rates = "", punches = "", bonuses = ""
+  for name in names {
+    for at, job in jobs {
+      rates.add("{respell(edit rng, name)},{respell(edit rng, job)},{20 + at},\n")
+      punches.add("{respell(edit rng, name)},{respell(edit rng, job)},2027-01-04 08:00,\n")
+    }
+
+    bonuses.add("{respell(edit rng, name)},2027-01-04,5,earned\n")
+  }
+
+  people = read_people(rates, punches, bonuses)
+  expect people.size == names.size
+  for person in people {
+    expect person.rates.size == jobs.size and person.bonuses.size == 1
+    expect person.entries.map(entry => person.rate_on(entry.job, 0)) == [0, 1]
+  }
+}
+
+test "a name with nothing to see is empty" {
+  expect complaint("\"{each(gaps)}{each(unseen)}\",cook,20,") == "line 2: employee is empty"
 }
 
 test "the latest rate that has begun is in force, whatever the order of the rows" {
