@@ -35,5 +35,5 @@
 - A week is also held for a clock-out that isn't after its clock-in, a job with no rate on that day, or a time with no offset that the clocks skipped or repeated.
 - Shifts that only touch don't overlap. A faulty shift that spans two weeks holds both.
 - A held week, with its bonuses, is left out of all totals. A pay period with no priced work neither counts toward a run of losses nor ends one.
-- Names and jobs match whatever their case. Someone with no punches and no bonuses isn't listed.
+- Names and jobs match whatever their case, the kind and number of spaces between their words, and any invisible characters. Someone with no punches and no bonuses isn't listed.
 - The whole run is refused for a row that can't be read, a row with neither punch, two rates for one job and date, a bonus for an unknown person, or an unknown name in the rules. Other CSV columns are ignored.

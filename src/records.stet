@@ -30,7 +30,7 @@ pub data Person {
   bonuses: List<DatedBonus> = [],
 }
 
-// Names and jobs are matched without regard to case, so that "ann" and "Ann" share one week.
+// Names and jobs are matched by how they read, so that "ann lee" and "Ann  Lee" share one week.
 pub type Staff { by_key: Map<Text, Person> = Map() }
 
 pub data InvalidRow { line: Size, message: Text }
@@ -124,10 +124,20 @@ pub fn Person.rate_on(self, job: Str, day: Day) -> Size? {
 
 fn JobRate.start(self) -> Day { @since else Int.min_value() }
 
-fn is_same_job(a: Str, b: Str) -> Bool { a == b or unicode.name_key(a) == unicode.name_key(b) }
+fn is_same_job(a: Str, b: Str) -> Bool { a == b or match_key(a) == match_key(b) }
+
+// Drops case, and what a reader can't see: the kind and number of spaces, and invisible characters.
+fn match_key(name: Str) -> Text {
+  var visible = ""
+  for char in name.chars {
+    if not unicode.is_default_ignorable(char) { visible.push_char(char) }
+  }
+
+  unicode.name_key(unicode.words(visible).join(" "))
+}
 
 fn key_of(name: Str, line: Size) -> Text {
-  key = unicode.name_key(name)
+  key = match_key(name)
   if key.is_empty() { fail InvalidRow { line, message: "employee is empty" } }
   key
 }
