@@ -168,6 +168,26 @@ test "bad input is refused with its file and line" with scenarios {
   })
 }
 
+test "a time that has lost its last digit isn't priced" with scenarios {
+  with_punches("Ann,cook,2027-01-04 09:00,2027-01-04 17:5", () => {
+    expect run_command(arguments) == CommandResult {
+      exit_code: 2,
+      stderr: "overtime-audit: punches: line 2: \"2027-01-04 17:5\" isn't a time such as "
+        + "2027-01-04 08:53\n",
+    }
+  })
+}
+
+test "adding the offset that the report asks for releases the week" with scenarios {
+  row = "Ann,cook,2027-11-07 0:30,2027-11-07 1:30"
+  with_punches(row, () => {
+    expect run_command(arguments).stdout.contains("add its offset from UTC")
+
+    write_file("punches", "employee,job,in,out\n{row}-06:00\n")
+    expect run_command(arguments).stdout.contains("Gross pay is 40.00 from rounded punches")
+  })
+}
+
 test "a bad rate or bonus is refused with its own file" with scenarios {
   with_punches("Ann,cook,2027-01-04 08:00,2027-01-04 09:00", () => {
     write_file("bonuses", "employee,date,amount,kind\nAnne,2027-01-04,20,earned\n")
