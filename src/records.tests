@@ -114,6 +114,22 @@ test "a time can be written in several ways" {
   expect reading(text, chicago(), 2) == Reading { at: utc("2027-01-04T14:53") }
 }
 
+test "each way to write the hour goes with each ending" {
+  start = each("2027-01-04 08", "2027-01-04T08", "2027-01-04 8", "2027-1-4 08", "2027-1-4  8")
+  text = "{start}:53{each("", ":00", ":59", ":59.999")}{each("", "-06:00", " -06:00", "-0600")}"
+  expect reading(text, chicago(), 2) == Reading { at: utc("2027-01-04T14:53") }
+}
+
+test "a local time that's cut short is refused, or is still the same minute" {
+  for minute in 0..1440 {
+    whole = "2027-01-04 {minute / 60}:{(minute % 60).zero_pad(2)}:30"
+    for size in 0..whole.size {
+      found = reading(whole[..size], chicago(), 2) catch _ { continue }
+      expect found.at == utc("2027-01-04T06:00") + minute
+    }
+  }
+}
+
 test "a time that the clocks skip or repeat is unclear without its offset" {
   expect not reading(each("2027-03-14 02:30", "2027-11-07 01:30"), chicago(), 2).is_clear
   expect reading("2027-11-07 01:30-06:00", chicago(), 2) == Reading { at: utc("2027-11-07T07:30") }
