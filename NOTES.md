@@ -16,7 +16,7 @@
 
 ## Other rules
 **Time**
-- A punch's seconds are dropped. Dates are in the years 1973 to 9998.
+- A punch's month, day and hour may have one digit, but its minutes need two. Its seconds are dropped. Dates are in the years 1973 to 9998.
 - Minutes are real ones, so a night when the clocks change is an hour shorter or longer.
 - A minute belongs to the workday and week in which it falls, so a night shift is split between two.
 - A week belongs to the pay period in which it ends.

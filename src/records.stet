@@ -159,9 +159,15 @@ fn reading(text: Str, workdays: Calendar, line: Size) -> Reading {
   }
 }
 
+// A spreadsheet may drop the zero before a month, a day or an hour. The rest has to be ISO 8601,
+// since minutes with one digit have lost the other.
 fn parse_time(text: Str) -> zone.ParsedTime? {
-  if not text.has(':') { return none }  // ISO 8601 would take a bare date as midnight.
-  zone.parse_iso8601(text) else zone.parse("%Y-%m-%d %H:%M", text)
+  // ISO 8601 would take a bare date as midnight.
+  (date_and_hour, some(rest)) = text.cut(':') else return none
+  if zone.parse_iso8601(text) is some(parsed) { return parsed }
+
+  start = (try zone.parse("%Y-%m-%d %H", date_and_hour)).local_time()
+  zone.parse_iso8601("{start.date} {start.time.hour.zero_pad(2)}:{rest}")
 }
 
 // Passes each row that isn't blank to `handle`, with its line number.
