@@ -66,6 +66,13 @@ test "an answer below the job's rate is refused" {
   expect payslip([(:regular, 60, 10)]) fails PricingError.rate_too_low
 }
 
+test "an answer that shows the right rate and pays something else is refused" {
+  amount = each(Money(0), Money(9.98), Money(10.02))
+  prices: List<Price> = [Price { hourly: 10, amount }]
+  Pricing.price_week.answer_next(Priced { blended_rate: 10, prices, gross: amount })
+  expect payslip([(:regular, 60, 10)]) fails _
+}
+
 test "a blended rate that's too large to hold is refused" {
   bonus = Bonus { kind: :earned, amount: 20_000_000_000_000 }
   expect payslip([(:regular, 1, 10)], [bonus]) fails PricingError.failed(_)
