@@ -29,8 +29,12 @@ pub type Payslip {
   // **The lines add up** to the gross, to the cent.
   claim @wages.sum(line => line.amount) + @bonuses.sum(bonus => bonus.amount) == @gross
 
-  // No time is priced below its job's own rate.
+  // No time is priced below its job's own rate. Nor is it paid below that, by more than a cent and
+  // the rounding of a rate. A minute at a rate of 0.0001 earns a 6,000th of a cent.
   claim every line in @wages { line.hourly >= line.position.rate }
+  claim every line in @wages {
+    6000 * (line.amount.units + 1) + line.minutes / 2 >= line.position.rate.units * line.minutes
+  }
 
 pub type PricingError = failed(message: Text) | lines_missing | wrong_total | rate_too_low
 
