@@ -75,7 +75,7 @@ The proofs start from one person's rows and the rules, as they were read, and en
 - **Persistence.** A pay period's loss is that of its priced weeks. A period counts if it has priced work or any difference in pay, even if it also has a held week. Someone is marked as persistent just when they're behind overall, and lost either in `persistent_periods` periods running, or in that many and at least twice as often as they gained.
 - **The calendar.** Given when each workday starts, a punch is in the right workday and week, and a night shift is cut where the workday changes. A week's pay period includes its last day.
 
-**Checked on every run:** Python's pay lines add up to its gross, to the cent, and none has an hourly rate below its job's own. Otherwise there's no report.
+**Checked on every run:** Python's pay lines add up to its gross, to the cent, and none has an hourly rate below its job's own. Each pays its time at that hourly rate, to within a cent and the rate's rounding. Otherwise there's no report.
 
 **Only tested:**
 - Python's arithmetic, and copying its prices to the right lines.

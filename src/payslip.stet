@@ -20,6 +20,14 @@ pub data WageLine {
   amount: Money,
 }
 
+// The amount is the time at the hourly rate, give or take a cent and the rounding of that rate.
+fn WageLine.pays_its_rate(self) -> Bool {
+  // These are in 6,000ths of a cent, which is what a minute earns at a rate of 0.0001.
+  (paid, due) = (i128(@amount.units) * 6000, i128(@hourly.units) * @minutes)
+  leeway = 6000 + @minutes / 2
+  due - leeway <= paid <= due + leeway
+}
+
 pub type Payslip {
   pub readonly wages: List<WageLine>,
   pub readonly bonuses: List<Bonus>,
@@ -30,13 +38,18 @@ pub type Payslip {
   claim @wages.sum(line => line.amount) + @bonuses.sum(bonus => bonus.amount) == @gross
 
   // No time is priced below its job's own rate. Nor is it paid below that, by more than a cent and
-  // the rounding of a rate. A minute at a rate of 0.0001 earns a 6,000th of a cent.
+  // the rounding of a rate.
   claim every line in @wages { line.hourly >= line.position.rate }
   claim every line in @wages {
     6000 * (line.amount.units + 1) + line.minutes / 2 >= line.position.rate.units * line.minutes
   }
 
-pub type PricingError = failed(message: Text) | lines_missing | wrong_total | rate_too_low
+pub type PricingError =
+  | failed(message: Text)
+  | lines_missing
+  | wrong_total
+  | rate_too_low
+  | wrong_amount
 
 PricingError is Shown {
   fn text(self) -> Text {
@@ -45,6 +58,7 @@ PricingError is Shown {
       :lines_missing => "Python didn't give one price for each pay line"
       :wrong_total => "Python's pay lines don't add up to its gross pay"
       :rate_too_low => "Python priced some time below its job's rate"
+      :wrong_amount => "Python's pay for a line isn't its time at its rate"
     }
   }
 }
@@ -135,6 +149,7 @@ pub fn Payslip.price(
   }
 
   if wages.any(line => line.hourly < line.position.rate) { fail PricingError.rate_too_low }
+  if not wages.all(line => line.pays_its_rate()) { fail PricingError.wrong_amount }
 
   Payslip { wages, bonuses: copy bonuses, blended_rate: priced.blended_rate, gross: priced.gross }
 }

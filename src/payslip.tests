@@ -70,7 +70,15 @@ test "an answer that shows the right rate and pays something else is refused" {
   amount = each(Money(0), Money(9.98), Money(10.02))
   prices: List<Price> = [Price { hourly: 10, amount }]
   Pricing.price_week.answer_next(Priced { blended_rate: 10, prices, gross: amount })
-  expect payslip([(:regular, 60, 10)]) fails _
+  expect payslip([(:regular, 60, 10)]) fails PricingError.wrong_amount
+}
+
+test "Python's own answer is never refused" (items: [(Category, u16, u32); 6], bonus_cents: u32) {
+  work = items.map(item => (item.0, Minutes(item.1), Rate.units(Int(item.2) + 1)))
+  slip = payslip(work.filter(item => item.1 > 0), [
+    Bonus { kind: :earned, amount: Money.units(bonus_cents) },
+  ])
+  expect slip.minutes() == work.sum(item => item.1)
 }
 
 test "a blended rate that's too large to hold is refused" {
