@@ -2,9 +2,14 @@
 
 ## Open questions about the spec
 - **Which law?** The spec names none, so the limits and multipliers come from the employer's rules. The method is the US federal one: a week's blended rate is its straight-time pay and earned bonuses divided by all its hours. California's formula for flat-sum bonuses, and agreements to pay overtime at the rate of the job in hand, aren't offered.
-- **When does a loss "persist"?** We highlight someone who is behind overall, and who lost in three pay periods running, or in at least three periods and at least twice as often as they gained. The rules can change the three. This errs toward the worker: over a year, even fair rounding gives many people such a run by chance.
-- **Which week does a missing punch hold?** The week of the punch that's there. If the shift could have reached the week before or after, that week is still priced, with a caution.
+- **When does a loss "persist"?** We highlight someone who is behind overall, and who lost in three pay periods running, or in at least three periods and at least twice as often as they gained. The rules can change the three. This errs toward the worker: over a year of biweekly pay, perfectly fair rounding highlighted 474 of 1,000 people by chance. Should a loss also have to be larger than chance would give?
+- **Which week does a missing punch hold?** The week of the punch that's there. If the shift could have reached the week before or after, that week is still priced, with a caution that's only beside its wages. So a lone clock-in on Saturday night can leave the next week at 800.00 when 980.00 is due. Should that week be held too?
 - **Can a row that's too long overlap another?** We say that it can, and the same goes for one with an unclear time, since holding is safer than paying for the same time twice. So one mistyped date holds every week that has a shift between the row's two punches. A lone punch overlaps nothing.
+- **Should a rate that nothing uses be pointed out?** It isn't, since a rates file often lists people who didn't work. So a raise whose name or job is misspelled, or whose job is empty, is passed over and the old rate is paid. A `from` column with another heading is ignored too, so a job's only rate then applies from the beginning.
+- **Should a doubtful bonus be pointed out?** Two identical rows are both paid. An earned bonus that's dated in a week with no work, as it might be on a payday, is paid but raises nobody's overtime.
+- **Can two people have one name?** No: if their jobs differ, they're audited as one person without a warning. Put an id in the `employee` column to tell them apart.
+- **Must a punch's offset be the employer's?** No, so that times in UTC can be read. But an offset with the wrong sign then moves the punch by hours, without a warning.
+- **May double time pay less than overtime?** It may. Setting only `multiplier`, to 2.5, leaves double time at 2.
 
 ## Rules that must always hold
 1. Every minute that I worked is paid in exactly one category. Daily and weekly overtime never count it twice.

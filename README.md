@@ -29,15 +29,15 @@ The report begins like this:
       Blended rate                    23.0000                      22.9770
       Rounding took 25.87.
 
-It exits with 0 if nothing needs attention, 1 if a week is held or a loss persists, 2 for bad input, and 3 if the audit couldn't be finished.
+It exits with 0 if nothing needs attention, 1 if a week is held or a loss persists, 2 for bad input or a missing tmp/main.foreign, and 3 if the audit couldn't be finished.
 
 ## The files
-There is one file of each kind, and a second is refused. The CSV files are UTF-8, with a header. Give whole workweeks, and several pay periods of them if you want to see a trend.
+There's one file of each kind, and a second is refused. The CSV files are UTF-8, with a header. Give whole workweeks, and several pay periods of them if you want to see a trend.
 
 | File | Columns |
 |-|-|
-| rates | `employee`, `job`, `rate`, and `from`, the date on which a rate begins. `job` and `from` may be empty or left out. |
-| punches | `employee`, `job`, `in`, `out`, with a row for each stretch of paid work. Times are local, as in `2027-01-04 08:53`, and may have an offset, as in `2027-11-07 01:30-07:00`. A missing punch is an empty cell. |
+| rates | `employee`, `job`, `rate`, and `from`, the date on which a rate begins. `from` may be empty or left out. So may `job`, but such a rate applies only to punches that have no job either. |
+| punches | `employee`, `job`, `in`, `out`, with a row for each stretch of paid work. `job` may be empty or left out. Times are local, as in `2027-01-04 08:53`, and may have an offset, as in `2027-11-07 01:30-07:00`. A missing punch is an empty cell. |
 | bonuses (optional) | `employee`, `date`, `amount`, `kind`. An `earned` bonus raises the blended rate of its date's week, and a `discretionary` one doesn't. If one was earned over several weeks, give each week's share a row. |
 
 The rules are JSON, as in [example/rules.json](example/rules.json).
