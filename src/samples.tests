@@ -13,9 +13,11 @@ pub fn policy(overtime: Str = "", rounding: Str = `"minutes": 15`) -> Policy {
 }
 
 // The usual rules, with one more setting such as `"longest_shift_hours": 10`.
-pub fn policy_with(setting: Str) -> Policy {
-  Policy.read(rules_text().replace(`"overtime"`, "{setting}, \"overtime\""))
+pub fn rules_with(setting: Str) -> Text {
+  rules_text().replace(`"overtime"`, "{setting}, \"overtime\"")
 }
+
+pub fn policy_with(setting: Str) -> Policy { Policy.read(rules_with(setting)) }
 
 // Ann cooks at 20, or 22 from the 20th, and hosts at 15. Each of her rows is "job,in,out", with
 // times in January 2027 as in "04 08:00". The first is on line 2.
