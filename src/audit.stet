@@ -3,8 +3,8 @@ part proofs/audit
 
 import ./calendar { Calendar, Day, Period, Span }
 import ./meaning {
-  bonuses_in, by_day, has_fault_in, holds_week, is_payslip_for, is_wanted, limits_on, minutes_as,
-  minutes_paid, minutes_worked, rows_overlap, span_of,
+  bonuses_in, by_day, has_fault_in, holds_week, is_payslip_for, is_wanted, is_worked_in, limits_on,
+  minutes_as, minutes_paid, minutes_worked, rows_overlap, span_of,
 }
 import ./overtime {
   Category, DayLimits, Portion, Stint, Workday, capped, minutes_at, within_limits, worked,
@@ -153,6 +153,23 @@ pub fn audit(person: Person, rules: Policy) -> List<Week> {
         :only_in(punch) => is_held(result, rules.calendar.week_at(punch.at))
         :only_out(punch) => is_held(result, rules.calendar.week_of_clock_out(punch.at))
         :both(_, _) => true
+      }
+    }
+  }
+
+  // Nor does one for any week in which the longest shift with that punch would have had a minute.
+  claim if succeeds {
+    every entry in person.entries {
+      every week in result {
+        if week.outcome is :priced(_) {
+          match entry.punches {
+            :only_in(punch) =>
+              not is_worked_in(punch.at, punch.at + rules.longest_shift, week.start, rules)
+            :only_out(punch) =>
+              not is_worked_in(punch.at - rules.longest_shift, punch.at, week.start, rules)
+            :both(_, _) => true
+          }
+        }
       }
     }
   }

@@ -42,6 +42,12 @@ pub spec fn is_faulty(person: Person, row: Int, rules: Policy) -> Bool {
     or rate_for(entry, person, rules.calendar) is none
 }
 
+// Work from `start` to `end` would have a minute in the week.
+pub spec fn is_worked_in(start: Int, end: Int, week: Day, rules: Policy) -> Bool {
+  (some(first), some(last)) = (Int.of(start), Int.of(end)) else return false
+  rules.calendar.is_partly_in(Span { start: first, end: last }, week)
+}
+
 // A complete row is in each week in which it has a minute, and any other in those of its punches.
 pub spec fn is_in_week(entry: Entry, week: Day, rules: Policy) -> Bool {
   workdays = rules.calendar

@@ -1,9 +1,10 @@
 // Compares the audit with a slow model that goes a minute at a time, and prices in whole numbers.
+import random
 import ./audit
 import ./payslip { Payslip }
 import ./policy { Policy }
-import ./records { Staff }
-import ./timesheets { BonusRow, Case, Row }
+import ./records { Person, Staff }
+import ./timesheets { BonusRow, Case, Row, pick }
 import ./calendar
 
 // A pay line's category, job and rate.
@@ -261,16 +262,19 @@ fn expect_same_pay(slip: Payslip, expected: Pay) {
   }
 }
 
-test "the audit agrees with a model that goes a minute at a time" (seed: u64) {
-  set_time_limit(120s)
-  case = Case.random(seed)
-  rules = Policy.read(case.rules_file())
+fn read_people(case: Case, rules: Policy) -> List<Person> {
   var staff = Staff.new()
   staff.read_rates(case.rates_file())
   staff.read_punches(case.punches_file(), rules.calendar)
   staff.read_bonuses(case.bonuses_file())
+  staff.into_people()
+}
 
-  people = staff.into_people()
+test "the audit agrees with a model that goes a minute at a time" (seed: u64) {
+  set_time_limit(120s)
+  case = Case.random(seed)
+  rules = Policy.read(case.rules_file())
+  people = read_people(case, rules)
   expect people.size == timesheets.names.size
   for index, person in people {
     (weeks, expected) = (audit.audit(person, rules), weeks_of(case, index))
@@ -290,6 +294,38 @@ test "the audit agrees with a model that goes a minute at a time" (seed: u64) {
           expect_same_pay(found.actual, week.actual)
         }
       }
+    }
+  }
+}
+
+// This starts from the shift that was really worked, so it needs no rule for a punch's reach.
+test "no week that a shift was worked in gets a figure once it has lost a punch" (seed: u64) {
+  set_time_limit(120s)
+  var rng = random.new(seed), case = Case.random(seed)
+
+  // A bonus in each week makes the report list them all.
+  case.bonuses = List.filled_by(4, week => {
+    BonusRow { person: 0, day: 7 * week, cents: 100, is_earned: true }
+  })
+
+  for _ in 0..20 {
+    case.day_start = pick(edit rng, [0, 105, 240, 370])
+    case.longest_shift_hours = pick(edit rng, [2, 4, 18, 168])
+    longest = case.longest_shift_hours * 60
+    length = pick(edit rng, [longest, 1 + rng.below(longest)])
+
+    // The punch that's left is near the turn of a week, and the clocks change at the first.
+    punch = pick(edit rng, [7, 14]) * 1440 + rng.below(360) - 60
+    (start, end) = pick(edit rng, [(punch, punch + length), (punch - length, punch)])
+    var row = Row { person: 0, job: "cook", start, end }
+    if start == punch { row.end = none } else { row.start = none }
+    case.rows = [row]
+
+    rules = Policy.read(case.rules_file())
+    weeks = audit.audit(read_people(case, rules)[0], rules)
+    for number in max(week_at(case, start), 0)..=week_at(case, end - 1) {
+      first_day = case.date(7 * number).day_number()
+      expect weeks.any(week => week.start == first_day and week.outcome is :held(_))
     }
   }
 }

@@ -44,7 +44,7 @@ pub data Case {
   bonuses: List<BonusRow> = [],
 }
 
-fn pick<T: Copy>(edit rng: random.Rng, choices: [T]) -> T { choices[rng.below(choices.size)] }
+pub fn pick<T: Copy>(edit rng: random.Rng, choices: [T]) -> T { choices[rng.below(choices.size)] }
 
 pub fn Case.random(seed: u64) -> Case {
   var rng = random.new(seed)
