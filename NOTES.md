@@ -3,7 +3,6 @@
 ## Open questions about the spec
 - **Which law?** The spec names none, so the limits and multipliers come from the employer's rules. The method is the US federal one: a week's blended rate is its straight-time pay and earned bonuses divided by all its hours. California's formula for flat-sum bonuses, and agreements to pay overtime at the rate of the job in hand, aren't offered.
 - **When does a loss "persist"?** We highlight someone who is behind overall, and who lost in three pay periods running, or in at least three periods and at least twice as often as they gained. The rules can change the three. This errs toward the worker: over a year of biweekly pay, perfectly fair rounding highlighted 474 of 1,000 people by chance. Should a loss also have to be larger than chance would give?
-- **Which week does a missing punch hold?** The week of the punch that's there. If the shift could have reached the week before or after, that week is still priced, with a caution that's only beside its wages. So a lone clock-in on Saturday night can leave the next week at 800.00 when 980.00 is due. Should that week be held too?
 - **Can a row that's too long overlap another?** We say that it can, and the same goes for one with an unclear time, since holding is safer than paying for the same time twice. So one mistyped date holds every week that has a shift between the row's two punches. A lone punch overlaps nothing.
 - **Should a rate that nothing uses be pointed out?** It isn't, since a rates file often lists people who didn't work. So a raise whose name or job is misspelled, or whose job is empty, is passed over and the old rate is paid. A `from` column with another heading is ignored too, so a job's only rate then applies from the beginning.
 - **Should a doubtful bonus be pointed out?** Two identical rows are both paid. An earned bonus that's dated in a week with no work, as it might be on a payday, is paid but raises nobody's overtime.
@@ -15,7 +14,7 @@
 1. Every minute that I worked is paid in exactly one category. Daily and weekly overtime never count it twice.
 2. I'm never paid the regular rate for time past the daily or the weekly limit.
 3. My pay lines add up to my gross pay, to the cent.
-4. If one of my punches is missing or overlaps another, my week is held for review and gets no figure. Nobody else's is held for it.
+4. If one of my punches is missing or overlaps another, my week is held for review and gets no figure. Nor does any week that my missing punch could have reached. Nobody else's is held for it.
 5. My rounded and actual pay differ only because of the rounding of my punches.
 6. If rounding costs me money period after period, I'm highlighted. If I'm not behind, I'm not.
 
@@ -38,6 +37,8 @@
 
 **Holds and refusals**
 - A week is also held for a clock-out that isn't after its clock-in, a job with no rate on that day, or a time with no offset that the clocks skipped or repeated.
+- A lone punch reaches `longest_shift_hours` ahead of a clock-in or back from a clock-out, in actual time. So does each punch of a row that's too long, out of order or unclear. A time that the clocks repeated reaches from both of its showings.
+- A week within that reach is held and lists the row, but is only in the report if it has work, a bonus or a faulty row of its own. A week's reasons are in order of time.
 - Shifts that only touch don't overlap. A faulty shift that spans two weeks holds both.
 - A held week, with its bonuses, is left out of all totals. A pay period with no priced work neither counts toward a run of losses nor ends one.
 - Names and jobs match whatever their case, the kind and number of spaces between their words, and any invisible characters. Someone with no punches and no bonuses isn't listed.

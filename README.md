@@ -69,7 +69,7 @@ The proofs start from one person's rows and the rules, as they were read, and en
 - **Each minute once.** In a priced week, the actual lines for each job and rate have just the minutes between that work's punches. No week with any work or bonus is left out, and none comes twice.
 - **The limits.** Each priced week has just as much regular time, daily overtime, weekly overtime and double time as its days' minutes and limits give, with the seventh day's limits if all seven were worked. Daily overtime doesn't count toward the weekly limit. Which job the overtime falls on is only tested.
 - **Rounded against actual.** The rounded lines account in the same way for the shifts' rounded time, with the same limits, multipliers and bonuses. Rounding never makes two shifts overlap, and moves no punch by a whole step. That a shift's punches go the employer's way, by the local clock, is only tested.
-- **Holds.** A row with a missing punch, and each of two rows that overlap, leaves its week held and without a figure. A week is held just when one of that person's rows in it has one of the faults in NOTES.md.
+- **Holds.** A row with a missing punch, and each of two rows that overlap, leaves its week held and without a figure. Nor is there a figure for any week in which the longest shift with that lone punch would have had a minute. A listed week is held just when one of that person's rows in it has one of the faults in NOTES.md, or a row's punch reaches it as NOTES.md says.
 - **Rates.** A shift has its job's latest rate that had begun on its first workday. Python is asked to price each line's minutes at that rate, with the employer's multiplier for its category and the week's bonuses.
 - **The lines in the report.** In each column, the lines that are paired up for printing, with their payslip's bonuses, add up to its gross. None is paired with another category, job or rate.
 - **Persistence.** A pay period's loss is that of its priced weeks. A period counts if it has priced work or any difference in pay, even if it also has a held week. Someone is marked as persistent just when they're behind overall, and lost either in `persistent_periods` periods running, or in that many and at least twice as often as they gained.
@@ -82,6 +82,7 @@ The proofs start from one person's rows and the rules, as they were read, and en
 - Reading the rules and the CSV files, which includes telling people and jobs apart, and so that one person's fault holds nobody else's week.
 - When a workday starts in the employer's zone, which week a lone clock-out is in, and where a pay period begins and ends.
 - Passing each person's weeks from the audit to the persistence rule and the report.
-- The cautions and the reasons for a hold, the report's other totals and counts, its text, and the exit code.
+- That no week is listed just for being in a punch's reach, and when the clocks showed a time again.
+- The reasons for a hold, the report's other totals and counts, its text, and the exit code.
 
 The tests run the command on generated files, and compare its report with a model that goes a minute at a time. Those have three people, raises, bonuses, each kind of faulty row and pay period, both of Chicago's clock changes, and varied values of every other rule. A script checks the built program on a year's punches. For 3,000 people (1.9 million rows), that took 25 to 40 seconds.

@@ -3,8 +3,9 @@ part proofs/audit
 
 import ./calendar { Calendar, Day, Period, Span }
 import ./meaning {
-  bonuses_in, by_day, has_fault_in, holds_week, is_payslip_for, is_wanted, is_worked_in, limits_on,
-  minutes_as, minutes_paid, minutes_worked, rows_overlap, span_of,
+  bonuses_in, by_day, could_reach, has_fault_in, holds_week, is_payslip_for, is_wanted,
+  is_within_reach, limits_on, minutes_as, minutes_paid, minutes_worked, reaches_ahead, reaches_back,
+  row_reaches, rows_overlap, span_of,
 }
 import ./overtime {
   Category, DayLimits, Portion, Stint, Workday, capped, minutes_at, within_limits, worked,
@@ -17,8 +18,7 @@ import ./records { DatedBonus, Person }
 import ./review { Problem, Reviewed, are_distinct, shift_minutes }
 import ./rounding { Rounding, are_in_order }
 
-// `cautions` are problems in a neighboring week whose work may have run into this one.
-pub data Comparison { rounded: Payslip, actual: Payslip, cautions: List<Problem> }
+pub data Comparison { rounded: Payslip, actual: Payslip }
 
 pub type Outcome = priced(Comparison) | held(List<Problem>)
 
@@ -141,9 +141,19 @@ pub fn audit(person: Person, rules: Policy) -> List<Week> {
   // Every payslip, rounded or actual, is priced with the employer's multipliers.
   claim before Payslip.price(_, _, _, multipliers) { multipliers == rules.multipliers }
 
-  // **Held for review.** A week is held just when one of this person's faulty rows is in it.
+  // **Held for review.** A week with one of this person's faulty rows in it is listed and held.
   claim if succeeds {
-    every start: Day { is_held(result, start) == has_fault_in(person, start, rules) }
+    every start: Day {
+      if has_fault_in(person, start, rules) { is_held(result, start) }
+    }
+  }
+
+  // Any other week that's listed is held just when a missing punch could have reached it.
+  claim if succeeds {
+    every week in result {
+      (week.outcome is :held(_))
+        == (has_fault_in(person, week.start, rules) or is_within_reach(person, week.start, rules))
+    }
   }
 
   // **No figure rests on a missing punch.**
@@ -163,10 +173,8 @@ pub fn audit(person: Person, rules: Policy) -> List<Week> {
       every week in result {
         if week.outcome is :priced(_) {
           match entry.punches {
-            :only_in(punch) =>
-              not is_worked_in(punch.at, punch.at + rules.longest_shift, week.start, rules)
-            :only_out(punch) =>
-              not is_worked_in(punch.at - rules.longest_shift, punch.at, week.start, rules)
+            :only_in(punch) => not reaches_ahead(punch, week.start, rules)
+            :only_out(punch) => not reaches_back(punch, week.start, rules)
             :both(_, _) => true
           }
         }
@@ -198,7 +206,7 @@ pub fn audit(person: Person, rules: Policy) -> List<Week> {
       weeks[at].start == starts[at]
         and weeks[at].period == rules.calendar.period_of(starts[at])
         and (weeks[at].outcome is :held(_))
-          == reviewed.problems.any(problem => problem.held.has(starts[at]))
+          == reviewed.problems.any(problem => problem.holds(starts[at]))
     }
 
     invariant every week in weeks {
@@ -210,10 +218,26 @@ pub fn audit(person: Person, rules: Policy) -> List<Week> {
   }
 
   prove every start: Day {
-    is_held(weeks, start) == reviewed.problems.any(problem => problem.held.has(start))
+    if reviewed.problems.any(problem => problem.held.has(start)) { is_held(weeks, start) }
   }
 
-  prove every start: Day { is_held(weeks, start) == has_fault_in(person, start, rules) }
+  prove every start: Day {
+    if has_fault_in(person, start, rules) { is_held(weeks, start) }
+  }
+
+  prove every week in weeks {
+    (week.outcome is :held(_))
+      == (has_fault_in(person, week.start, rules) or is_within_reach(person, week.start, rules))
+  }
+
+  prove every row, entry in person.entries {
+    every week in weeks {
+      if could_reach(entry, week.start, rules) { week.outcome is :held(_) }
+    }
+  } by {
+    prove row_reaches(person, row, week.start, rules)
+  }
+
   prove every start: Day, day: Day {
     if rules.calendar.starts_week(start)
         and start <= day < start + 7
@@ -367,16 +391,16 @@ fn outcome_of(
       }
     }
 
-  // **Held for review.** A week gets a figure just when no problem is in it.
+  // **Held for review.** A week gets a figure just when no problem is in it or could reach it.
   claim if succeeds {
-    (result is :held(_)) == reviewed.problems.any(problem => problem.held.has(week))
+    (result is :held(_)) == reviewed.problems.any(problem => problem.holds(week))
   }
 
   claim if succeeds and result is :priced(pay) {
     is_priced_from(pay, week, person, reviewed, rules)
   }
 
-  holding = reviewed.problems.filter(problem => problem.held.has(week))
+  holding = reviewed.problems.filter(problem => problem.holds(week))
   if not holding.is_empty() { return :held(holding) }
 
   next_week = week + 7
@@ -394,7 +418,6 @@ fn outcome_of(
   :priced(Comparison {
     rounded: price(week, rounded, bonuses, reviewed.positions, rules),
     actual: price(week, actual, bonuses, reviewed.positions, rules),
-    cautions: reviewed.problems.filter(problem => problem.reachable.has(week)),
   })
 }
 

@@ -8,7 +8,7 @@ fn weeks(rows: [Str], overtime_rules: Str = "", bonuses: Str = "") -> Text {
     day = calendar.date_of(week.start).day
     match week.outcome {
       :held(_) => "{day}: held"
-      :priced(pay) => "{day}: {pay.rounded.gross} {pay.actual.gross}{"?".repeat(pay.cautions.size)}"
+      :priced(pay) => "{day}: {pay.rounded.gross} {pay.actual.gross}"
     }
   })
 
@@ -113,6 +113,16 @@ test "a shift that overlaps an overlong row is held, in weeks that the row doesn
     == "3: held, 10: held, 17: held"
 }
 
-test "a week that an unfinished shift may have reached has a caution" {
-  expect weeks(["cook,09 22:00,", "cook,11 08:00,11 09:00"]) == "3: held, 10: 20.00 20.00?"
+test "a week that an unfinished shift may have reached is held, if it's listed anyway" {
+  expect weeks(["cook,09 22:00,", "cook,11 08:00,11 09:00"]) == "3: held, 10: held"
+  expect weeks(["cook,09 22:00,"], bonuses: "Ann,2027-01-15,25,earned") == "3: held, 10: held"
+  expect weeks(["cook,09 22:00,"]) == "3: held"
+}
+
+test "a row that's too long or backward reaches as far as lone punches would" {
+  expect weeks(["cook,08 08:00,08 09:00", "cook,10 06:00,10 05:00"]) == "3: held, 10: held"
+  expect weeks(
+    ["cook,09 22:00,20 06:00", "cook,27 08:00,27 09:00"],
+    bonuses: "Ann,2027-01-15,25,earned",
+  ) == "3: held, 10: held, 17: held, 24: 22.00 22.00"
 }

@@ -125,6 +125,15 @@ pub spec fn Calendar.is_partly_in(self, span: Span, week: Day) -> Bool {
   @starts_week(week) and pieces.any(piece => week <= piece.day < week + 7)
 }
 
+// Returns the week of each workday in which the span has a minute.
+pub fn Calendar.weeks_in(self, span: Span) -> List<Day> {
+  require span.start <= span.end
+
+  claim every week: Day { result.has(week) == @is_partly_in(span, week) }
+
+  @split(span).map(piece => @week_of(piece.day))
+}
+
 // Overtime isn't known until a week is over, so a week belongs to the period in which it ends.
 pub fn Calendar.period_of(self, week: Day) -> Period {
   claim if @starts_week(week) {

@@ -5,7 +5,7 @@ import ./calendar { Calendar, Day, Span }
 import ./overtime { Category, DayLimits, capped, within_limits }
 import ./payslip { Bonus, Payslip, Position }
 import ./policy { Policy }
-import ./records { Entry, Person }
+import ./records { Entry, Person, Reading }
 
 // From the clock-in to the clock-out, if the row has both and they're in that order.
 pub spec fn span_of(entry: Entry) -> Span? {
@@ -42,12 +42,6 @@ pub spec fn is_faulty(person: Person, row: Int, rules: Policy) -> Bool {
     or rate_for(entry, person, rules.calendar) is none
 }
 
-// Work from `start` to `end` would have a minute in the week.
-pub spec fn is_worked_in(start: Int, end: Int, week: Day, rules: Policy) -> Bool {
-  (some(first), some(last)) = (Int.of(start), Int.of(end)) else return false
-  rules.calendar.is_partly_in(Span { start: first, end: last }, week)
-}
-
 // A complete row is in each week in which it has a minute, and any other in those of its punches.
 pub spec fn is_in_week(entry: Entry, week: Day, rules: Policy) -> Bool {
   workdays = rules.calendar
@@ -75,6 +69,55 @@ pub spec fn has_fault_in(person: Person, week: Day, rules: Policy) -> Bool {
   claim result == any row in 0..person.entries.size { holds_week(person, row, week, rules) }
 
   range_list(0, person.entries.size).count(row => holds_week(person, row, week, rules)) > 0
+}
+
+// Work from `start` to `end` would have a minute in the week.
+spec fn is_worked_in(start: Int, end: Int, week: Day, rules: Policy) -> Bool {
+  (some(first), some(last)) = (Int.of(start), Int.of(end)) else return false
+  first <= last and rules.calendar.is_partly_in(Span { start: first, end: last }, week)
+}
+
+// A shift that begins with this punch could have a minute in the week.
+pub spec fn reaches_ahead(clock_in: Reading, week: Day, rules: Policy) -> Bool {
+  is_worked_in(
+    clock_in.at,
+    clock_in.at + clock_in.repeated_after + rules.longest_shift,
+    week,
+    rules,
+  )
+}
+
+// A shift that ends with this punch could have a minute in the week.
+pub spec fn reaches_back(clock_out: Reading, week: Day, rules: Policy) -> Bool {
+  is_worked_in(
+    clock_out.at - rules.longest_shift,
+    clock_out.at + clock_out.repeated_after,
+    week,
+    rules,
+  )
+}
+
+// If a row isn't complete, each of its punches may be all that's known of some shift.
+pub spec fn could_reach(entry: Entry, week: Day, rules: Policy) -> Bool {
+  not is_complete(entry, rules) and match entry.punches {
+    :only_in(start) => reaches_ahead(start, week, rules)
+    :only_out(end) => reaches_back(end, week, rules)
+    :both(start, end) => reaches_ahead(start, week, rules) or reaches_back(end, week, rules)
+  }
+}
+
+pub spec fn row_reaches(person: Person, row: Int, week: Day, rules: Policy) -> Bool {
+  opaque
+
+  person.entries.get(row) is some(entry) and could_reach(entry, week, rules)
+}
+
+pub spec fn is_within_reach(person: Person, week: Day, rules: Policy) -> Bool {
+  opaque
+
+  claim result == any row in 0..person.entries.size { row_reaches(person, row, week, rules) }
+
+  range_list(0, person.entries.size).count(row => row_reaches(person, row, week, rules)) > 0
 }
 
 pub spec fn position_of(entry: Entry, person: Person, workdays: Calendar) -> Position? {

@@ -15,12 +15,10 @@ pub data Line { minutes: Int, hourly: Int, floor: Int, ceiling: Int }
 
 pub data Pay { lines: Map<LineName, Line>, minutes: Int, blended_rate: Int?, gross: Int }
 
-// `holding` and `cautions` are lines of the punches file. A week is held if it has any of the
-// first.
+// `holding` has lines of the punches file. A week is held if it has any.
 pub data Week {
   number: Int,
   holding: List<Int>,
-  cautions: List<Int>,
   bonuses: List<BonusRow>,
   rounded: Pay,
   actual: Pay,
@@ -62,10 +60,14 @@ fn is_faulty(case: Case, row: Row) -> Bool {
     or case.rows.count(other => share_a_minute(row, other)) > 1
 }
 
-// Whether a shift of this length, with either of the row's punches, has its far end in the week.
+// Whether a shift of this length, with either of the row's punches, has a minute in the week.
 fn reaches(case: Case, row: Row, minutes: Int, week: Int) -> Bool {
-  row.start is some(start) and week_at(case, start + minutes - 1) == week
-    or row.end is some(end) and week_at(case, end - minutes) == week
+  row.start is some(start) and week_at(case, start) <= week <= week_at(case, start + minutes - 1)
+    or row.end is some(end) and week_at(case, end - minutes) <= week <= week_at(case, end - 1)
+}
+
+fn holds(case: Case, row: Row, week: Int) -> Bool {
+  reaches(case, row, if is_doubtful(case, row) { case.longest_shift_hours * 60 } else { 1 }, week)
 }
 
 fn round(minute: Int, step: Int, direction: Str) -> Int {
@@ -171,20 +173,17 @@ pub fn weeks_of(case: Case, person: Size) -> List<Week> {
   var rounded = paid_minutes(case, shifts, case.step), actual = paid_minutes(case, shifts, 1)
   var weeks = List<Week>()
   for number in 0..20 {
-    doubtful = faulty.filter(((_, row)) => is_doubtful(case, row))
     bonuses = case.bonuses.filter(bonus => bonus.person == person and bonus.day / 7 == number)
     week = Week {
       number,
-      holding: faulty.filter(((_, row)) => reaches(case, row, 1, number)).map(each => each.0),
-      cautions: doubtful
-        .filter(((_, row)) => reaches(case, row, case.longest_shift_hours * 60, number))
-        .map(each => each.0),
+      holding: faulty.filter(((_, row)) => holds(case, row, number)).map(each => each.0),
       rounded: pay(case, rounded.get_or_insert(number, []), bonuses),
       actual: pay(case, actual.get_or_insert(number, []), bonuses),
       bonuses,
     }
 
-    if week.holding.size + week.bonuses.size + week.rounded.minutes + week.actual.minutes > 0 {
+    faulty_rows = faulty.count(((_, row)) => reaches(case, row, 1, number))
+    if faulty_rows + week.bonuses.size + week.rounded.minutes + week.actual.minutes > 0 {
       weeks.push(week)
     }
   }
@@ -289,7 +288,6 @@ test "the audit agrees with a model that goes a minute at a time" (seed: u64) {
         }
         :priced(found) => {
           expect week.holding.is_empty()
-          expect found.cautions.map(problem => Int(problem.line)).sorted() == week.cautions
           expect_same_pay(found.rounded, week.rounded)
           expect_same_pay(found.actual, week.actual)
         }

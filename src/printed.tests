@@ -35,9 +35,9 @@ fn paragraphs(report: Str) -> List<List<Text>> {
   report.split_text("\n\n").map(part => part.lines().map(line => line.words().list().join(" ")))
 }
 
-// The lines of the punches file that these lines of the report name, after a prefix.
-fn lines_named(lines: [Text], prefix: Str) -> List<Int> {
-  lines.filter_map(line => (try line.strip_prefix("{prefix}line ")).cut(',').0.to_int()).sorted()
+// The lines of the punches file that these lines of the report name.
+fn lines_named(lines: [Text]) -> List<Int> {
+  lines.filter_map(line => (try line.strip_prefix("line ")).cut(',').0.to_int()).sorted()
 }
 
 // A wage line ends with three cells for rounded punches and three for actual ones.
@@ -84,8 +84,7 @@ fn expect_wages(lines: [Text], week: Week) {
   )
   rest.push("Blended rate {rate(rounded.blended_rate)} {rate(actual.blended_rate)}")
   rest.push(effect(actual.gross - rounded.gross))
-  expect lines[1 + line_count..lines.size - week.cautions.size] == rest
-  expect lines_named(lines, "Caution, this may have run into the week: ") == week.cautions
+  expect lines[1 + line_count..] == rest
 }
 
 fn period_lines(name: Str, history: History) -> List<Text> {
@@ -125,7 +124,7 @@ pub fn expect_report(report: Str, case: Case) -> Bool {
         priced.push(week)
       } else {
         expect lines[1] == "HELD FOR REVIEW" and lines.size == 2 + week.holding.size
-        expect lines_named(lines, "") == week.holding
+        expect lines_named(lines) == week.holding
         held = lines[..1] + lines[2..] + held
         held_count += 1
       }

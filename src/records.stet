@@ -14,7 +14,10 @@ type BonusAmount = Money where 0 <= it <= 100_000_000, "must be from 0 to 100,00
 pub data JobRate { job: Text, rate: Rate, since: Day? }
 
 // `is_clear` is false for a time that the clocks skipped or showed twice, so `at` is only a guess.
-pub data Reading { at: Minute, is_clear: Bool = true }
+// If they showed it twice, `at` is the first, and the second came `repeated_after` minutes later.
+pub data Reading { at: Minute, is_clear: Bool = true, repeated_after: Size = 0 }
+
+pub fn Reading.latest(self) -> Minute { @at + @repeated_after }
 
 pub type Punches = both(Reading, Reading) | only_in(Reading) | only_out(Reading)
 
@@ -152,9 +155,11 @@ fn reading(text: Str, workdays: Calendar, line: Size) -> Reading {
 
   match parsed.moment_in(workdays.zone) {
     :unique(moment) => Reading { at: calendar.minute_of(moment) }
-    :ambiguous(moment, _) | :skipped(_, moment) => Reading {
-      at: calendar.minute_of(moment),
+    :skipped(_, moment) => Reading { at: calendar.minute_of(moment), is_clear: false }
+    :ambiguous(first, second) => Reading {
+      at: calendar.minute_of(first),
       is_clear: false,
+      repeated_after: calendar.minute_of(second) - calendar.minute_of(first),
     }
   }
 }

@@ -23,7 +23,7 @@ pub fn render(everyone: [Findings], rules: Policy) -> Text {
     for week in person.weeks {
       text.add("\n{name}, week of {date_of(week.start)}\n")
       text.add(match week.outcome {
-        :priced(pay) => wages(pay, rules.calendar)
+        :priced(pay) => wages(pay)
         :held(problems) => "  HELD FOR REVIEW\n" + list(problems, "  ", rules.calendar)
       })
     }
@@ -136,7 +136,7 @@ fn describe(fault: Fault) -> Text {
   }
 }
 
-fn wages(pay: Comparison, workdays: Calendar) -> Text {
+fn wages(pay: Comparison) -> Text {
   (rounded, actual) = (pay.rounded, pay.actual)
   var rows: List<List<Text>> = [["", "Rounded", "Rate", "Pay", "  Actual", "Rate", "Pay"]]
 
@@ -165,7 +165,6 @@ fn wages(pay: Comparison, workdays: Calendar) -> Text {
 
   unicode.format_table(rows, [:left, :right, :right, :right, :right, :right, :right])
     + "  {effect_of_rounding(pay.loss())}\n"
-    + list(pay.cautions, "  Caution, this may have run into the week: ", workdays)
 }
 
 // What each payslip has, if anything, for one category of one job at one rate.

@@ -3,12 +3,12 @@ part proofs/review
 
 import ./calendar { Calendar, Day, Minute, Span }
 import ./meaning {
-  has_fault_in, holds_week, is_complete, is_faulty, is_in_week, is_wanted, minutes_worked,
-  overlaps_another, row_minutes, span_of,
+  could_reach, has_fault_in, holds_week, is_complete, is_faulty, is_in_week, is_wanted,
+  is_within_reach, minutes_worked, overlaps_another, row_minutes, row_reaches, span_of,
 }
 import ./payslip { Position }
 import ./policy { Policy }
-import ./records { Entry, Person, Punches }
+import ./records { Entry, Person, Punches, Reading }
 import ./rounding { Punch, Shift, are_in_order }
 
 pub type Fault =
@@ -21,7 +21,7 @@ pub type Fault =
   | overlaps(line: Size)
 
 // `held` has the weeks that this row's punches are in. `reachable` has those that its work could
-// have run into, if a punch is missing.
+// have run into, if a punch is missing. They're held too, but only if they're listed anyway.
 pub data Problem {
   line: Size,
   at: Minute,
@@ -29,6 +29,8 @@ pub data Problem {
   held: List<Day>,
   reachable: List<Day> = [],
 }
+
+pub fn Problem.holds(self, week: Day) -> Bool { @held.has(week) or @reachable.has(week) }
 
 // Each shift's position is an index into `positions`.
 pub data Reviewed { shifts: List<Shift>, positions: List<Position>, problems: List<Problem> }
@@ -65,8 +67,13 @@ pub fn review(person: Person, rules: Policy) -> Reviewed {
     result.problems.any(problem => problem.held.has(week)) == has_fault_in(person, week, rules)
   }
 
-  // Outside those weeks, the shifts have all the time that the rows have, at the same jobs and
-  // rates.
+  claim every week: Day {
+    result.problems.any(problem => problem.reachable.has(week))
+      == is_within_reach(person, week, rules)
+  }
+
+  // In a week with no faulty row, the shifts have all the time that the rows have, at the same jobs
+  // and rates.
   claim every week: Day, day: Int, wanted: Position? {
     if rules.calendar.starts_week(week)
         and week <= day < week + 7
@@ -93,6 +100,12 @@ pub fn review(person: Person, rules: Policy) -> Reviewed {
         == range_list(0, row).count(each => holds_week(person, each, week, rules))
     }
 
+    invariant every week: Day {
+      problems.count(problem => problem.reachable.has(week))
+          + pairs.count(pair => row_reaches(person, pair.row, week, rules))
+        == range_list(0, row).count(each => row_reaches(person, each, week, rules))
+    }
+
     invariant every day: Int, wanted: Position? {
       pairs.sum(pair => sound_minutes(person, pair.row, day, wanted, rules))
         == range_list(0, row).sum(each => sound_minutes(person, each, day, wanted, rules))
@@ -116,6 +129,12 @@ pub fn review(person: Person, rules: Policy) -> Reviewed {
       problems.count(problem => problem.held.has(week))
           + pairs[at..].count(each => holds_week(person, each.row, week, rules))
         == range_list(0, person.entries.size).count(row => holds_week(person, row, week, rules))
+    }
+
+    invariant every week: Day {
+      problems.count(problem => problem.reachable.has(week))
+          + pairs[at..].count(each => row_reaches(person, each.row, week, rules))
+        == range_list(0, person.entries.size).count(row => row_reaches(person, row, week, rules))
     }
 
     invariant are_distinct(positions) and every shift in shifts { shift.position < positions.size }
@@ -160,6 +179,15 @@ pub fn review(person: Person, rules: Policy) -> Reviewed {
       == (problems.count(problem => problem.held.has(week)) > 0)
   }
 
+  prove every week: Day {
+    problems.any(problem => problem.reachable.has(week)) == is_within_reach(person, week, rules)
+  } by {
+    prove problems.count(problem => problem.reachable.has(week))
+      == range_list(0, person.entries.size).count(row => row_reaches(person, row, week, rules))
+    prove problems.any(problem => problem.reachable.has(week))
+      == (problems.count(problem => problem.reachable.has(week)) > 0)
+  }
+
   Reviewed { shifts, positions, problems }
 }
 
@@ -174,6 +202,11 @@ fn judge(pair: Pair, overlapped: Size?, person: Person, rules: Policy) -> Verdic
   claim every week: Day {
     (result is :faulty(problem) and problem.held.has(week))
       == holds_week(person, pair.row, week, rules)
+  }
+
+  claim every week: Day {
+    (result is :faulty(problem) and problem.reachable.has(week))
+      == row_reaches(person, pair.row, week, rules)
   }
 
   claim every day: Int, wanted: Position? {
@@ -268,8 +301,7 @@ fn shift_problem(line: Size, span: Span, take fault: Fault, workdays: Calendar) 
   claim every week: Day { result.held.has(week) == workdays.is_partly_in(span, week) }
   claim result.held.has(workdays.week_at(span.start))
 
-  held = workdays.split(span).map(piece => workdays.week_of(piece.day))
-  Problem { line, at: span.start, fault, held }
+  Problem { line, at: span.start, fault, held: workdays.weeks_in(span) }
 }
 
 // Each punch is taken as the only one that's known of some shift.
@@ -277,22 +309,27 @@ fn punch_problem(entry: Entry, take fault: Fault, rules: Policy) -> Problem {
   proved require not is_complete(entry, rules)
 
   claim every week: Day { result.held.has(week) == is_in_week(entry, week, rules) }
+  claim every week: Day {
+    result.reachable.has(week) == could_reach(entry, week, rules)
+  }
 
-  (at, clock_in, clock_out): (Minute, Minute?, Minute?) = match entry.punches {
-    :both(start, end) => (start.at, start.at, end.at)
-    :only_in(start) => (start.at, start.at, none)
-    :only_out(end) => (end.at, none, end.at)
+  (at, clock_in, clock_out): (Minute, Reading?, Reading?) = match entry.punches {
+    :both(start, end) => (start.at, start, end)
+    :only_in(start) => (start.at, start, none)
+    :only_out(end) => (end.at, none, end)
   }
 
   var problem = Problem { line: entry.line, at, fault, held: [] }
   if clock_in is some(start) {
-    problem.held.push(rules.calendar.week_at(start))
-    problem.reachable.push(rules.calendar.week_at(start + rules.longest_shift - 1))
+    reach = Span { start: start.at, end: start.latest() + rules.longest_shift }
+    problem.held.push(rules.calendar.week_at(start.at))
+    problem.reachable.append(rules.calendar.weeks_in(reach))
   }
 
   if clock_out is some(end) {
-    problem.held.push(rules.calendar.week_of_clock_out(end))
-    problem.reachable.push(rules.calendar.week_at(end - rules.longest_shift))
+    reach = Span { start: end.at - rules.longest_shift, end: end.latest() }
+    problem.held.push(rules.calendar.week_of_clock_out(end.at))
+    problem.reachable.append(rules.calendar.weeks_in(reach))
   }
 
   problem

@@ -8,7 +8,9 @@ fn faults(rows: [Str], rules: Policy = samples.policy()) -> List<(Size, Fault)> 
 // Returns the days of the month on which a row's held and reachable weeks start.
 fn weeks(row: Str) -> Text {
   problem = review(ann([row]), samples.policy()).problems[0]
-  days = [problem.held, problem.reachable].map(each => each.map(week => calendar.date_of(week).day))
+  days = [problem.held, problem.reachable].map(
+    each => Set.of(each).map(week => calendar.date_of(week).day)
+  )
   "{days[0]} {days[1]}"
 }
 
@@ -65,9 +67,9 @@ test "a shift overlaps a row that has a fault of its own" {
 
 test "a problem holds the weeks that its punches are in" {
   expect weeks("cook,06 08:00,") == "[3] [3]"
-  expect weeks("cook,09 22:00,") == "[3] [10]"
+  expect weeks("cook,09 22:00,") == "[3] [3, 10]"
   expect weeks("cook,,10 00:00") == "[3] [3]"
-  expect weeks("cook,,10 06:00") == "[10] [3]"
+  expect weeks("cook,,10 06:00") == "[10] [3, 10]"
   expect weeks("cook,06 08:00,20 17:00") == "[3, 17] [3, 17]"
   expect weeks("chef,09 22:00,10 06:00") == "[3, 10] []"
 }
