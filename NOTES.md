@@ -2,7 +2,6 @@
 
 ## Open questions about the spec
 - **Which law?** The spec names none, so the limits and multipliers come from the employer's rules. The method is the US federal one: a week's blended rate is its straight-time pay and earned bonuses divided by all its hours. California's formula for flat-sum bonuses, and agreements to pay overtime at the rate of the job in hand, aren't offered.
-- **When does a loss "persist"?** We highlight someone who is behind overall, and who lost in three pay periods running, or in at least three periods and at least twice as often as they gained. The rules can change the three. This errs toward the worker: over a year of biweekly pay, perfectly fair rounding highlighted 474 of 1,000 people by chance. Should a loss also have to be larger than chance would give?
 - **Can a row that's too long overlap another?** We say that it can, and the same goes for one with an unclear time, since holding is safer than paying for the same time twice. So one mistyped date holds every week that has a shift between the row's two punches. A lone punch overlaps nothing.
 - **Should a rate that nothing uses be pointed out?** It isn't, since a rates file often lists people who didn't work. So a raise whose name or job is misspelled, or whose job is empty, is passed over and the old rate is paid. A `from` column with another heading is ignored too, so a job's only rate then applies from the beginning.
 - **Should a doubtful bonus be pointed out?** Two identical rows are both paid. An earned bonus that's dated in a week with no work, as it might be on a payday, is paid but raises nobody's overtime.
@@ -16,7 +15,7 @@
 3. My pay lines add up to my gross pay, to the cent.
 4. If one of my punches is missing or overlaps another, my week is held for review and gets no figure. Nor does any week that my missing punch could have reached. Nobody else's is held for it.
 5. My rounded and actual pay differ only because of the rounding of my punches.
-6. If rounding costs me money period after period, I'm highlighted. If I'm not behind, I'm not.
+6. If I lost in enough pay periods and gained in none, I'm highlighted. If I'm not behind, I'm not.
 
 ## Other rules
 **Time**
@@ -34,6 +33,11 @@
 - A whole shift has the rate of the workday on which it actually began.
 - A week's gross is rounded once, with half a cent going up. Its cents are then shared among the lines, so a line is within a cent of its exact value.
 - A rate is above 0 and at most 1,000,000, with up to four decimals. A bonus is from 0 to 100,000,000. A multiplier is from 1 to 10.
+
+**Persistent losses**
+- Someone keeps losing if they're behind overall, and lost in `persistent_periods` pay periods running, or in at least that many and at least twice as often as they gained.
+- They're highlighted if they also gained in no pay period, or if there's a week from which, through their last, their priced weeks' losses add up to more than zero and to at least twice the square root of the sum of their squares. A gain is a negative loss, and the comparison is exact.
+- Anyone else who keeps losing gets "This could be chance." under their pay periods, which doesn't make the exit code 1.
 
 **Holds and refusals**
 - A week is also held for a clock-out that isn't after its clock-in, a job with no rate on that day, or a time with no offset that the clocks skipped or repeated.

@@ -58,7 +58,7 @@ The rules are JSON, as in [example/rules.json](example/rules.json).
 | · `minutes` | The step, which has to divide an hour. 1 means no rounding. | required |
 | · `clock_in`, `clock_out` | `nearest`, `up` (later) or `down` (earlier) | `nearest` |
 | `longest_shift_hours` | A longer shift is held, since a punch is probably missing. | 18 |
-| `persistent_periods` | How many losing pay periods it takes to be highlighted | 3 |
+| `persistent_periods` | The fewest losing pay periods that can be highlighted | 3 |
 
 An overtime hour pays its job's rate plus a premium on the week's blended rate: half of it, at a multiplier of 1.5. [NOTES.md](NOTES.md) has the finer rules, and says when a loss counts as persistent.
 
@@ -72,7 +72,7 @@ The proofs start from one person's rows and the rules, as they were read, and en
 - **Holds.** A row with a missing punch, and each of two rows that overlap, leaves its week held and without a figure. Nor is there a figure for any week in which the longest shift with that lone punch would have had a minute. A listed week is held just when one of that person's rows in it has one of the faults in NOTES.md, or a row's punch reaches it as NOTES.md says.
 - **Rates.** A shift has its job's latest rate that had begun on its first workday. Python is asked to price each line's minutes at that rate, with the employer's multiplier for its category and the week's bonuses.
 - **The lines in the report.** In each column, the lines that are paired up for printing, with their payslip's bonuses, add up to its gross. None is paired with another category, job or rate.
-- **Persistence.** A pay period's loss is that of its priced weeks. A period counts if it has priced work or any difference in pay, even if it also has a held week. Someone is marked as persistent just when they're behind overall, and lost either in `persistent_periods` periods running, or in that many and at least twice as often as they gained.
+- **Persistence.** A pay period's loss is that of its priced weeks. A period counts if it has priced work or any difference in pay, even if it also has a held week. Someone is marked as persistent, or as losing by what could be chance, just as NOTES.md says. Anyone who lost in `persistent_periods` periods and gained in none is marked as persistent, and nobody is who isn't behind overall.
 - **The calendar.** Given when each workday starts, a punch is in the right workday and week, and a night shift is cut where the workday changes. A week's pay period includes its last day.
 
 **Checked on every run:** Python's pay lines add up to its gross, to the cent, and none has an hourly rate below its job's own. Each pays its time at that hourly rate, to within a cent and the rate's rounding. Otherwise there's no report.

@@ -1,4 +1,5 @@
 // These tests run the real main on a simulated machine.
+import time { Date }
 import server/scenarios { CommandResult, run_command, start_command, write_file }
 import ./pricing { Priced, Pricing }
 import ./printed
@@ -192,6 +193,64 @@ test "persistent losses are at the top, the largest first" with scenarios {
         Ann: Lost in 3 of 3 pay periods, 3 in a row. Rounding took 0.99.
 
       """)
+  })
+}
+
+// Ann cooks on each Monday from 2027-01-04, until 16:00. At 30 an hour, a minute is worth 0.50.
+fn with_mondays(clock_ins: [Str], scene: fn()) {
+  var rows = "", monday = Date { year: 2027, month: 1, day: 4 }
+  for clock_in in clock_ins {
+    rows.add("Ann,cook,{monday} {clock_in},{monday} 16:00\n")
+    monday = Date.from_day_number(monday.day_number() + 7)
+  }
+
+  with_punches(rows, () => {
+    write_file("rules", samples.rules_text())
+    write_file("rates", "employee,job,rate\nAnn,cook,30\n")
+    scene()
+  })
+}
+
+test "losses that could be chance are remarked on, and need no attention" with scenarios {
+  with_mondays(["08:04", "07:54", "07:54", "07:54"], () => {
+    result = run_command(arguments)
+    expect result.exit_code == 0 and result.stdout.contains("No rounding losses persist")
+    expect result.stdout.ends_with(
+      "\n  Lost in 3 of 4 pay periods, 3 in a row. Rounding took 7.00. This could be chance.\n"
+    )
+  })
+}
+
+test "after a gain, four final losses of 3.00 just qualify" with scenarios {
+  with_mondays(["08:07", "07:54", "07:54", "07:54", "07:54"], () => {
+    result = run_command(arguments)
+    expect result.exit_code == 1
+    expect result.stdout.ends_with(
+      "\n  PERSISTENT: Lost in 4 of 5 pay periods, 4 in a row. Rounding took 8.50.\n"
+    )
+  })
+}
+
+test "after a gain, three final losses of 3.00 and one of 3.50 don't" with scenarios {
+  with_mondays(["08:07", "07:54", "07:54", "07:54", "07:53"], () => {
+    result = run_command(arguments)
+    expect result.exit_code == 0
+    expect result.stdout.ends_with("4 in a row. Rounding took 9.00. This could be chance.\n")
+  })
+}
+
+test "someone who never gained is highlighted, however uneven their losses" with scenarios {
+  with_mondays(["07:59", "08:00", "07:58", "07:53"], () => {
+    expect run_command(arguments).stdout
+      .ends_with("\n  PERSISTENT: Lost in 3 of 4 pay periods, 2 in a row. Rounding took 5.00.\n")
+  })
+}
+
+test "chance is judged by weeks and not periods, and passes over a held week" with scenarios {
+  with_mondays(["08:07", "08:07", "07:54", "07:55", "17:00", "07:54", "07:55", "07:54"], () => {
+    write_file("rules", samples.rules_text().replace("weekly", "biweekly"))
+    expect run_command(arguments).stdout
+      .ends_with("\n  PERSISTENT: Lost in 3 of 4 pay periods, 3 in a row. Rounding took 7.00.\n")
   })
 }
 

@@ -219,8 +219,22 @@ fn period_dates(case: Case, day: Int) -> Text {
   "{case.date(first)} to {case.date(last)}"
 }
 
+// These losses are small enough for a float's square root to settle even a tie.
+fn stands_out_from(first: Week, weeks: [Week]) -> Bool {
+  losses = weeks
+    .filter(week => week.number >= first.number and week.holding.is_empty())
+    .map(week => week.actual.gross - week.rounded.gross)
+  losses.sum() > 0 and F64(losses.sum()) >= 2.0 * F64(losses.sum(loss => loss * loss)).sqrt()
+}
+
 // `losses` has one for each period with some priced work.
-pub data History { periods: List<Period>, losses: List<Int>, longest_run: Int, is_persistent: Bool }
+pub data History {
+  periods: List<Period>,
+  losses: List<Int>,
+  longest_run: Int,
+  is_persistent: Bool,
+  could_be_chance: Bool,
+}
 
 pub fn history_of(case: Case, weeks: [Week]) -> History {
   var by_dates = Map<Text, Period>()
@@ -243,8 +257,15 @@ pub fn history_of(case: Case, weeks: [Week]) -> History {
   longest_run = losses.split_where(loss => loss <= 0).map(run => run.size).max() else 0
   (losing, gaining) = (losses.count(loss => loss > 0), losses.count(loss => loss < 0))
   is_steady = losing >= case.persistent_periods and losing >= 2 * gaining
-  is_persistent = losses.sum() > 0 and (longest_run >= case.persistent_periods or is_steady)
-  History { periods, losses, longest_run, is_persistent }
+  has_pattern = losses.sum() > 0 and (longest_run >= case.persistent_periods or is_steady)
+  is_persistent = has_pattern and (gaining == 0 or weeks.any(week => stands_out_from(week, weeks)))
+  History {
+    periods,
+    losses,
+    longest_run,
+    is_persistent,
+    could_be_chance: has_pattern and not is_persistent,
+  }
 }
 
 fn expect_same_pay(slip: Payslip, expected: Pay) {

@@ -99,7 +99,9 @@ fn period_lines(name: Str, history: History) -> List<Text> {
     lines.push(line)
   }
 
-  lines.push("{if history.is_persistent { "PERSISTENT: " } else { "" }}{summary(history)}")
+  mark = if history.is_persistent { "PERSISTENT: " } else { "" }
+  remark = if history.could_be_chance { " This could be chance." } else { "" }
+  lines.push("{mark}{summary(history)}{remark}")
   lines
 }
 

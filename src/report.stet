@@ -95,8 +95,9 @@ fn periods(history: Trend) -> Text {
   }
 
   mark = if history.is_persistent { "PERSISTENT: " } else { "" }
+  remark = if history.could_be_chance { " This could be chance." } else { "" }
   unicode.format_table(rows, [:left, :right, :right, :right, :right])
-    + "  {mark}{summary(history)}\n"
+    + "  {mark}{summary(history)}{remark}\n"
 }
 
 fn held_weeks(everyone: [Findings], workdays: Calendar) -> Text {

@@ -25,6 +25,7 @@ pub data Trend {
   longest_run: Int,
   net_loss: Money,
   is_persistent: Bool,
+  could_be_chance: Bool,  // They keep losing, but fair rounding could explain it.
 }
 
 // What rounding cost in a week, in cents. A held week has no figure, so it adds nothing.
@@ -68,17 +69,38 @@ spec fn is_losing_run(losses: [Int], start: Int, end: Int) -> Bool {
   0 <= start <= end <= losses.size and every at in start..end { losses[at] > 0 }
 }
 
-// The rule in NOTES.md.
-spec fn persists(losses: [Int], periods: Int) -> Bool {
+// The first half of the rule in NOTES.md.
+spec fn is_losing_pattern(losses: [Int], periods: Int) -> Bool {
   (losing, gaining) = (losses.count(loss => loss > 0), losses.count(loss => loss < 0))
   has_run = any start in 0..=losses.size { is_losing_run(losses, start, start + periods) }
   losses.sum() > 0 and (has_run or losing >= periods and losing >= 2 * gaining)
 }
 
+// The losses add up to at least twice the square root of the sum of their squares.
+spec fn is_beyond_chance(weeks: [Week]) -> Bool {
+  total = weeks.sum(cents_lost)
+  total > 0 and total * total >= 4 * weeks.sum(week => cents_lost(week) * cents_lost(week))
+}
+
+// The second half of the rule.
+spec fn rules_out_chance(losses: [Int], weeks: [Week]) -> Bool {
+  (every loss in losses { loss >= 0 })
+    or any start in 0..weeks.size { is_beyond_chance(weeks[start..]) }
+}
+
 pub fn Trend.of(weeks: [Week], rules: Policy) -> Trend {
   // **The losses come from the weeks' pay,** and are judged by the employer's number of periods.
   claim are_totals_of(result.totals, weeks)
-  claim result.is_persistent == persists(judged_cents(result.totals), rules.persistent_periods)
+  claim (result.is_persistent or result.could_be_chance)
+    == is_losing_pattern(judged_cents(result.totals), rules.persistent_periods)
+  claim if result.is_persistent { rules_out_chance(judged_cents(result.totals), weeks) }
+  claim if result.could_be_chance { not rules_out_chance(judged_cents(result.totals), weeks) }
+
+  // **Nobody is missed** who lost in enough pay periods and gained in none.
+  claim if result.totals.count(total => total.actual > total.rounded) >= rules.persistent_periods
+      and (every total in result.totals { total.actual >= total.rounded }) {
+    result.is_persistent
+  }
 
   // **No false alarm.** The net loss is that of all the priced weeks, however they fall in periods,
   // and nobody is highlighted without one.
@@ -88,14 +110,41 @@ pub fn Trend.of(weeks: [Week], rules: Policy) -> Trend {
   totals = period_totals(weeks)
   losses =
     totals.filter(total => total.minutes_worked > 0 or total.loss() != 0).map(total => total.loss())
+  has_pattern = keeps_losing(losses, rules.persistent_periods)
+  is_telling = losses.all(loss => loss >= 0) or ends_beyond_chance(weeks)
   Trend {
     totals,
     compared: losses.size,
     losing: losses.count(loss => loss > 0),
     longest_run: longest_run(losses),
     net_loss: losses.sum(),
-    is_persistent: is_persistent(losses, rules.persistent_periods),
+    is_persistent: has_pattern and is_telling,
+    could_be_chance: has_pattern and not is_telling,
   }
+}
+
+// Every starting week is tried, so that months of fair rounding can't hide a recent change. Both
+// sides are squared to keep the comparison exact.
+fn ends_beyond_chance(weeks: [Week]) -> Bool {
+  claim result == any start in 0..weeks.size { is_beyond_chance(weeks[start..]) }
+
+  var total: i128 = 0, squares: i128 = 0
+  for at, week in reverse weeks {
+    invariant total == weeks[at..].sum(cents_lost)
+    invariant squares == weeks[at..].sum(each => cents_lost(each) * cents_lost(each))
+    invariant every start in at..weeks.size { not is_beyond_chance(weeks[start..]) }
+
+    :priced(pay) = week.outcome else continue
+    loss = i128(pay.loss().units)
+    total += loss
+    squares += loss * loss
+    prove total == weeks[at..].sum(cents_lost)
+    prove squares == weeks[at..].sum(each => cents_lost(each) * cents_lost(each))
+    prove is_beyond_chance(weeks[at..]) == (total > 0 and total * total >= 4 * squares)
+    if total > 0 and total * total >= 4 * squares { return true }
+  }
+
+  false
 }
 
 fn period_totals(weeks: [Week]) -> List<PeriodTotal> {
@@ -143,10 +192,10 @@ fn PeriodTotal.add(edit self, week: Week) {
 spec fn in_cents(losses: [Money]) -> [Int] { losses.map(loss => loss.units) }
 
 // A run isn't the only sign, or an occasional gain of a cent would hide a steady loss.
-fn is_persistent(losses: [Money], periods: PeriodCount) -> Bool {
-  claim result == persists(in_cents(losses), periods)
+fn keeps_losing(losses: [Money], periods: PeriodCount) -> Bool {
+  claim result == is_losing_pattern(in_cents(losses), periods)
 
-  // **Nobody is missed** who is behind overall, and lost in enough periods running.
+  // It holds for anyone who is behind overall, and lost in enough periods running.
   claim every start: Int, end: Int {
     if losses.sum() > 0 and is_losing_run(in_cents(losses), start, end) and end - start >= periods {
       result

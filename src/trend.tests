@@ -1,29 +1,28 @@
 import ./audit
+import ./pricing
 import ./samples { ann }
 
 fn trend_of(rows: [Str], rules: Policy, bonuses: Str = "") -> Trend {
   Trend.of(audit.audit(ann(rows, bonuses), rules), rules)
 }
 
-expect not is_persistent([], 3)
-expect not is_persistent([500, 500], 3)
-expect is_persistent([500, 500], 2)
-expect is_persistent([0.01, 0.01, 0.01], 3)
+expect not keeps_losing([], 3)
+expect not keeps_losing([500, 500], 3)
+expect keeps_losing([500, 500], 2)
+expect keeps_losing([0.01, 0.01, 0.01], 3)
 expect longest_run([1, 1, 0, 1, 1, 1, -1, 1]) == 3
 
 test "a run counts unless gains have made it up" {
-  expect is_persistent([5, 5, 5, -1, -1, -1, -1], 3)
-  expect not is_persistent([5, 5, 5, -15], 3)
+  expect keeps_losing([5, 5, 5, -1, -1, -1, -1], 3)
+  expect not keeps_losing([5, 5, 5, -15], 3)
 }
 
 test "small gains now and then don't hide a steady loss" {
-  expect is_persistent([5, 5, -0.01, 5, 5, -0.01], 3)
-  expect is_persistent([5, 0, 5, 0, 5], 3)
+  expect keeps_losing([5, 5, -0.01, 5, 5, -0.01], 3)
+  expect keeps_losing([5, 0, 5, 0, 5], 3)
 }
 
-test "losses and gains by turns aren't persistent" {
-  expect not is_persistent([5, -4, 5, -4, 5], 3)
-}
+test "losses and gains by turns aren't persistent" { expect not keeps_losing([5, -4, 5, -4, 5], 3) }
 
 test "a held week neither counts nor ends a run" {
   person = ann([
@@ -80,4 +79,36 @@ test "the employer says how many losing periods it takes" {
   expect trend_of(rows[..2], samples.policy_with(`"persistent_periods": 2`)).is_persistent
   expect not trend_of(rows[..2], samples.policy()).is_persistent
   expect not trend_of(rows, samples.policy_with(`"persistent_periods": 4`)).is_persistent
+}
+
+// Ann cooks for an hour in each of four weeks, at one rate, and loses six minutes each time.
+fn four_losses(rate: pricing.Rate) -> List<Week> {
+  var person = ann([
+    "cook,04 07:54,04 09:00",
+    "cook,11 07:54,11 09:00",
+    "cook,18 07:54,18 09:00",
+    "cook,25 07:54,25 09:00",
+  ])
+  for edit each in person.rates { each.rate = rate }
+  audit.audit(person, samples.policy())
+}
+
+test "chance is ruled out exactly, at any rate" {
+  weeks = four_losses(each(0.10, 20, 1_000_000))
+  expect ends_beyond_chance(weeks) and not ends_beyond_chance(weeks[1..])
+}
+
+test "one cent breaks the tie, even at the highest rate" {
+  expect not ends_beyond_chance(four_losses(1_000_000)[1..] + four_losses(999_999.90)[..1])
+}
+
+test "weeks that lose nothing aren't beyond chance" {
+  expect not ends_beyond_chance(audit.audit(ann(["cook,04 08:00,04 09:00"]), samples.policy()))
+}
+
+test "a week's gain doesn't count as one if its pay period lost" {
+  var rules = samples.policy_with(`"persistent_periods": 2`)
+  rules.calendar.frequency = :biweekly
+  rows = ["cook,04 07:54,04 09:00", "cook,11 08:03,11 09:00", "cook,18 07:54,18 09:00"]
+  expect trend_of(rows, rules).is_persistent
 }
