@@ -7,7 +7,6 @@
 - **Should a doubtful bonus be pointed out?** Two identical rows are both paid. An earned bonus that's dated in a week with no work, as it might be on a payday, is paid but raises nobody's overtime.
 - **Can two people have one name?** No: if their jobs differ, they're audited as one person without a warning. Put an id in the `employee` column to tell them apart.
 - **Must a punch's offset be the employer's?** No, so that times in UTC can be read. But an offset with the wrong sign then moves the punch by hours, without a warning.
-- **May double time pay less than overtime?** It may. Setting only `multiplier`, to 2.5, leaves double time at 2.
 
 ## Rules that must always hold
 1. Every minute that I worked is paid in exactly one category. Daily and weekly overtime never count it twice.

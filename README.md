@@ -53,7 +53,7 @@ The rules are JSON, as in [example/rules.json](example/rules.json).
 | · `daily_hours` | Hours in a day before overtime | no limit |
 | · `double_time_hours` | Hours in a day before double time | no limit |
 | · `seventh_day_hours` | If all seven days of a week are worked, the seventh is overtime for this long, and then double time. | no such rule |
-| · `multiplier`, `double_time_multiplier` | What overtime and double time pay | 1.5 and 2 |
+| · `multiplier`, `double_time_multiplier` | What overtime and double time pay. If `double_time_hours` or `seventh_day_hours` is set, the second, given or not, can't be below the first. | 1.5 and 2 |
 | `rounding` | An object with the next two rows | required |
 | · `minutes` | The step, which has to divide an hour. 1 means no rounding. | required |
 | · `clock_in`, `clock_out` | `nearest`, `up` (later) or `down` (earlier) | `nearest` |
@@ -73,6 +73,7 @@ The proofs start from one person's rows and the rules, as they were read, and en
 - **Rates.** A shift has its job's latest rate that had begun on its first workday. Python is asked to price each line's minutes at that rate, with the employer's multiplier for its category and the week's bonuses.
 - **The lines in the report.** In each column, the lines that are paired up for printing, with their payslip's bonuses, add up to its gross. None is paired with another category, job or rate.
 - **Persistence.** A pay period's loss is that of its priced weeks. A period counts if it has priced work or any difference in pay, even if it also has a held week. Someone is marked as persistent, or as losing by what could be chance, just as NOTES.md says. Anyone who lost in `persistent_periods` periods and gained in none is marked as persistent, and nobody is who isn't behind overall.
+- **Double time.** Rules that can give double time are never accepted with its multiplier below overtime's.
 - **The calendar.** Given when each workday starts, a punch is in the right workday and week, and a night shift is cut where the workday changes. A week's pay period includes its last day.
 
 **Checked on every run:** Python's pay lines add up to its gross, to the cent, and none has an hourly rate below its job's own. Each pays its time at that hourly rate, to within a cent and the rate's rounding. Otherwise there's no report.

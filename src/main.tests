@@ -295,6 +295,19 @@ test "bad input is refused with its file and line" with scenarios {
   })
 }
 
+test "rules whose double time would pay less than overtime are refused" with scenarios {
+  with_punches("Ann,cook,2027-01-04 06:00,2027-01-04 20:00", () => {
+    write_file(
+      "rules",
+      samples.rules_text(`"daily_hours": 8, "double_time_hours": 12, "multiplier": 2.5`),
+    )
+    expect run_command(arguments) == CommandResult {
+      exit_code: 2,
+      stderr: "overtime-audit: rules: double_time_multiplier is less than multiplier\n",
+    }
+  })
+}
+
 test "a time that has lost its last digit isn't priced" with scenarios {
   with_punches("Ann,cook,2027-01-04 09:00,2027-01-04 17:5", () => {
     expect run_command(arguments) == CommandResult {

@@ -53,12 +53,24 @@ fn minutes(hours: Hours) -> Minutes { hours.units * 60 / 100 }
 
 // A name that isn't known is refused, since a misspelled rule would otherwise just not apply.
 pub fn Policy.read(source: [u8]) -> Policy {
+  // Wherever there can be double time, it pays no less than overtime.
+  claim if succeeds
+      and (result.day_limits.double_time is not none
+        or result.seventh_day_limits.double_time is not none) {
+    result.multipliers.double_time >= result.multipliers.overtime
+  }
+
   file = json.decode_strict<RulesFile>(source) catch e { fail InvalidRules { message: "{e}" } }
   rules = file.overtime
   if rules.daily_hours is some(daily)
       and rules.double_time_hours is some(double)
       and double < daily {
     fail InvalidRules { message: "double_time_hours is less than daily_hours" }
+  }
+
+  has_double_time = rules.double_time_hours is not none or rules.seventh_day_hours is not none
+  if has_double_time and rules.double_time_multiplier < rules.multiplier {
+    fail InvalidRules { message: "double_time_multiplier is less than multiplier" }
   }
 
   day_limits = DayLimits {

@@ -39,3 +39,21 @@ test "rules that make no sense are refused" {
   expect complaint("2027", "0027").contains("1973 to 9998")
   expect complaint(`"overtime"`, `"day_start": "6 am", "overtime"`).contains("day_start")
 }
+
+test "double time may pay the same as overtime, but not less" {
+  limit = each(`"double_time_hours": 12`, `"seventh_day_hours": 8`)
+  lower = each(
+    `"multiplier": 2.0001`,
+    `"double_time_multiplier": 1.4999`,
+    `"multiplier": 3, "double_time_multiplier": 2.5`,
+  )
+  expect complaint(`{}`, "\{{limit}, {lower}}") == "double_time_multiplier is less than multiplier"
+
+  same = each(`"multiplier": 2`, `"double_time_multiplier": 1.5`)
+  expect complaint(`{}`, "\{{limit}, {same}}") == "accepted"
+}
+
+test "with no double time, its multiplier doesn't matter" {
+  limit = each(`"daily_hours": 8`, `"double_time_hours": null, "seventh_day_hours": null`)
+  expect with_overtime(limit + `, "multiplier": 2.5`).multipliers.overtime == 2.5
+}

@@ -69,6 +69,11 @@ pub fn Case.random(seed: u64) -> Case {
     persistent_periods: 2 + rng.below(3),
   }
 
+  // Rules whose double time pays less than overtime are refused.
+  if case.double_time_hours is not none or case.seventh_day_hours is not none {
+    case.double_time_percent = max(case.double_time_percent, case.overtime_percent)
+  }
+
   // One person works hard enough to reach the limits, and the others long enough to show a trend.
   busy = rng.below(names.size)
   for person in 0..names.size {
