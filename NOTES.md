@@ -3,7 +3,6 @@
 ## Open questions about the spec
 - **Which law?** The spec names none, so the limits and multipliers come from the employer's rules. The method is the US federal one: a week's blended rate is its straight-time pay and earned bonuses divided by all its hours. California's formula for flat-sum bonuses, and agreements to pay overtime at the rate of the job in hand, aren't offered.
 - **Can a row that's too long overlap another?** We say that it can, and the same goes for one with an unclear time, since holding is safer than paying for the same time twice. So one mistyped date holds every week that has a shift between the row's two punches. A lone punch overlaps nothing.
-- **Should a rate that nothing uses be pointed out?** It isn't, since a rates file often lists people who didn't work. So a raise whose name or job is misspelled, or whose job is empty, is passed over and the old rate is paid. A `from` column with another heading is ignored too, so a job's only rate then applies from the beginning.
 - **Should a doubtful bonus be pointed out?** Two identical rows are both paid. An earned bonus that's dated in a week with no work, as it might be on a payday, is paid but raises nobody's overtime.
 - **Can two people have one name?** No: if their jobs differ, they're audited as one person without a warning. Put an id in the `employee` column to tell them apart.
 - **Must a punch's offset be the employer's?** No, so that times in UTC can be read. But an offset with the wrong sign then moves the punch by hours, without a warning.
@@ -15,6 +14,7 @@
 4. If one of my punches is missing or overlaps another, my week is held for review and gets no figure. Nor does any week that my missing punch could have reached. Nobody else's is held for it.
 5. My rounded and actual pay differ only because of the rounding of my punches.
 6. If I lost in enough pay periods and gained in none, I'm highlighted. If I'm not behind, I'm not.
+7. Pointing out a row changes nobody's pay.
 
 ## Other rules
 **Time**

@@ -29,7 +29,10 @@ The report begins like this:
       Blended rate                    23.0000                      22.9770
       Rounding took 25.87.
 
-It exits with 0 if nothing needs attention, 1 if a week is held or a loss persists, 2 for bad input or a missing tmp/main.foreign, and 3 if the audit couldn't be finished.
+It exits with 0 if nothing needs attention, 1 if a week is held, a loss persists or a row is worth a look, 2 for bad input or a missing tmp/main.foreign, and 3 if the audit couldn't be finished.
+
+After any held weeks, `WORTH A LOOK` lists the rows that were accepted but may be mistakes, in order of line. Listing one changes no pay.
+- A rate whose `from` date is in a week that the report lists for anyone, if no row of punches, even a faulty one, has its name and job. A rate with no date is never listed.
 
 ## The files
 There's one file of each kind, and a second is refused. The CSV files are UTF-8, with a header. Give whole workweeks, and several pay periods of them if you want to see a trend.
@@ -84,6 +87,7 @@ The proofs start from one person's rows and the rules, as they were read, and en
 - When a workday starts in the employer's zone, which week a lone clock-out is in, and where a pay period begins and ends.
 - Passing each person's weeks from the audit to the persistence rule and the report.
 - That no week is listed just for being in a punch's reach, and when the clocks showed a time again.
+- Which rows are worth a look, and that listing them changes no pay.
 - The reasons for a hold, the report's other totals and counts, its text, and the exit code.
 
 The tests run the command on generated files, and compare its report with a model that goes a minute at a time. Those have three people, raises, bonuses, each kind of faulty row and pay period, both of Chicago's clock changes, and varied values of every other rule. A script checks the built program on a year's punches. For 3,000 people (1.9 million rows), that took 25 to 40 seconds.

@@ -5,9 +5,11 @@ import cli
 import io
 import system
 import ./audit
+import ./calendar { Day }
+import ./doubts
 import ./policy { Policy }
 import ./records { Person, Staff }
-import ./report { Findings }
+import ./report { Findings, Report }
 import ./trend { Trend }
 
 // Recomputes wages from rounded and actual punches. Exits with 1 if anything needs attention.
@@ -46,23 +48,30 @@ fn read_people(options: Options, rules: Policy) -> List<Person> {
   staff.into_people()
 }
 
-// Returns whether anything needs attention. Nothing is printed until everyone has been audited, so
-// a failure can't leave a report that looks whole.
-fn run(options: Options) -> Bool {
-  rules = read_policy(options.rules)
-  var everyone = List<Findings>()
-  for person in read_people(options, rules) {
+fn examine(people: [Person], rules: Policy) -> Report {
+  var everyone = List<Findings>(), listed = Set<Day>()
+  for person in people {
     weeks = audit.audit(person, rules) catch e { fail Failure.unfinished("{person.name}: {e}") }
     if weeks.is_empty() { continue }
+    listed.extend(weeks.map(week => week.start))
     trend = Trend.of(weeks, rules)
     everyone.push(Findings { name: person.name, weeks, trend })
   }
 
-  io.write_stdout(report.render(everyone, rules)) catch e {
+  doubtful_rates = people.flat_map(person => doubts.in_rates(person, listed, rules.calendar))
+  Report { everyone, doubtful_rates }
+}
+
+// Returns whether anything needs attention. Nothing is printed until everyone has been audited, so
+// a failure can't leave a report that looks whole.
+fn run(options: Options) -> Bool {
+  rules = read_policy(options.rules)
+  found = examine(read_people(options, rules), rules)
+  io.write_stdout(found.render(rules)) catch e {
     fail Failure.unfinished("the report is incomplete: {e}")
   }
 
-  everyone.any(person => person.needs_attention())
+  found.needs_attention()
 }
 
 fn report_error(exit_code: u8, message: Str) -> u8 {

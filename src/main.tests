@@ -274,6 +274,42 @@ test "a raise counts though its row has an extra space in the job" with scenario
   })
 }
 
+test "a misspelled raise is pointed out, and changes no pay" with scenarios {
+  with_punches("Ann,cook,2027-01-04 08:00,2027-01-04 09:00", () => {
+    without = run_command(arguments)
+    expect without.exit_code == 0
+
+    // The week is Ann's alone, but counts for Anne's rate too.
+    raise = "{each("Ann,cok", "Anne,cook", "Ann,")},22,{each("2027-01-03", "2027-01-09")}"
+    write_file("rates", "employee,job,rate,from\nAnn,cook,20,\n{raise}\n")
+    section = "\nWORTH A LOOK\n  rates line 3: no punch has this name and job\n"
+    expect run_command(arguments) == CommandResult {
+      exit_code: 1,
+      stdout: without.stdout.replace("\nAnn, week of", "{section}\nAnn, week of"),
+    }
+  })
+}
+
+test "a rate isn't in doubt if it has no date, begins in no listed week, or has a punch"
+    with scenarios {
+  with_punches("Ann,line cook,2027-01-04 08:00,2027-01-04 18:00", () => {
+    write_file(
+      "rates",
+      """
+        employee,job,rate,from
+        Ann,line cook,20,
+        Ann,host,18,
+        ANN,Line  Cook,22,2027-01-08
+        Bo,cook,21,2027-01-02
+        Bo,cook,23,2027-01-10
+        """,
+    )
+
+    result = run_command(arguments)
+    expect result.exit_code == 0 and not result.stdout.contains("WORTH A LOOK")
+  })
+}
+
 test "a name can't put control characters in the report" with scenarios {
   with_punches("\"E\u{1b}[2J\nve\",\u{1b}x,2027-01-04 08:00,2027-01-04 09:00", () => {
     result = run_command(arguments)

@@ -191,6 +191,20 @@ pub fn weeks_of(case: Case, person: Size) -> List<Week> {
   weeks
 }
 
+// Returns the lines that should be worth a look. `weeks` has each person's.
+pub fn doubts_of(case: Case, weeks: [List<Week>]) -> List<Text> {
+  var lines = List<Text>()
+  for at, rate in case.rates {
+    day = rate.since else continue
+    if weeks.any(listed => listed.any(week => week.number == day.floor_div(7)))
+        and not case.rows.any(row => row.person == rate.person and row.job == rate.job) {
+      lines.push("rates line {at + 2}: no punch has this name and job")
+    }
+  }
+
+  lines
+}
+
 // The sums are of the priced weeks.
 pub data Period {
   dates: Text,

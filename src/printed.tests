@@ -110,8 +110,9 @@ pub fn expect_report(report: Str, case: Case) -> Bool {
   // This goes from the end, since the first paragraphs sum up the rest.
   var unread = paragraphs(report), priced = List<Week>()
   var held = List<Text>(), held_count = 0, persistent = List<(Int, Text)>()
+  by_person = List.filled_by(names.size, person => model.weeks_of(case, person))
   for person in reverse 0..names.size {
-    (name, weeks) = (names[person], model.weeks_of(case, person))
+    (name, weeks) = (names[person], by_person[person])
     history = model.history_of(case, weeks)
     expect unread.pop() == period_lines(name, history)
     if history.is_persistent {
@@ -133,6 +134,8 @@ pub fn expect_report(report: Str, case: Case) -> Bool {
     }
   }
 
+  doubts = model.doubts_of(case, by_person)
+  if not doubts.is_empty() { expect unread.pop() == ["WORTH A LOOK"] + doubts }
   if held_count > 0 { expect unread.pop() == ["HELD FOR REVIEW"] + held }
 
   (rounded, actual) =
@@ -150,5 +153,5 @@ pub fn expect_report(report: Str, case: Case) -> Bool {
   }
 
   expect unread == [totals]
-  held_count > 0 or not persistent.is_empty()
+  held_count > 0 or not persistent.is_empty() or not doubts.is_empty()
 }

@@ -11,7 +11,7 @@ type HourlyRate = Rate where 0 < it <= 1_000_000, "must be above 0 and at most 1
 type BonusAmount = Money where 0 <= it <= 100_000_000, "must be from 0 to 100,000,000"
 
 // A rate with no `since` applies from the beginning.
-pub data JobRate { job: Text, rate: Rate, since: Day? }
+pub data JobRate { line: Size, job: Text, rate: Rate, since: Day? }
 
 // `is_clear` is false for a time that the clocks skipped or showed twice, so `at` is only a guess.
 // If they showed it twice, `at` is the first, and the second came `repeated_after` minutes later.
@@ -70,7 +70,7 @@ pub fn Staff.read_rates(edit self, text: Str) {
       fail InvalidRow { line, message: "this person already has a rate for this job and date" }
     }
 
-    person.rates.push(JobRate { job: row.job, rate: row.rate, since })
+    person.rates.push(JobRate { line, job: row.job, rate: row.rate, since })
   })
 }
 
@@ -123,6 +123,11 @@ pub fn Person.rate_on(self, job: Str, day: Day) -> Size? {
   }
 
   found
+}
+
+// A faulty row counts too.
+pub fn Person.has_punch_for(self, job: Str) -> Bool {
+  @entries.any(entry => is_same_job(entry.job, job))
 }
 
 fn JobRate.start(self) -> Day { @since else Int.min_value() }

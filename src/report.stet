@@ -3,6 +3,7 @@ import printf
 import unicode
 import ./audit { Comparison, Week }
 import ./calendar { Calendar, date_of }
+import ./doubts { Doubt, DoubtfulRow }
 import ./overtime { Category }
 import ./payslip { Payslip, Position, WageLine }
 import ./policy { Policy }
@@ -12,13 +13,22 @@ import ./trend { Trend }
 
 pub data Findings { name: Text, weeks: List<Week>, trend: Trend }
 
-pub fn Findings.needs_attention(self) -> Bool {
+fn Findings.needs_attention(self) -> Bool {
   @trend.is_persistent or @weeks.any(week => week.outcome is :held(_))
 }
 
-pub fn render(everyone: [Findings], rules: Policy) -> Text {
-  var text = totals(everyone) + persistent_losses(everyone) + held_weeks(everyone, rules.calendar)
-  for person in everyone {
+pub data Report { everyone: List<Findings>, doubtful_rates: List<DoubtfulRow> }
+
+pub fn Report.needs_attention(self) -> Bool {
+  @everyone.any(person => person.needs_attention()) or not @doubtful_rates.is_empty()
+}
+
+pub fn Report.render(self, rules: Policy) -> Text {
+  var text = totals(@everyone)
+    + persistent_losses(@everyone)
+    + held_weeks(@everyone, rules.calendar)
+    + @worth_a_look()
+  for person in @everyone {
     name = printable(person.name)
     for week in person.weeks {
       text.add("\n{name}, week of {date_of(week.start)}\n")
@@ -134,6 +144,24 @@ fn describe(fault: Fault) -> Text {
     :no_rate(job) if job.is_empty() => "no rate on that day"
     :no_rate(job) => "no rate for {printable(job)} on that day"
     :overlaps(line) => "overlaps line {line}"
+  }
+}
+
+fn Report.worth_a_look(self) -> Text {
+  text = list_doubts("rates", @doubtful_rates)
+  if text.is_empty() { text } else { "\nWORTH A LOOK\n{text}" }
+}
+
+fn list_doubts(file: Str, rows: [DoubtfulRow]) -> Text {
+  rows
+    .sorted_by(row => row.line)
+    .map(row => "  {file} line {row.line}: {explain(row.doubt)}\n")
+    .join("")
+}
+
+fn explain(doubt: Doubt) -> Text {
+  match doubt {
+    :unused_rate => "no punch has this name and job"
   }
 }
 

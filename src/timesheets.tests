@@ -106,6 +106,12 @@ fn Case.add_rates(edit self, edit rng: random.Rng, person: Size, day_count: Int)
       @rates.push(RateRow { person, job, rate, since })
     }
   }
+
+  // A misspelled raise may begin in anyone's week, or in nobody's.
+  if rng.below(3) == 0 {
+    since: Int? = if rng.below(5) == 0 { none } else { rng.below(120) - 10 }
+    @rates.push(RateRow { person, job: "cok", rate: 220_000, since })
+  }
 }
 
 fn Case.add_rows(edit self, edit rng: random.Rng, person: Size, day_count: Int, is_busy: Bool) {
