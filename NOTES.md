@@ -3,7 +3,6 @@
 ## Open questions about the spec
 - **Which law?** The spec names none, so the limits and multipliers come from the employer's rules. The method is the US federal one: a week's blended rate is its straight-time pay and earned bonuses divided by all its hours. California's formula for flat-sum bonuses, and agreements to pay overtime at the rate of the job in hand, aren't offered.
 - **Can a row that's too long overlap another?** We say that it can, and the same goes for one with an unclear time, since holding is safer than paying for the same time twice. So one mistyped date holds every week that has a shift between the row's two punches. A lone punch overlaps nothing.
-- **Should a doubtful bonus be pointed out?** Two identical rows are both paid. An earned bonus that's dated in a week with no work, as it might be on a payday, is paid but raises nobody's overtime.
 - **Can two people have one name?** No: if their jobs differ, they're audited as one person without a warning. Put an id in the `employee` column to tell them apart.
 - **Must a punch's offset be the employer's?** No, so that times in UTC can be read. But an offset with the wrong sign then moves the punch by hours, without a warning.
 

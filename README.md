@@ -31,8 +31,10 @@ The report begins like this:
 
 It exits with 0 if nothing needs attention, 1 if a week is held, a loss persists or a row is worth a look, 2 for bad input or a missing tmp/main.foreign, and 3 if the audit couldn't be finished.
 
-After any held weeks, `WORTH A LOOK` lists the rows that were accepted but may be mistakes, in order of line. Listing one changes no pay.
+After any held weeks, `WORTH A LOOK` lists the rows that were accepted but may be mistakes: rates and then bonuses, each in order of line. Listing one changes no pay.
 - A rate whose `from` date is in a week that the report lists for anyone, if no row of punches, even a faulty one, has its name and job. A rate with no date is never listed.
+- A bonus with the same person, date, amount and kind as an earlier row. The first such row is named, and all of them are paid.
+- Any other earned bonus whose week is priced and has no actual minutes for that person, since it raises no overtime.
 
 ## The files
 There's one file of each kind, and a second is refused. The CSV files are UTF-8, with a header. Give whole workweeks, and several pay periods of them if you want to see a trend.

@@ -6,7 +6,7 @@ import io
 import system
 import ./audit
 import ./calendar { Day }
-import ./doubts
+import ./doubts { DoubtfulRow }
 import ./policy { Policy }
 import ./records { Person, Staff }
 import ./report { Findings, Report }
@@ -49,17 +49,18 @@ fn read_people(options: Options, rules: Policy) -> List<Person> {
 }
 
 fn examine(people: [Person], rules: Policy) -> Report {
-  var everyone = List<Findings>(), listed = Set<Day>()
+  var everyone = List<Findings>(), listed = Set<Day>(), doubtful_bonuses = List<DoubtfulRow>()
   for person in people {
     weeks = audit.audit(person, rules) catch e { fail Failure.unfinished("{person.name}: {e}") }
     if weeks.is_empty() { continue }
     listed.extend(weeks.map(week => week.start))
+    doubtful_bonuses.append(doubts.in_bonuses(person, weeks, rules.calendar))
     trend = Trend.of(weeks, rules)
     everyone.push(Findings { name: person.name, weeks, trend })
   }
 
   doubtful_rates = people.flat_map(person => doubts.in_rates(person, listed, rules.calendar))
-  Report { everyone, doubtful_rates }
+  Report { everyone, doubtful_rates, doubtful_bonuses }
 }
 
 // Returns whether anything needs attention. Nothing is printed until everyone has been audited, so

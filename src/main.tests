@@ -310,6 +310,70 @@ test "a rate isn't in doubt if it has no date, begins in no listed week, or has 
   })
 }
 
+test "doubtful rates and then bonuses follow the held weeks, and every bonus is paid"
+    with scenarios {
+  with_punches("Ann,cook,2027-01-04 06:00,2027-01-04 20:00\nBo,cook,2027-01-05 08:00,", () => {
+    write_file(
+      "rules",
+      samples.rules_text(`"daily_hours": 8, "double_time_hours": 12, "multiplier": 2`),
+    )
+    write_file(
+      "rates",
+      """
+        employee,job,rate,from
+        Ann,cook,20,
+        Ann,cok,22,2027-01-03
+        Anne,cook,22,2027-01-16
+        Bo,cook,20,2027-01-04
+        Ann,,22,2027-01-05
+        """,
+    )
+    write_file(
+      "bonuses",
+      """
+        employee,date,amount,kind
+        Ann,2027-01-15,100,earned
+        ANN,2027-01-15,100.00,earned
+        Bo,2027-01-05,50,earned
+        Ann,2027-01-15,100,earned
+        """,
+    )
+
+    expect run_command("{arguments} --bonuses bonuses").stdout.starts_with("""
+      2 people: 2 weeks priced, 1 held for review.
+      Gross pay is 700.00 from rounded punches, and 700.00 from actual ones.
+      No rounding losses persist across pay periods.
+
+      HELD FOR REVIEW
+        Bo, week of 2027-01-03
+          line 3, 2027-01-05 08:00: no clock-out
+
+      WORTH A LOOK
+        rates line 3: no punch has this name and job
+        rates line 4: no punch has this name and job
+        rates line 6: no punch has this name and job
+        bonuses line 2: earned in a week with no work, so it raises no overtime
+        bonuses line 3: repeats line 2
+        bonuses line 5: repeats line 2
+
+      Ann, week of 2027-01-03
+      """)
+  })
+}
+
+test "a doubtful bonus alone needs attention, and no other does" with scenarios {
+  with_punches("Ann,cook,2027-01-04 08:00,2027-01-04 18:00", () => {
+    bonuses = "employee,date,amount,kind\nAnn,2027-01-05,50,earned\n"
+      + "Ann,2027-01-05,50,discretionary\nAnn,2027-01-15,50,discretionary\n"
+    write_file("bonuses", bonuses)
+    result = run_command("{arguments} --bonuses bonuses")
+    expect result.exit_code == 0 and not result.stdout.contains("WORTH A LOOK")
+
+    write_file("bonuses", bonuses + each("Ann,2027-01-15,50,earned", "Ann,2027-01-05,50,earned"))
+    expect run_command("{arguments} --bonuses bonuses").exit_code == 1
+  })
+}
+
 test "a name can't put control characters in the report" with scenarios {
   with_punches("\"E\u{1b}[2J\nve\",\u{1b}x,2027-01-04 08:00,2027-01-04 09:00", () => {
     result = run_command(arguments)

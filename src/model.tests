@@ -202,6 +202,16 @@ pub fn doubts_of(case: Case, weeks: [List<Week>]) -> List<Text> {
     }
   }
 
+  for at, bonus in case.bonuses {
+    week = weeks[bonus.person].first_where(each => each.number == bonus.day / 7)
+      else panic("a bonus's week is listed")
+    if case.bonuses[..at].find(bonus) is some(first) {
+      lines.push("bonuses line {at + 2}: repeats line {first + 2}")
+    } else if bonus.is_earned and week.holding.is_empty() and week.actual.minutes == 0 {
+      lines.push("bonuses line {at + 2}: earned in a week with no work, so it raises no overtime")
+    }
+  }
+
   lines
 }
 

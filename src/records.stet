@@ -24,7 +24,7 @@ pub type Punches = both(Reading, Reading) | only_in(Reading) | only_out(Reading)
 // One row of the punches file.
 pub data Entry { line: Size, job: Text, punches: Punches }
 
-pub data DatedBonus { day: Day, bonus: Bonus }
+pub data DatedBonus { line: Size, day: Day, bonus: Bonus }
 
 pub data Person {
   name: Text,
@@ -95,7 +95,7 @@ pub fn Staff.read_bonuses(edit self, text: Str) {
     edit person = @by_key.get(key_of(row.employee, line))
       else fail InvalidRow { line, message: "{row.employee} has no rates and no punches" }
     bonus = Bonus { kind: row.kind, amount: row.amount }
-    person.bonuses.push(DatedBonus { day: row.date.day_number(), bonus })
+    person.bonuses.push(DatedBonus { line, day: row.date.day_number(), bonus })
   })
 }
 

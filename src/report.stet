@@ -17,10 +17,16 @@ fn Findings.needs_attention(self) -> Bool {
   @trend.is_persistent or @weeks.any(week => week.outcome is :held(_))
 }
 
-pub data Report { everyone: List<Findings>, doubtful_rates: List<DoubtfulRow> }
+pub data Report {
+  everyone: List<Findings>,
+  doubtful_rates: List<DoubtfulRow>,
+  doubtful_bonuses: List<DoubtfulRow>,
+}
 
 pub fn Report.needs_attention(self) -> Bool {
-  @everyone.any(person => person.needs_attention()) or not @doubtful_rates.is_empty()
+  @everyone.any(person => person.needs_attention())
+    or not @doubtful_rates.is_empty()
+    or not @doubtful_bonuses.is_empty()
 }
 
 pub fn Report.render(self, rules: Policy) -> Text {
@@ -148,7 +154,7 @@ fn describe(fault: Fault) -> Text {
 }
 
 fn Report.worth_a_look(self) -> Text {
-  text = list_doubts("rates", @doubtful_rates)
+  text = list_doubts("rates", @doubtful_rates) + list_doubts("bonuses", @doubtful_bonuses)
   if text.is_empty() { text } else { "\nWORTH A LOOK\n{text}" }
 }
 
@@ -162,6 +168,8 @@ fn list_doubts(file: Str, rows: [DoubtfulRow]) -> Text {
 fn explain(doubt: Doubt) -> Text {
   match doubt {
     :unused_rate => "no punch has this name and job"
+    :repeats(line) => "repeats line {line}"
+    :raises_no_overtime => "earned in a week with no work, so it raises no overtime"
   }
 }
 

@@ -86,9 +86,26 @@ pub fn Case.random(seed: u64) -> Case {
     }
   }
 
+  for _ in 0..rng.below(4) { case.repeat_a_bonus(edit rng) }
+
+  rng.shuffle(edit case.bonuses)
   rng.shuffle(edit case.rates)
   rng.shuffle(edit case.rows)
   case
+}
+
+// Half the copies differ in one column.
+fn Case.repeat_a_bonus(edit self, edit rng: random.Rng) {
+  var row = copy (rng.choice(@bonuses) else return)
+  match rng.below(8) {
+    0 => row.person = (row.person + 1) % names.size
+    1 => row.day += 1
+    2 => row.cents += 1
+    3 => row.is_earned = not row.is_earned
+    else => {}
+  }
+
+  @bonuses.push(row)
 }
 
 // Now and then a job has no rate at first, or goes back to one that it had before.
