@@ -1,10 +1,7 @@
 # Notes
 
 ## Open questions about the spec
-- **Which law?** The spec names none, so the limits and multipliers come from the employer's rules. The method is the US federal one: a week's blended rate is its straight-time pay and earned bonuses divided by all its hours. California's formula for flat-sum bonuses, and agreements to pay overtime at the rate of the job in hand, aren't offered.
-- **Can a row that's too long overlap another?** We say that it can, and the same goes for one with an unclear time, since holding is safer than paying for the same time twice. So one mistyped date holds every week that has a shift between the row's two punches. A lone punch overlaps nothing.
-- **Can two people have one name?** No: if their jobs differ, they're audited as one person without a warning. Put an id in the `employee` column to tell them apart.
-- **Must a punch's offset be the employer's?** No, so that times in UTC can be read. But an offset with the wrong sign then moves the punch by hours, without a warning.
+None.
 
 ## Rules that must always hold
 1. Every minute that I worked is paid in exactly one category. Daily and weekly overtime never count it twice.
@@ -42,6 +39,7 @@
 - A lone punch reaches `longest_shift_hours` ahead of a clock-in or back from a clock-out, in actual time. So does each punch of a row that's too long, out of order or unclear. A time that the clocks repeated reaches from both of its showings.
 - A week within that reach is held and lists the row, but is only in the report if it has work, a bonus or a faulty row of its own. A week's reasons are in order of time.
 - Shifts that only touch don't overlap. A faulty shift that spans two weeks holds both.
+- A row that's too long or has an unclear time can overlap others, so one mistyped date holds every week that has a shift between the row's two punches. A lone punch overlaps nothing.
 - A held week, with its bonuses, is left out of all totals. A pay period with no priced work neither counts toward a run of losses nor ends one.
 - Names and jobs match whatever their case, the kind and number of spaces between their words, and any invisible characters. Someone with no punches and no bonuses isn't listed.
-- The whole run is refused for a row that can't be read, a row with neither punch, two rates for one job and date, a bonus for an unknown person, or an unknown name in the rules. Other CSV columns are ignored.
+- The whole run is refused for a row that can't be read, a row with neither punch, two rates for one job and date, a bonus for an unknown person, or an unknown name in the rules.

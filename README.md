@@ -67,6 +67,12 @@ The rules are JSON, as in [example/rules.json](example/rules.json).
 
 An overtime hour pays its job's rate plus a premium on the week's blended rate: half of it, at a multiplier of 1.5. [NOTES.md](NOTES.md) has the finer rules, and says when a loss counts as persistent.
 
+## Limits
+- The blended rate is the US federal one: a week's straight-time pay and earned bonuses, divided by all its hours. California's formula for flat-sum bonuses, and overtime at the rate of the job in hand, aren't offered.
+- One name is one person. To tell two people apart, put an id in the `employee` column.
+- Any offset is accepted, so that times in UTC can be read. One with the wrong sign moves its punch by hours, without a warning.
+- Other columns are ignored, even a misnamed `from`. A job's only rate then applies from the beginning.
+
 ## How far to trust it
 The proofs start from one person's rows and the rules, as they were read, and end before anything is turned into text. They cover the runs that finish. [src/meaning.stet](src/meaning.stet) defines their terms.
 
