@@ -120,6 +120,8 @@ fn add_day(edit portions: List<Portion>, day: Workday, regular_left: Minutes?) -
   for at, stint in day.stints {
     invariant worked_today == worked(day.stints[..at])
     invariant regular_today == capped(ordinary(day.stints[..at], day.limits), regular_left)
+
+    // The portions have gained just the day's regular time so far.
     invariant minutes_in(portions, :regular) == minutes_in(old portions, :regular) + regular_today
 
     // What's within the day's limits, and isn't regular, is weekly overtime.
