@@ -98,4 +98,4 @@ The proofs start from one person's rows and the rules, as they were read, and en
 - Which rows are worth a look, and that listing them changes no pay.
 - The reasons for a hold, the report's other totals and counts, its text, and the exit code.
 
-The tests run the command on generated files, and compare its report with a model that goes a minute at a time. Those have three people, raises, bonuses, each kind of faulty row and pay period, both of Chicago's clock changes, and varied values of every other rule. A script checks the built program on a year's punches. For 3,000 people (1.9 million rows), that took 25 to 40 seconds.
+The tests run the command on generated files, and compare its report with a model that goes a minute at a time. Those have three people, raises, bonuses, each kind of faulty row and pay period, both of Chicago's clock changes, and varied values of every other rule. A script checks the built program on a year's punches. For 3,000 people (1.9 million rows), that took 25 to 45 seconds.

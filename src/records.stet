@@ -15,7 +15,7 @@ pub data JobRate { line: Size, job: Text, rate: Rate, since: Day? }
 
 // `is_clear` is false for a time that the clocks skipped or showed twice, so `at` is only a guess.
 // If they showed it twice, `at` is the first, and the second came `repeated_after` minutes later.
-pub data Reading { at: Minute, is_clear: Bool = true, repeated_after: Size = 0 }
+pub data Reading { at: Minute, is_clear: Bool = true, repeated_after: u16 = 0 }
 
 pub fn Reading.latest(self) -> Minute { @at + @repeated_after }
 
@@ -164,7 +164,7 @@ fn reading(text: Str, workdays: Calendar, line: Size) -> Reading {
     :ambiguous(first, second) => Reading {
       at: calendar.minute_of(first),
       is_clear: false,
-      repeated_after: calendar.minute_of(second) - calendar.minute_of(first),
+      repeated_after: u16(calendar.minute_of(second) - calendar.minute_of(first)),
     }
   }
 }
