@@ -24,8 +24,9 @@ pub data Week {
   actual: Pay,
 }
 
+// A workday that has started doesn't end when the clocks go back.
 fn day_at(case: Case, minute: Int) -> Int {
-  (case.on_the_wall(minute) - case.day_start).floor_div(1440)
+  (case.latest_shown(minute) - case.day_start).floor_div(1440)
 }
 
 fn week_at(case: Case, minute: Int) -> Int { day_at(case, minute).floor_div(7) }
@@ -339,6 +340,11 @@ test "the audit agrees with a model that goes a minute at a time" (seed: u64) {
       }
     }
   }
+}
+
+test "a week that starts in the repeated hour starts at its first showing" {
+  case = Case { ..Case.random(0), season: :autumn, day_start: 105 }
+  expect [104, 105, 162].map(minute => week_at(case, 7 * 1440 + minute)) == [0, 1, 1]
 }
 
 // This starts from the shift that was really worked, so it needs no rule for a punch's reach.

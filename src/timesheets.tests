@@ -180,6 +180,11 @@ pub fn Case.on_the_wall(self, minute: Int) -> Int {
   if minute >= clock_change { minute + @season.minutes_forward } else { minute }
 }
 
+// The latest time that the clock has shown so far, even if it has since gone back.
+pub fn Case.latest_shown(self, minute: Int) -> Int {
+  max(@on_the_wall(minute), min(minute, clock_change - 1))
+}
+
 pub fn Case.date(self, day: Int) -> Date {
   first = Date.parse(@season.first_sunday) else panic("that's a date")
   Date.from_day_number(first.day_number() + day)
