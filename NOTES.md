@@ -11,6 +11,9 @@ None.
 5. My rounded and actual pay differ only because of the rounding of my punches.
 6. If I lost in enough pay periods and gained in none, I'm highlighted. If I'm not behind, I'm not.
 7. Pointing out a row changes nobody's pay.
+8. My pay is never agreed if it's off by more than the tolerance, or one of my weeks in that period is held.
+9. If I'm short, I'm listed. No other person's or period's overpayment hides it.
+10. What payroll pays changes none of my wages, holds or highlights.
 
 ## Other rules
 **Time**
@@ -34,6 +37,14 @@ None.
 - They're highlighted if they also gained in no pay period, or if there's a week from which, through their last, their priced weeks' losses add up to more than zero and to at least twice the square root of the sum of their squares. A gain is a negative loss, and the comparison is exact.
 - Anyone else who keeps losing gets "This could be chance." under their pay periods, which doesn't make the exit code 1.
 
+**The payroll check**
+- Each period that the payroll file names is checked, even if its rows come to 0.00. It covers everyone who has a listed or held week in it, or is paid other than 0.00.
+- Here a week within a punch's reach counts as held, even if the report doesn't list it. It counts once, however many rows reach it.
+- Someone with a held week is "short at least" if they're paid less than their priced weeks by more than `payroll_tolerance`, and is otherwise unchecked. Someone with no week is unchecked, even if their pay is negative or within the tolerance.
+- Anyone else is agreed if paid and due differ by no more than the tolerance, and is otherwise short or over by the whole difference.
+- Each explanation is tried alone, on all the period's weeks, each priced to the cent. It fits if it's within the tolerance of what's paid.
+- A name that's only in the payroll file is spelled as in its first row there, and is only in the payroll blocks. A bonus for it is still refused.
+
 **Holds and refusals**
 - A week is also held for a clock-out that isn't after its clock-in, a job with no rate on that day, or a time with no offset that the clocks skipped or repeated.
 - A lone punch reaches `longest_shift_hours` ahead of a clock-in or back from a clock-out, in actual time. So does each punch of a row that's too long, out of order or unclear. A time that the clocks repeated reaches from both of its showings.
@@ -41,5 +52,5 @@ None.
 - Shifts that only touch don't overlap. A faulty shift that spans two weeks holds both.
 - A row that's too long or has an unclear time can overlap others, so one mistyped date holds every week that has a shift between the row's two punches. A lone punch overlaps nothing.
 - A held week, with its bonuses, is left out of all totals. A pay period with no priced work neither counts toward a run of losses nor ends one.
-- Names and jobs match whatever their case, the kind and number of spaces between their words, and any invisible characters. Someone with no punches and no bonuses isn't listed.
-- The whole run is refused for a row that can't be read, a row with neither punch, two rates for one job and date, a bonus for an unknown person, or an unknown name in the rules.
+- Names and jobs match whatever their case, the kind and number of spaces between their words, and any invisible characters. Someone with no punches and no bonuses isn't listed, except by the payroll check.
+- The whole run is refused for a row that can't be read, a row with neither punch, two rates for one job and date, a bonus for an unknown person, a payroll file with no rows, a `period_end` that isn't a pay period's last day, or an unknown name in the rules.
