@@ -153,3 +153,10 @@ pub fn Calendar.period_of(self, week: Day) -> Period {
     :monthly => Period { first: month.first_day(), last: month.last_day() }
   }
 }
+
+// Returns the pay period whose last day this is, if there is one.
+pub fn Calendar.period_ending(self, date: WorkDate) -> Period? {
+  // Some week ends in every period, so a period has the last week that's over when it ends.
+  period = @period_of(@week_of(date.day_number() - 6))
+  if period.last == date { period } else { none }
+}

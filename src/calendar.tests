@@ -71,3 +71,24 @@ expect period(:biweekly, "2026-12-27") == "2026-12-20 2027-01-02"
 expect period(:semimonthly, "2027-05-09") == "2027-05-01 2027-05-15"
 expect period(:semimonthly, "2027-01-10") == "2027-01-16 2027-01-31"
 expect period(:monthly, "2027-01-31") == "2027-02-01 2027-02-28"
+
+test "a period is found by its last day, and by no other" {
+  frequency = each(Frequency.all)
+  workdays = calendar_in("UTC", frequency: frequency)
+  year = each(1973, 2027, 2028, 9998)
+  for number in day("{year}-01-01")..=day("{year}-12-31") {
+    (date, since_start) = (date_of(number), number - day("2027-01-03"))
+    ends_month = date_of(number + 1).day == 1
+    length: Int? = match frequency {
+      :weekly if since_start.floor_mod(7) == 6 => 7
+      :biweekly if since_start.floor_mod(14) == 13 => 14
+      :semimonthly if date.day == 15 => 15
+      :semimonthly if ends_month => date.day - 15
+      :monthly if ends_month => date.day
+      else => none
+    }
+
+    expect workdays.period_ending(date)
+      == length.map(days => Period { first: date_of(number - days + 1), last: date })
+  }
+}

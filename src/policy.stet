@@ -5,7 +5,7 @@ import tzdata
 import ./calendar { Calendar, Frequency, WorkDate }
 import ./overtime { DayLimits, Minutes, capped, within_limits }
 import ./payslip { Multipliers }
-import ./pricing { Multiplier }
+import ./pricing { Money, Multiplier }
 import ./rounding { Rounding }
 
 pub data Policy {
@@ -17,9 +17,11 @@ pub data Policy {
   rounding: Rounding,
   longest_shift: Minutes,
   persistent_periods: PeriodCount,
+  payroll_tolerance: Tolerance,
 }
 
 pub type PeriodCount = Int where it >= 2, "must be at least 2"
+pub type Tolerance = Money where 0 <= it <= 100, "must be from 0 to 100"
 
 pub data InvalidRules { message: Text }
 
@@ -38,6 +40,7 @@ data RulesFile is Json {
   rounding: Rounding,
   longest_shift_hours: Hours = 18,
   persistent_periods: PeriodCount = 3,
+  payroll_tolerance: Tolerance = 0,
 }
 
 data OvertimeRules {
@@ -90,6 +93,7 @@ pub fn Policy.read(source: [u8]) -> Policy {
     rounding: file.rounding,
     longest_shift: minutes(file.longest_shift_hours),
     persistent_periods: file.persistent_periods,
+    payroll_tolerance: file.payroll_tolerance,
   }
 }
 

@@ -57,3 +57,17 @@ test "with no double time, its multiplier doesn't matter" {
   limit = each(`"daily_hours": 8`, `"double_time_hours": null, "seventh_day_hours": null`)
   expect with_overtime(limit + `, "multiplier": 2.5`).multipliers.overtime == 2.5
 }
+
+test "the payroll tolerance is whole cents from 0 to 100, and 0 unless it's given" {
+  expect Policy.read(least).payroll_tolerance == 0
+
+  amount = each(Money(0), Money(0.02), Money(100))
+  given = least.replace(`"overtime"`, "\"payroll_tolerance\": {amount}, \"overtime\"")
+  expect Policy.read(given).payroll_tolerance == amount
+}
+
+test "any other payroll tolerance is refused" {
+  amount = each("-0.01", "100.01", "0.005", "null")
+  expect complaint(`"overtime"`, "\"payroll_tolerance\": {amount}, \"overtime\"")
+    .contains("payroll_tolerance")
+}

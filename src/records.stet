@@ -1,14 +1,17 @@
-// Reads the rates, punches and bonuses from CSV, and gathers them by person.
+// Reads the rates, punches, bonuses and payroll from CSV, and gathers them by person.
 import csv
 import unicode
 import zone
-import ./calendar { Calendar, Day, Minute, WorkDate }
+import ./calendar { Calendar, Day, Minute, Period, WorkDate }
 import ./payslip { Bonus, BonusKind }
 import ./pricing { Money, Rate }
 
 // With these limits, thousands of years of pay still fit in a Money.
 type HourlyRate = Rate where 0 < it <= 1_000_000, "must be above 0 and at most 1,000,000"
 type BonusAmount = Money where 0 <= it <= 100_000_000, "must be from 0 to 100,000,000"
+
+type Gross = Money
+  where -100_000_000 <= it <= 100_000_000, "must be from -100,000,000 to 100,000,000"
 
 // A rate with no `since` applies from the beginning.
 pub data JobRate { line: Size, job: Text, rate: Rate, since: Day? }
@@ -26,11 +29,15 @@ pub data Entry { line: Size, job: Text, punches: Punches }
 
 pub data DatedBonus { line: Size, day: Day, bonus: Bonus }
 
+// One row of the payroll file.
+pub data Payment { period: Period, gross: Money }
+
 pub data Person {
   name: Text,
   rates: List<JobRate> = [],
   entries: List<Entry> = [],
   bonuses: List<DatedBonus> = [],
+  payments: List<Payment> = [],
 }
 
 // Names and jobs are matched by how they read, so that "ann lee" and "Ann  Lee" share one week.
@@ -45,10 +52,12 @@ InvalidRow is Shown {
 data RateRow { employee: Text, job: Text = "", rate: HourlyRate, since: WorkDate? }
 data PunchRow { employee: Text, job: Text = "", clock_in: Text?, clock_out: Text? }
 data BonusRow { employee: Text, date: WorkDate, amount: BonusAmount, kind: BonusKind }
+data PayrollRow { employee: Text, period_end: WorkDate, gross: Gross }
 
 RateRow is csv.Csv { since as "from" }
 PunchRow is csv.Csv { clock_in as "in", clock_out as "out" }
 BonusRow is csv.Csv
+PayrollRow is csv.Csv
 
 pub fn Staff.new() -> Staff { Staff {} }
 
@@ -97,6 +106,25 @@ pub fn Staff.read_bonuses(edit self, text: Str) {
     bonus = Bonus { kind: row.kind, amount: row.amount }
     person.bonuses.push(DatedBonus { line, day: row.date.day_number(), bonus })
   })
+}
+
+// Read this file last, so that it can't respell a name or let a stranger's bonus in.
+pub fn Staff.read_payroll(edit self, text: Str, workdays: Calendar) {
+  var has_rows = false
+  each_row<PayrollRow>(text, [], (row, line) => {
+    period = workdays.period_ending(row.period_end) else fail InvalidRow {
+      line,
+      message: "period_end {row.period_end} isn't the last day of a pay period",
+    }
+
+    edit person = @by_key.get_or_insert(key_of(row.employee, line), Person { name: row.employee })
+    person.payments.push(Payment { period, gross: row.gross })
+    has_rows = true
+  })
+
+  if not has_rows {
+    fail InvalidRow { line: 1, message: "there are no rows below the header" }
+  }
 }
 
 spec fn has_begun(rate: JobRate, job: Str, day: Day) -> Bool {

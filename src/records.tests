@@ -158,6 +158,47 @@ test "a bonus is whole cents, and isn't negative" {
   expect complaint("Ann,cook,20,", "", "Ann,2027-01-04,{amount},earned").contains("amount")
 }
 
+// Ann has a rate, and nobody else is known.
+fn read_payees(rows: Str) -> List<Person> {
+  var staff = Staff.new()
+  staff.read_rates("employee,rate\nAnn,20")
+  staff.read_payroll("Employee, Period_End ,gross\n{rows}", chicago())
+  staff.into_people()
+}
+
+fn payroll_complaint(rows: Str) -> Text {
+  _ = read_payees(rows) catch e { return "{e}" }
+  "accepted"
+}
+
+test "payroll's rows are gathered by person, and a stranger is spelled as in their first" {
+  people = read_payees(
+    "ANN,2027-01-09,100000000\nal,2027-01-16, -25.5 \n,,\nAL,2027-01-09,-100000000.00\n"
+  )
+  rows = people.flat_map(person => {
+    person.payments.map(payment => "{person.name} {payment.period.first} {payment.gross}")
+  })
+
+  expect rows
+    == ["al 2027-01-10 -25.50", "al 2027-01-03 -100000000.00", "Ann 2027-01-03 100000000.00"]
+}
+
+test "a gross is whole cents, and in range" {
+  message = payroll_complaint("Ann,2027-01-09,{each("5.005", "100000000.01", "-100000000.01", "")}")
+  expect message.contains("gross") and message.contains("line 2")
+}
+
+test "a period_end has to be a pay period's last day" {
+  date = each("2027-01-08", "2027-01-10", "2027-02-30", "9999-12-31", "")
+  message = payroll_complaint("Ann,2027-01-09,5\nAnn,{date},5")
+  expect message.contains("period_end") and message.contains("line 3")
+}
+
+test "a payroll file needs a row, and a row needs a name" {
+  expect payroll_complaint(each("", ",,\n")) == "line 1: there are no rows below the header"
+  expect payroll_complaint(" ,2027-01-09,5") == "line 2: employee is empty"
+}
+
 // Changes one byte of a valid file, or cuts the file off there.
 test "damaged punches are audited or refused" (position: u16, new_byte: u8?) {
   var input = concat([
