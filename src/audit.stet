@@ -261,6 +261,19 @@ pub fn audit(person: Person, rules: Policy) -> List<Week> {
   weeks
 }
 
+// Returns the weeks that are held, and those that a missing punch could have reached but that
+// aren't listed. `weeks` are all of one person's.
+pub fn held_or_reached(weeks: [Week]) -> Set<Day> {
+  var starts = Set<Day>()
+  for week in weeks {
+    :held(problems) = week.outcome else continue
+    starts.add(week.start)
+    starts.extend(problems.flat_map(problem => problem.reachable))
+  }
+
+  starts
+}
+
 fn timecard(reviewed: Reviewed, clock: Rounding, workdays: Calendar) -> Timecard {
   claim is_timecard_of(result, reviewed, clock, workdays)
 

@@ -1,4 +1,4 @@
-// overtime-audit --rules FILE --rates FILE --punches FILE [--bonuses FILE]
+// overtime-audit --rules FILE --rates FILE --punches FILE [--bonuses FILE] [--payroll FILE]
 //
 // Reads the files, audits each person, and prints the report.
 import cli
@@ -7,6 +7,7 @@ import system
 import ./audit
 import ./calendar { Day }
 import ./doubts { DoubtfulRow }
+import ./payroll { Check }
 import ./policy { Policy }
 import ./records { Person, Staff }
 import ./report { Findings, Report }
@@ -18,6 +19,7 @@ data Options {
   rates: cli.File,     // CSV with the columns employee, job, rate, from
   punches: cli.File,   // CSV with the columns employee, job, in, out
   bonuses: cli.File?,  // CSV with the columns employee, date, amount, kind
+  payroll: cli.File?,  // CSV with the columns employee, period_end, gross
 }
 
 Options is cli.Cli
@@ -45,13 +47,21 @@ fn read_people(options: Options, rules: Policy) -> List<Person> {
     staff.read_bonuses(bonuses) catch e { fail invalid(file, "{e}") }
   }
 
+  if options.payroll is some(file) {
+    payments = read(file)
+    staff.read_payroll(payments, rules.calendar) catch e { fail invalid(file, "{e}") }
+  }
+
   staff.into_people()
 }
 
 fn examine(people: [Person], rules: Policy) -> Report {
   var everyone = List<Findings>(), listed = Set<Day>(), doubtful_bonuses = List<DoubtfulRow>()
+  var checks = List<Check>()
+  checked = payroll.checked_periods(people)
   for person in people {
     weeks = audit.audit(person, rules) catch e { fail Failure.unfinished("{person.name}: {e}") }
+    checks.append(payroll.check(person, weeks, checked, rules))
     if weeks.is_empty() { continue }
     listed.extend(weeks.map(week => week.start))
     doubtful_bonuses.append(doubts.in_bonuses(person, weeks, rules.calendar))
@@ -60,7 +70,7 @@ fn examine(people: [Person], rules: Policy) -> Report {
   }
 
   doubtful_rates = people.flat_map(person => doubts.in_rates(person, listed, rules.calendar))
-  Report { everyone, doubtful_rates, doubtful_bonuses }
+  Report { everyone, doubtful_rates, doubtful_bonuses, checked, checks }
 }
 
 // Returns whether anything needs attention. Nothing is printed until everyone has been audited, so

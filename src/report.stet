@@ -2,9 +2,10 @@
 import printf
 import unicode
 import ./audit { Comparison, Week }
-import ./calendar { Calendar, date_of }
+import ./calendar { Calendar, Period, date_of }
 import ./doubts { Doubt, DoubtfulRow }
 import ./overtime { Category }
+import ./payroll { Check }
 import ./payslip { Payslip, Position, WageLine }
 import ./policy { Policy }
 import ./pricing { Money }
@@ -21,16 +22,20 @@ pub data Report {
   everyone: List<Findings>,
   doubtful_rates: List<DoubtfulRow>,
   doubtful_bonuses: List<DoubtfulRow>,
+  checked: Set<Period>,  // empty just if there's no payroll file
+  checks: List<Check>,   // in order of name
 }
 
 pub fn Report.needs_attention(self) -> Bool {
   @everyone.any(person => person.needs_attention())
     or not @doubtful_rates.is_empty()
     or not @doubtful_bonuses.is_empty()
+    or @checks.any(check => check.verdict is not :agreed)
 }
 
 pub fn Report.render(self, rules: Policy) -> Text {
-  var text = totals(@everyone)
+  var text = @payroll_blocks()
+    + totals(@everyone)
     + persistent_losses(@everyone)
     + held_weeks(@everyone, rules.calendar)
     + @worth_a_look()
@@ -48,6 +53,41 @@ pub fn Report.render(self, rules: Policy) -> Text {
   }
 
   text
+}
+
+fn Report.payroll_blocks(self) -> Text {
+  by_period = @checks.group_by(check => check.period)
+  @checked.keys()
+    .sorted_by(period => period.last)
+    .map(period => payroll_block(period, by_period.get(period) else []))
+    .join("")
+}
+
+fn payroll_block(period: Period, checks: [Check]) -> Text {
+  var text = "PAYROLL, {period.first} to {period.last}\n"
+  for check in checks {
+    remark = disagreement(check) else continue
+    text.add("  {printable(check.name)}: paid {money(check.paid)}, {remark}\n")
+  }
+
+  agreed = checks.count(check => check.verdict is :agreed)
+  short = checks.sum(check => check.shortfall())
+  over = checks.sum(check => check.overpayment())
+  text
+    + "  Agreed: {agreed.with_commas()} of {checks.size.with_commas()}. "
+    + "Short {money(short)}, over {money(over)}.\n\n"
+}
+
+fn disagreement(check: Check) -> Text? {
+  held = check.held_weeks.with_noun("held week", "held weeks")
+  match check.verdict {
+    :agreed => none
+    :short => "due {money(check.due)}, short {money(check.shortfall())}"
+    :over => "due {money(check.due)}, over {money(check.overpayment())}"
+    :short_at_least => "short at least {money(check.shortfall())}, with {held}"
+    :held => "unchecked, with {held}"
+    :no_weeks => "unchecked, with no punches or bonuses"
+  }
 }
 
 fn totals(everyone: [Findings]) -> Text {

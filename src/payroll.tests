@@ -1,0 +1,233 @@
+// These tests run the real main with a payroll file, on a simulated machine.
+import server/scenarios { CommandResult, run_command, write_file }
+import ./main
+import ./samples
+
+const without_payroll = "--rules rules --rates rates --punches punches --bonuses bonuses"
+
+// Everyone cooks at 20 an hour, and the rules have `setting` besides the usual ones.
+fn with_punches(frequency: Str, setting: Str, rows: Str, scene: fn()) {
+  usual = if setting.is_empty() { samples.rules_text() } else { samples.rules_with(setting) }
+  rules = usual.replace("weekly", frequency)
+  punches = "employee,in,out\n{rows}"
+  files: [(Str, [u8])] = [
+    ("rules", rules),
+    ("rates", "employee,rate\nAnn,20\nAnn Lee,20\nBo,20\nCy,20\nDee,20\nEd,20\nFlo,20\n"),
+    ("punches", punches),
+    ("bonuses", "employee,date,amount,kind\n"),
+  ]
+
+  scenarios.run(main.main, autostart: false, files: files, scene)
+}
+
+// Returns a row of punches for each of these days of January 2027.
+fn shifts(name: Str, days: [Int], start: Str = "08:00", end: Str = "16:00") -> Text {
+  days.map(day => "{name},2027-01-{day} {start},2027-01-{day} {end}\n").join("")
+}
+
+const first_week = [4, 5, 6, 7, 8]
+
+fn run_payroll(rows: [Str]) -> CommandResult {
+  write_file("payroll", "employee,period_end,gross\n{rows.join("\n")}")
+  run_command("{without_payroll} --payroll payroll")
+}
+
+test "each kind of line is shown, in order of name" with scenarios {
+  rows = shifts("Ann", first_week, end: "17:00")
+    + shifts("Bo", first_week)
+    + shifts("Cy", [4, 11])
+    + shifts("Dee", first_week)
+    + "Dee,2027-01-12 08:00,\nEd,2027-01-05 08:00,\nEd,,2027-01-13 16:00\n"
+  with_punches("biweekly", "", rows, () => {
+    result = run_payroll([
+      "Flo,2027-01-16,500.00",
+      "Ed,2027-01-16,1900.00",
+      "Dee,2027-01-16,700.00",
+      "Cy,2027-01-16,320.00",
+      "Bo,2027-01-16,810.00",
+      "Ann,2027-01-16,900.00",
+    ])
+
+    expect result.exit_code == 1
+    expect result.stdout.starts_with("""
+      PAYROLL, 2027-01-03 to 2027-01-16
+        Ann: paid 900.00, due 950.00, short 50.00
+        Bo: paid 810.00, due 800.00, over 10.00
+        Dee: paid 700.00, short at least 100.00, with 1 held week
+        Ed: paid 1,900.00, unchecked, with 2 held weeks
+        Flo: paid 500.00, unchecked, with no punches or bonuses
+        Agreed: 1 of 6. Short 150.00, over 10.00.
+
+      5 people: 5 weeks priced, 3 held for review.
+
+      """)
+  })
+}
+
+test "a difference beyond the tolerance is shown whole" with scenarios {
+  rows =
+    ["Ann", "Bo", "Cy", "Dee"].map(name => shifts(name, [4])).join("") + shifts("Ed", [4], "07:54")
+  with_punches("weekly", `"payroll_tolerance": 0.02`, rows, () => {
+    result = run_payroll([
+      "Ann,2027-01-09,159.98",
+      "Bo,2027-01-09,159.97",
+      "Cy,2027-01-09,160.02",
+      "Dee,2027-01-09,160.03",
+      "Ed,2027-01-09,161.98",
+    ])
+
+    expect result.exit_code == 1
+    expect result.stdout.starts_with("""
+      PAYROLL, 2027-01-03 to 2027-01-09
+        Bo: paid 159.97, due 160.00, short 0.03
+        Dee: paid 160.03, due 160.00, over 0.03
+        Ed: paid 161.98, due 160.00, over 1.98
+        Agreed: 2 of 5. Short 0.03, over 2.01.
+
+      """)
+  })
+}
+
+test "with a held week, only a shortfall beyond the tolerance is shown" with scenarios {
+  rows = ["Ann", "Bo", "Cy"].map(name => shifts(name, [4]) + "{name},2027-01-12 08:00,\n").join("")
+  with_punches("biweekly", `"payroll_tolerance": 1`, rows + "Dee,2027-01-12 08:00,", () => {
+    result = run_payroll([
+      "Ann,2027-01-16,158.99",
+      "Bo,2027-01-16,159",
+      "Cy,2027-01-16,160",
+      "Dee,2027-01-16,-5",
+      "Ed,2027-01-16,0.01",
+    ])
+
+    expect result.stdout.starts_with("""
+      PAYROLL, 2027-01-03 to 2027-01-16
+        Ann: paid 158.99, short at least 1.01, with 1 held week
+        Bo: paid 159.00, unchecked, with 1 held week
+        Cy: paid 160.00, unchecked, with 1 held week
+        Dee: paid -5.00, short at least 5.00, with 1 held week
+        Ed: paid 0.01, unchecked, with no punches or bonuses
+        Agreed: 0 of 5. Short 6.01, over 0.00.
+
+      """)
+  })
+}
+
+test "rows are added up by person and period, and no overpayment hides a shortfall" with scenarios {
+  with_punches("semimonthly", "", shifts("Ann Lee", [4, 11]) + shifts("Bo", [5, 19]), () => {
+    result = run_payroll([
+      "ANN  LEE,2027-01-31,200",
+      "ann lee,2027-01-15,120.00",
+      "Bo,2027-01-15,200.00",
+      "Bo,2027-01-15,-40.00",
+      "Cy,2027-01-15,0.00",
+      "al,2027-01-31,30.00",
+      "AL,2027-01-15,-25.50",
+      "Zed,2027-01-31,75.00",
+      "Zed,2027-01-31,-75.00",
+    ])
+
+    expect result.exit_code == 1
+    expect result.stdout.starts_with("""
+      PAYROLL, 2027-01-01 to 2027-01-15
+        al: paid -25.50, unchecked, with no punches or bonuses
+        Ann Lee: paid 120.00, due 160.00, short 40.00
+        Agreed: 1 of 3. Short 40.00, over 0.00.
+
+      PAYROLL, 2027-01-16 to 2027-01-31
+        al: paid 30.00, unchecked, with no punches or bonuses
+        Ann Lee: paid 200.00, due 160.00, over 40.00
+        Bo: paid 0.00, due 160.00, short 160.00
+        Agreed: 0 of 3. Short 160.00, over 40.00.
+
+      2 people: 4 weeks priced, 0 held for review.
+
+      """)
+  })
+}
+
+test "a week in a missing punch's reach counts as held, though it isn't listed" with scenarios {
+  rows = "Ann,2027-01-16 22:00,\n"
+    + shifts("Ann", [25])
+    + shifts("Bo", [4, 18], "07:54")
+    + "Cy,2027-01-16 22:00,\n"
+  with_punches("biweekly", `"persistent_periods": 2`, rows, () => {
+    result = run_payroll(["Ann,2027-01-30,160.00", "Bo,2027-01-30,160.00"])
+    expect result.exit_code == 1
+    expect result.stdout.starts_with("""
+      PAYROLL, 2027-01-17 to 2027-01-30
+        Ann: paid 160.00, unchecked, with 1 held week
+        Cy: paid 0.00, unchecked, with 1 held week
+        Agreed: 1 of 3. Short 0.00, over 0.00.
+
+      3 people: 3 weeks priced, 2 held for review.
+      Gross pay is 480.00 from rounded punches, and 484.00 from actual ones.
+
+      PERSISTENT ROUNDING LOSSES
+        Bo: Lost in 2 of 2 pay periods, 2 in a row. Rounding took 4.00.
+
+      HELD FOR REVIEW
+        Ann, week of 2027-01-10
+          line 2, 2027-01-16 22:00: no clock-out
+        Cy, week of 2027-01-10
+          line 6, 2027-01-16 22:00: no clock-out
+
+      """)
+  })
+}
+
+test "a week counts once, however many punches reach it from either side" with scenarios {
+  rows = "Ann,2027-01-09 21:00,\nAnn,2027-01-09 22:00,\nAnn,,2027-01-17 06:00\nBo,,2027-01-17 06:00"
+  with_punches("weekly", "", rows, () => {
+    expect run_payroll(["Ann,2027-01-16,0"]).stdout.starts_with("""
+      PAYROLL, 2027-01-10 to 2027-01-16
+        Ann: paid 0.00, unchecked, with 1 held week
+        Bo: paid 0.00, unchecked, with 1 held week
+
+      """)
+  })
+}
+
+test "a period that covers nobody still has its block" with scenarios {
+  with_punches("weekly", "", shifts("Ann", [4]), () => {
+    result = run_payroll(["Ann,2027-01-16,0"])
+    expect result.exit_code == 0
+    expect result.stdout.starts_with(
+      "PAYROLL, 2027-01-10 to 2027-01-16\n  Agreed: 0 of 0. Short 0.00, over 0.00.\n\n1 person"
+    )
+  })
+}
+
+test "a stranger's name can't put control characters in the report" with scenarios {
+  with_punches("weekly", "", "", () => {
+    result = run_payroll(["\"E\u{1b}[2J\nve\",2027-01-09,5"])
+    expect result.exit_code == 1 and not result.stdout.has(0x1b)
+  })
+}
+
+test "a bad payroll file is refused by name" with scenarios {
+  with_punches("biweekly", "", shifts("Ann", [4]), () => {
+    expect run_payroll(["Ann,2027-01-16,100.00", "Ann,2027-01-09,60.00"]) == CommandResult {
+      exit_code: 2,
+      stderr: "overtime-audit: payroll: line 3: period_end 2027-01-09 isn't the last day of a pay "
+        + "period\n",
+    }
+
+    expect run_payroll([]) == CommandResult {
+      exit_code: 2,
+      stderr: "overtime-audit: payroll: line 1: there are no rows below the header\n",
+    }
+
+    expect run_command("{without_payroll} --payroll payroll --payroll payroll").stderr
+      .contains("--payroll was given twice")
+  })
+}
+
+test "a stranger's bonus is refused even if payroll pays them" with scenarios {
+  with_punches("weekly", "", shifts("Ann", [4]), () => {
+    write_file("bonuses", "employee,date,amount,kind\nAnne,2027-01-04,20,earned\n")
+    expect run_payroll(["Anne,2027-01-09,20"]) == CommandResult {
+      exit_code: 2,
+      stderr: "overtime-audit: bonuses: line 2: Anne has no rates and no punches\n",
+    }
+  })
+}
