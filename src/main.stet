@@ -8,6 +8,7 @@ import ./audit
 import ./calendar { Day }
 import ./doubts { DoubtfulRow }
 import ./payroll { Check }
+import ./payslip { PricingError }
 import ./policy { Policy }
 import ./records { Person, Staff }
 import ./report { Findings, Report }
@@ -55,13 +56,20 @@ fn read_people(options: Options, rules: Policy) -> List<Person> {
   staff.into_people()
 }
 
+fn unfinished(person: Person, error: PricingError) -> Failure {
+  :unfinished("{person.name}: {error}")
+}
+
 fn examine(people: [Person], rules: Policy) -> Report {
   var everyone = List<Findings>(), listed = Set<Day>(), doubtful_bonuses = List<DoubtfulRow>()
   var checks = List<Check>()
   checked = payroll.checked_periods(people)
   for person in people {
-    weeks = audit.audit(person, rules) catch e { fail Failure.unfinished("{person.name}: {e}") }
-    checks.append(payroll.check(person, weeks, checked, rules))
+    weeks = audit.audit(person, rules) catch e { fail unfinished(person, e) }
+    checks.append(payroll.check(person, weeks, checked, rules) catch e {
+      fail unfinished(person, e)
+    })
+
     if weeks.is_empty() { continue }
     listed.extend(weeks.map(week => week.start))
     doubtful_bonuses.append(doubts.in_bonuses(person, weeks, rules.calendar))

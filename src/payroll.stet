@@ -1,7 +1,8 @@
 // Compares what payroll is about to pay with the audit's wages. It only reads the finished audit,
 // so what payroll pays changes nobody's wages, holds or highlights.
-import ./audit { Week }
+import ./audit { Comparison, Week }
 import ./calendar { Period }
+import ./payslip { Bonus, Multipliers }
 import ./policy { Policy, Tolerance }
 import ./pricing { Money }
 import ./records { Payment, Person }
@@ -14,6 +15,14 @@ pub type Verdict =
   | held
   | no_weeks
 
+// What payroll may have done differently, in the order in which these are tried.
+pub table Explanation   | as_if: Str {
+  actual_punches        | "from actual punches"
+  discretionary_bonuses | "bonuses raised no overtime"
+  no_bonuses            | "there were no bonuses"
+  no_premium            | "overtime paid no premium"
+}
+
 // One person's pay for one period. `due` is the rounded gross of its priced weeks.
 pub data Check {
   name: Text,
@@ -22,6 +31,7 @@ pub data Check {
   due: Money,
   held_weeks: Size,
   verdict: Verdict,
+  explanation: Explanation?,
 }
 
 pub fn Check.shortfall(self) -> Money {
@@ -52,14 +62,16 @@ pub fn check(person: Person, weeks: [Week], checked: Set<Period>, rules: Policy)
     has_weeks = held_weeks > 0 or weeks.any(week => week.period == period)
     if not has_weeks and paid == 0 { continue }
 
-    due = due_for(period, weeks)
+    priced = priced_in(period, weeks)
+    due = priced.sum(pay => pay.rounded.gross)
     verdict = if has_weeks {
       judge(paid, due, held_weeks, rules.payroll_tolerance)
     } else {
       :no_weeks
     }
 
-    checks.push(Check { name: person.name, period, paid, due, held_weeks, verdict })
+    explanation = if verdict is :short | :over { explain(paid, priced, rules) } else { none }
+    checks.push(Check { name: person.name, period, paid, due, held_weeks, verdict, explanation })
   }
 
   checks
@@ -71,13 +83,12 @@ fn paid_by_period(payments: [Payment]) -> Map<Period, Money> {
   paid
 }
 
-fn due_for(period: Period, weeks: [Week]) -> Money {
-  var due: Money = 0
-  for week in weeks {
-    if week.period == period and week.outcome is :priced(pay) { due += pay.rounded.gross }
-  }
-
-  due
+fn priced_in(period: Period, weeks: [Week]) -> List<Comparison> {
+  weeks.filter_map(week => if week.period == period and week.outcome is :priced(pay) {
+    pay
+  } else {
+    none
+  })
 }
 
 fn agree(a: Money, b: Money, tolerance: Tolerance) -> Bool { (a - b).abs() <= tolerance }
@@ -90,4 +101,26 @@ fn judge(paid: Money, due: Money, held_weeks: Size, tolerance: Tolerance) -> Ver
   }
 
   if agree(paid, due, tolerance) { :agreed } else if is_short { :short } else { :over }
+}
+
+fn explain(paid: Money, priced: [Comparison], rules: Policy) -> Explanation? {
+  for explanation in Explanation.all {
+    gross = priced.sum(pay => gross_as_if(explanation, pay, rules.multipliers))
+    if agree(paid, gross, rules.payroll_tolerance) { return explanation }
+  }
+
+  none
+}
+
+fn gross_as_if(explanation: Explanation, pay: Comparison, multipliers: Multipliers) -> Money {
+  slip = pay.rounded
+  match explanation {
+    :actual_punches => pay.actual.gross
+    :discretionary_bonuses => {
+      bonuses = slip.bonuses.map(bonus => Bonus { ..bonus, kind: :discretionary })
+      slip.reprice(bonuses, multipliers).gross
+    }
+    :no_bonuses => slip.reprice([], multipliers).gross
+    :no_premium => slip.reprice(slip.bonuses, Multipliers { overtime: 1, double_time: 1 }).gross
+  }
 }

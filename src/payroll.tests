@@ -1,6 +1,7 @@
 // These tests run the real main with a payroll file, on a simulated machine.
 import server/scenarios { CommandResult, run_command, write_file }
 import ./main
+import ./pricing { Price, Priced, Pricing }
 import ./samples
 
 const without_payroll = "--rules rules --rates rates --punches punches --bonuses bonuses"
@@ -51,7 +52,7 @@ test "each kind of line is shown, in order of name" with scenarios {
     expect result.exit_code == 1
     expect result.stdout.starts_with("""
       PAYROLL, 2027-01-03 to 2027-01-16
-        Ann: paid 900.00, due 950.00, short 50.00
+        Ann: paid 900.00, due 950.00, short 50.00, as if overtime paid no premium
         Bo: paid 810.00, due 800.00, over 10.00
         Dee: paid 700.00, short at least 100.00, with 1 held week
         Ed: paid 1,900.00, unchecked, with 2 held weeks
@@ -81,7 +82,7 @@ test "a difference beyond the tolerance is shown whole" with scenarios {
       PAYROLL, 2027-01-03 to 2027-01-09
         Bo: paid 159.97, due 160.00, short 0.03
         Dee: paid 160.03, due 160.00, over 0.03
-        Ed: paid 161.98, due 160.00, over 1.98
+        Ed: paid 161.98, due 160.00, over 1.98, as if from actual punches
         Agreed: 2 of 5. Short 0.03, over 2.01.
 
       """)
@@ -184,6 +185,76 @@ test "a week counts once, however many punches reach it from either side" with s
         Bo: paid 0.00, unchecked, with 1 held week
 
       """)
+  })
+}
+
+test "a line ends with the first explanation that fits, if any does" with scenarios {
+  names = ["Ann", "Bo", "Cy", "Dee", "Ed"]
+  rows = names.map(name => shifts(name, first_week, "07:54", "17:00")).join("")
+  with_punches("weekly", "", rows + shifts("Flo", first_week, end: "17:00"), () => {
+    earned = names.map(name => "{name},2027-01-08,90.00,earned\n").join("")
+    write_file("bonuses", "employee,date,amount,kind\n{earned}Flo,2027-01-08,50.00,discretionary")
+
+    // Ed's pay would need two explanations at once, and Flo's fits both of the last two.
+    result = run_payroll([
+      "Ann,2027-01-09,1060.44",
+      "Bo,2027-01-09,1040.00",
+      "Cy,2027-01-09,950.00",
+      "Dee,2027-01-09,990.00",
+      "Ed,2027-01-09,900.00",
+      "Flo,2027-01-09,950.00",
+    ])
+
+    expect result.exit_code == 1
+    expect result.stdout.starts_with("""
+      PAYROLL, 2027-01-03 to 2027-01-09
+        Ann: paid 1,060.44, due 1,045.00, over 15.44, as if from actual punches
+        Bo: paid 1,040.00, due 1,045.00, short 5.00, as if bonuses raised no overtime
+        Cy: paid 950.00, due 1,045.00, short 95.00, as if there were no bonuses
+        Dee: paid 990.00, due 1,045.00, short 55.00, as if overtime paid no premium
+        Ed: paid 900.00, due 1,045.00, short 145.00
+        Flo: paid 950.00, due 1,000.00, short 50.00, as if there were no bonuses
+        Agreed: 0 of 6. Short 350.00, over 15.44.
+
+      """)
+  })
+}
+
+test "an explanation prices each week to the cent, and takes double time's premium too"
+    with scenarios {
+  // Each week is 13:15 at 20.02, which is 265.265 with no premium.
+  with_punches("biweekly", "", shifts("Ann", [4, 11], "06:00", "19:15"), () => {
+    rules = samples.rules_text(`"daily_hours": 8, "double_time_hours": 12`)
+    write_file("rules", rules.replace("weekly", "biweekly"))
+    write_file("rates", "employee,rate\nAnn,20.02")
+    expect run_payroll(["Ann,2027-01-16,530.54"]).stdout.contains("as if overtime paid no premium")
+    expect not run_payroll(["Ann,2027-01-16,530.53"]).stdout.contains("as if")
+  })
+}
+
+test "a line with a held week gets no explanation" with scenarios {
+  with_punches(
+    "biweekly",
+    "",
+    shifts("Ann", first_week, end: "17:00") + "Ann,2027-01-12 08:00,",
+    () => {
+      expect run_payroll(["Ann,2027-01-16,900"]).stdout
+        .contains("  Ann: paid 900.00, short at least 50.00, with 1 held week\n")
+    },
+  )
+}
+
+test "no report is printed if Python's answer for an explanation is wrong" with scenarios {
+  with_punches("weekly", "", shifts("Ann", [4]), () => {
+    right = Priced { blended_rate: 20, prices: [Price { hourly: 20, amount: 160 }], gross: 160 }
+    for answer in [right, right, Priced { ..right, gross: 150 }] {
+      Pricing.price_week.answer_next(answer)
+    }
+
+    expect run_payroll(["Ann,2027-01-09,150"]) == CommandResult {
+      exit_code: 3,
+      stderr: "overtime-audit: Ann: Python's pay lines don't add up to its gross pay\n",
+    }
   })
 }
 

@@ -154,6 +154,15 @@ pub fn Payslip.price(
   Payslip { wages, bonuses: copy bonuses, blended_rate: priced.blended_rate, gross: priced.gross }
 }
 
+// Prices the same time again, with other bonuses or multipliers.
+pub fn Payslip.reprice(self, bonuses: [Bonus], multipliers: Multipliers) -> Payslip {
+  portions = List.filled_by(@wages.size, at => {
+    Portion { category: @wages[at].category, position: at, minutes: @wages[at].minutes }
+  })
+
+  Payslip.price(portions, @wages.map(line => line.position), bonuses, multipliers)
+}
+
 fn amounts(bonuses: [Bonus], kind: BonusKind) -> List<Money> {
   bonuses.filter(bonus => bonus.kind == kind).map(bonus => bonus.amount)
 }

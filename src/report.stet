@@ -67,7 +67,8 @@ fn payroll_block(period: Period, checks: [Check]) -> Text {
   var text = "PAYROLL, {period.first} to {period.last}\n"
   for check in checks {
     remark = disagreement(check) else continue
-    text.add("  {printable(check.name)}: paid {money(check.paid)}, {remark}\n")
+    why = if check.explanation is some(found) { ", as if {found.as_if}" } else { "" }
+    text.add("  {printable(check.name)}: paid {money(check.paid)}, {remark}{why}\n")
   }
 
   agreed = checks.count(check => check.verdict is :agreed)
