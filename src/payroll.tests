@@ -173,6 +173,11 @@ test "a week in a missing punch's reach counts as held, though it isn't listed" 
           line 6, 2027-01-16 22:00: no clock-out
 
       """)
+
+    // The held weeks are in another period, so they aren't itemized.
+    expect result.stdout.lines()
+        .filter(line => line.contains("week of") and not line.starts_with(" "))
+      == ["Ann, week of 2027-01-24", "Bo, week of 2027-01-17"]
   })
 }
 
@@ -255,6 +260,48 @@ test "no report is printed if Python's answer for an explanation is wrong" with 
       exit_code: 3,
       stderr: "overtime-audit: Ann: Python's pay lines don't add up to its gross pay\n",
     }
+  })
+}
+
+test "only the checked periods are itemized, but the totals go by all the weeks" with scenarios {
+  rows = shifts("Ann", [4]) + shifts("Ann", [11], "07:55") + shifts("Bo", [5])
+  with_punches("weekly", "", rows, () => {
+    expect run_payroll(["Ann,2027-01-16,160.00"]) == CommandResult {
+      stdout: """
+        PAYROLL, 2027-01-10 to 2027-01-16
+          Agreed: 1 of 1. Short 0.00, over 0.00.
+
+        2 people: 3 weeks priced, 0 held for review.
+        Gross pay is 480.00 from rounded punches, and 481.67 from actual ones.
+        No rounding losses persist across pay periods.
+
+        Ann, week of 2027-01-10
+                        Rounded     Rate     Pay    Actual     Rate     Pay
+          Regular          8:00  20.0000  160.00      8:05  20.0000  161.67
+          Gross            8:00           160.00      8:05           161.67
+          Blended rate           20.0000                    20.0000
+          Rounding took 1.67.
+
+        Ann, by pay period
+                                    Rounded  Actual  Minutes lost  Pay lost
+          2027-01-03 to 2027-01-09   160.00  160.00             0      0.00
+          2027-01-10 to 2027-01-16   160.00  161.67             5      1.67
+          Lost in 1 of 2 pay periods. Rounding took 1.67.
+
+        Bo, by pay period
+                                    Rounded  Actual  Minutes lost  Pay lost
+          2027-01-03 to 2027-01-09   160.00  160.00             0      0.00
+          Lost in 0 of 1 pay period. Rounding made no difference.
+
+        """,
+    }
+  })
+}
+
+test "a held week needs attention even if its period isn't checked" with scenarios {
+  with_punches("weekly", "", "Ann,2027-01-04 08:00,\n" + shifts("Ann", [11]), () => {
+    result = run_payroll(["Ann,2027-01-16,160"])
+    expect result.exit_code == 1 and result.stdout.contains("Agreed: 1 of 1.")
   })
 }
 

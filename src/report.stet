@@ -42,6 +42,7 @@ pub fn Report.render(self, rules: Policy) -> Text {
   for person in @everyone {
     name = printable(person.name)
     for week in person.weeks {
+      if not @itemizes(week) { continue }
       text.add("\n{name}, week of {date_of(week.start)}\n")
       text.add(match week.outcome {
         :priced(pay) => wages(pay)
@@ -54,6 +55,8 @@ pub fn Report.render(self, rules: Policy) -> Text {
 
   text
 }
+
+fn Report.itemizes(self, week: Week) -> Bool { @checked.is_empty() or @checked.has(week.period) }
 
 fn Report.payroll_blocks(self) -> Text {
   by_period = @checks.group_by(check => check.period)
