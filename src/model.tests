@@ -192,6 +192,12 @@ pub fn weeks_of(case: Case, person: Size) -> List<Week> {
   weeks
 }
 
+// Returns the weeks that a person's faulty rows are in or could have reached, listed or not.
+pub fn held_weeks(case: Case, person: Size) -> List<Int> {
+  faulty = case.rows.filter(row => row.person == person and is_faulty(case, row))
+  List.filled_by(22, at => at - 2).filter(week => faulty.any(row => holds(case, row, week)))
+}
+
 // Returns the lines that should be worth a look. `weeks` has each person's.
 pub fn doubts_of(case: Case, weeks: [List<Week>]) -> List<Text> {
   var lines = List<Text>()
@@ -237,7 +243,7 @@ fn period_number(case: Case, day: Int) -> Int {
   }
 }
 
-fn period_dates(case: Case, day: Int) -> Text {
+pub fn period_dates(case: Case, day: Int) -> Text {
   var first = day, last = day
   while period_number(case, first - 1) == period_number(case, day) { first -= 1 }
   while period_number(case, last + 1) == period_number(case, day) { last += 1 }

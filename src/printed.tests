@@ -2,7 +2,7 @@
 import ./model { History, Pay, Week }
 import ./timesheets { Case, names }
 
-fn money(cents: Int) -> Text {
+pub fn money(cents: Int) -> Text {
   sign = if cents < 0 { "-" } else { "" }
   "{sign}{(cents.abs() / 100).with_commas()}.{(cents.abs() % 100).zero_pad(2)}"
 }
