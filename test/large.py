@@ -13,6 +13,7 @@ from decimal import Decimal
 
 PEOPLE = int(sys.argv[1]) if len(sys.argv) > 1 else 300
 WEEKS = 52
+CENT = Decimal("0.01")
 FIRST_DAY = datetime.datetime(2027, 1, 3)
 RULES = """{
   "time_zone": "America/Los_Angeles", "week_start": "2027-01-03", "pay_period": "biweekly",
@@ -56,6 +57,29 @@ def check_sums(report):
     return checked
 
 
+def write_payroll(report):
+    """Pays what the report's tables give, but a cent less to every tenth person. Returns the blocks."""
+    lines = {}
+    with open("payroll.csv", "w") as payroll:
+        payroll.write("employee,period_end,gross\n")
+        for name, table in re.findall(r"^(P\d+), by pay period\n((?:  .*\n)+)", report, re.MULTILINE):
+            for first, last, due in re.findall(r"(\S+) to (\S+) +(\S+)", table):
+                paid = Decimal(due.replace(",", ""))
+                if name.endswith("0"):
+                    paid -= CENT
+                    lines.setdefault((first, last), []).append(f"  {name}: paid {paid:,}, due {due}, short 0.01\n")
+                elif (name, first) == ("P7", "2027-01-03"):
+                    lines[first, last].append(f"  P7: paid {due}, unchecked, with 1 held week\n")
+                payroll.write(f"{name},{last},{paid}\n")
+
+    short = CENT * len(range(0, PEOPLE, 10))
+    return "".join(
+        f"PAYROLL, {first} to {last}\n{''.join(listed)}"
+        f"  Agreed: {PEOPLE - len(listed):,} of {PEOPLE:,}. Short {short:,}, over 0.00.\n\n"
+        for (first, last), listed in lines.items()
+    )
+
+
 write_files()
 command = [os.environ["PROGRAM"], "--rules", "rules.json", "--rates", "rates.csv", "--punches", "punches.csv"]
 result = subprocess.run(command, capture_output=True, text=True)
@@ -66,3 +90,9 @@ assert set(re.findall(r"(P\d+): Lost in 26 of 26", persistent)) == {f"P{n}" for 
 assert len(persistent.splitlines()) == 1 + len(range(0, PEOPLE, 10))
 assert re.findall(r"P\d+, week of .*", held) == ["P7, week of 2027-01-10"]
 assert check_sums(result.stdout) == PEOPLE * WEEKS - 1
+
+blocks = write_payroll(result.stdout)
+checked = subprocess.run(command + ["--payroll", "payroll.csv"], capture_output=True, text=True)
+assert (checked.returncode, checked.stderr) == (1, ""), checked.stderr
+assert blocks.count("PAYROLL") == WEEKS // 2
+assert checked.stdout == blocks + result.stdout
