@@ -95,6 +95,19 @@ spec fn is_held(weeks: [Week], start: Day) -> Bool {
     and every week in weeks { week.start != start or week.outcome is :held(_) }
 }
 
+// This listed week is held, and either it starts on that day or one of its rows reaches that week.
+pub spec fn shows_hold(week: Week, start: Day) -> Bool {
+  week.outcome is :held(problems)
+    and (week.start == start or problems.any(problem => problem.reachable.has(start)))
+}
+
+pub spec fn show_all_holds(weeks: [Week], person: Person, rules: Policy) -> Bool {
+  every start: Day {
+    weeks.any(week => shows_hold(week, start))
+      == (has_fault_in(person, start, rules) or is_within_reach(person, start, rules))
+  }
+}
+
 // Returns every week in which the person has a punch or a bonus, in order.
 pub fn audit(person: Person, rules: Policy) -> List<Week> {
   // No week comes twice, and each has its own pay period.
@@ -156,6 +169,9 @@ pub fn audit(person: Person, rules: Policy) -> List<Week> {
     }
   }
 
+  // The held weeks tell of every week in a missing punch's reach, even one that isn't listed.
+  claim if succeeds { show_all_holds(result, person, rules) }
+
   // **No figure rests on a missing punch.**
   claim if succeeds {
     every entry in person.entries {
@@ -213,6 +229,10 @@ pub fn audit(person: Person, rules: Policy) -> List<Week> {
       if week.outcome is :priced(pay) { is_priced_from(pay, week.start, person, reviewed, rules) }
     }
 
+    invariant every week in weeks {
+      has_its_problems(week.outcome, week.start, reviewed.problems)
+    }
+
     outcome = outcome_of(start, rounded, actual, person, reviewed, rules)
     weeks.push(Week { start, period: rules.calendar.period_of(start), outcome })
   }
@@ -258,14 +278,23 @@ pub fn audit(person: Person, rules: Policy) -> List<Week> {
     }
   }
 
+  proof holds_are_shown(weeks, reviewed.problems)
   weeks
 }
 
 // Returns the weeks that are held, and those that a missing punch could have reached but that
 // aren't listed. `weeks` are all of one person's.
 pub fn held_or_reached(weeks: [Week]) -> Set<Day> {
+  claim every start: Day {
+    result.has(start) == weeks.any(week => shows_hold(week, start))
+  }
+
   var starts = Set<Day>()
-  for week in weeks {
+  for done, week in weeks {
+    invariant every start: Day {
+      starts.has(start) == weeks[..done].any(each => shows_hold(each, start))
+    }
+
     :held(problems) = week.outcome else continue
     starts.add(week.start)
     starts.extend(problems.flat_map(problem => problem.reachable))
@@ -409,6 +438,7 @@ fn outcome_of(
     (result is :held(_)) == reviewed.problems.any(problem => problem.holds(week))
   }
 
+  claim if succeeds { has_its_problems(result, week, reviewed.problems) }
   claim if succeeds and result is :priced(pay) {
     is_priced_from(pay, week, person, reviewed, rules)
   }

@@ -156,6 +156,14 @@ pub fn Payslip.price(
 
 // Prices the same time again, with other bonuses or multipliers.
 pub fn Payslip.reprice(self, bonuses: [Bonus], multipliers: Multipliers) -> Payslip {
+  claim if succeeds {
+    result.bonuses == bonuses and result.wages.size == @wages.size and every at in 0..@wages.size {
+      result.wages[at].minutes == @wages[at].minutes
+        and result.wages[at].category == @wages[at].category
+        and result.wages[at].position == @wages[at].position
+    }
+  }
+
   portions = List.filled_by(@wages.size, at => {
     Portion { category: @wages[at].category, position: at, minutes: @wages[at].minutes }
   })

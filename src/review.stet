@@ -85,6 +85,7 @@ pub fn review(person: Person, rules: Policy) -> Reviewed {
   }
 
   claim are_distinct(result.positions)
+  claim every problem in result.problems { not problem.held.is_empty() }
   claim every problem in result.problems {
     every week in problem.held { rules.calendar.starts_week(week) }
   }

@@ -1,4 +1,5 @@
-// Follows the minutes from a timecard to the lines of a payslip.
+// Follows the minutes from a timecard to the lines of a payslip, and the problems to the held
+// weeks.
 part of audit
 
 spec fn time_in(stints: [Stint], positions: [Position], wanted: Position?) -> Int {
@@ -76,5 +77,30 @@ proof fn same_week(week: Day, a: fn(Int, Position?) -> Int, b: fn(Int, Position?
   claim every wanted: Position? {
     range_list(0, 7).sum(weekday => a(week + weekday, wanted))
       == range_list(0, 7).sum(weekday => b(week + weekday, wanted))
+  }
+}
+
+spec fn has_its_problems(outcome: Outcome, start: Day, problems: [Problem]) -> Bool {
+  opaque
+
+  match outcome {
+    :held(holding) =>
+      not holding.is_empty() and holding == problems.filter(problem => problem.holds(start))
+    :priced(_) => not problems.any(problem => problem.holds(start))
+  }
+}
+
+// Each problem is listed under a week of its own, and takes its reach there with it.
+proof fn holds_are_shown(weeks: [Week], problems: [Problem]) {
+  require every week in weeks { has_its_problems(week.outcome, week.start, problems) }
+  require every problem in problems { not problem.held.is_empty() }
+  require every problem in problems {
+    every start in problem.held { weeks.any(week => week.start == start) }
+  }
+
+  claim every start: Day {
+    weeks.any(week => shows_hold(week, start))
+      == (problems.any(problem => problem.held.has(start))
+        or problems.any(problem => problem.reachable.has(start)))
   }
 }
