@@ -1,7 +1,7 @@
 # Notes
 
 ## Open questions about the spec
-None.
+- Should someone who has left still be highlighted under `--since`? The ticket leaves them out of the count of people and the tables, but doesn't name the highlights, and rule 6 has no exception. So they're highlighted like anyone else, which makes the exit code 1. Dropping them would mean changing rule 6.
 
 ## Rules that must always hold
 1. Every minute that I worked is paid in exactly one category. Daily and weekly overtime never count it twice.
@@ -14,6 +14,8 @@ None.
 8. My pay is never agreed if it's off by more than the tolerance, or one of my weeks in that period is held.
 9. If I'm short, I'm listed. No other person's or period's overpayment hides it.
 10. What payroll pays changes none of my wages, holds or highlights.
+11. Closing earlier periods changes none of my wages or holds in the later ones.
+12. Without `--since`, no week is closed, and the report says nothing of closing.
 
 ## Other rules
 **Time**
@@ -44,6 +46,12 @@ None.
 - Anyone else is agreed if paid and due differ by no more than the tolerance, and is otherwise short or over by the whole difference.
 - Each explanation is tried alone, on all the period's weeks, each priced to the cent. It fits if it's within the tolerance of what's paid.
 - A name that's only in the payroll file is spelled as in its first row there, and is only in the payroll blocks. A bonus for it is still refused.
+
+**Closed weeks**
+- A week is closed if its last workday is before `--since`, even if that workday runs on into the date's morning. So it's closed just when its pay period is, and a week that the date cuts is open, with all its rates and bonuses.
+- A faulty row in a closed week still holds any open week that it's in or reaches.
+- The count of closed weeks, and who has left, go by the weeks that would be listed without `--since`. A week that's only in a punch's reach isn't one of them, though the payroll check still counts it as held.
+- A rate dated in an open week that's listed for anyone can be worth a look, even if its person has left.
 
 **Holds and refusals**
 - A week is also held for a clock-out that isn't after its clock-in, a job with no rate on that day, or a time with no offset that the clocks skipped or repeated.
