@@ -160,3 +160,8 @@ pub fn Calendar.period_ending(self, date: WorkDate) -> Period? {
   period = @period_of(@week_of(date.day_number() - 6))
   if period.last == date { period } else { none }
 }
+
+pub fn Calendar.starts_period(self, date: WorkDate) -> Bool {
+  // No period is shorter than a week, so the week with its first day ends in it.
+  @period_of(@week_of(date.day_number())).first == date
+}

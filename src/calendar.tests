@@ -92,3 +92,18 @@ test "a period is found by its last day, and by no other" {
       == length.map(days => Period { first: date_of(number - days + 1), last: date })
   }
 }
+
+test "a period starts on its first day, and on no other" {
+  frequency = each(Frequency.all)
+  workdays = calendar_in("UTC", frequency: frequency)
+  year = each(1973, 2027, 2028, 9998)
+  for number in day("{year}-01-01")..=day("{year}-12-31") {
+    (date, since_start) = (date_of(number), number - day("2027-01-03"))
+    expect workdays.starts_period(date) == match frequency {
+      :weekly => since_start % 7 == 0
+      :biweekly => since_start % 14 == 0
+      :semimonthly => date.day is 1 | 16
+      :monthly => date.day == 1
+    }
+  }
+}

@@ -22,15 +22,19 @@ pub fn in_rates(person: Person, listed: Set<Day>, workdays: Calendar) -> List<Do
     .map(rate => DoubtfulRow { line: rate.line, doubt: :unused_rate })
 }
 
-// `weeks` are this person's own.
+// `weeks` are this person's open ones. A bonus in any other week isn't in doubt.
 pub fn in_bonuses(person: Person, weeks: [Week], workdays: Calendar) -> List<DoubtfulRow> {
+  listed = Set.of(weeks.map(week => week.start))
   unworked = Set.of(weeks.filter_map(week => if has_no_work(week) { week.start } else { none }))
   var rows = List<DoubtfulRow>(), first_lines = Map<(Day, Bonus), Size>()
   for dated in person.bonuses {
+    start = workdays.week_of(dated.day)
+    if not listed.has(start) { continue }
+
     first = first_lines.get_or_insert((dated.day, dated.bonus), dated.line)
     if first != dated.line {
       rows.push(DoubtfulRow { line: dated.line, doubt: :repeats(first) })
-    } else if dated.bonus.kind == :earned and unworked.has(workdays.week_of(dated.day)) {
+    } else if dated.bonus.kind == :earned and unworked.has(start) {
       rows.push(DoubtfulRow { line: dated.line, doubt: :raises_no_overtime })
     }
   }

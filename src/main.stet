@@ -1,11 +1,13 @@
 // overtime-audit --rules FILE --rates FILE --punches FILE [--bonuses FILE] [--payroll FILE]
+//   [--since DATE]
 //
 // Reads the files, audits each person, and prints the report.
 import cli
 import io
 import system
 import ./audit
-import ./calendar { Day }
+import ./calendar { Day, WorkDate }
+import ./closing { Closed }
 import ./doubts { DoubtfulRow }
 import ./payroll { Check }
 import ./payslip { PricingError }
@@ -21,9 +23,10 @@ data Options {
   punches: cli.File,   // CSV with the columns employee, job, in, out
   bonuses: cli.File?,  // CSV with the columns employee, date, amount, kind
   payroll: cli.File?,  // CSV with the columns employee, period_end, gross
+  since: WorkDate?,    // leave out the weeks that end before this first day of a pay period
 }
 
-Options is cli.Cli
+Options is cli.Cli { since as "--since DATE" }
 
 type Failure = bad_input(Text) | unfinished(Text)
 
@@ -60,32 +63,39 @@ fn unfinished(person: Person, error: PricingError) -> Failure {
   :unfinished("{person.name}: {error}")
 }
 
-fn examine(people: [Person], rules: Policy) -> Report {
+fn examine(people: [Person], rules: Policy, since: WorkDate?) -> Report {
   var everyone = List<Findings>(), listed = Set<Day>(), doubtful_bonuses = List<DoubtfulRow>()
-  var checks = List<Check>()
+  var checks = List<Check>(), closed = since.map(date => Closed { since: date })
   checked = payroll.checked_periods(people)
   for person in people {
-    weeks = audit.audit(person, rules) catch e { fail unfinished(person, e) }
+    var weeks = audit.audit(person, rules) catch e { fail unfinished(person, e) }
     checks.append(payroll.check(person, weeks, checked, rules) catch e {
       fail unfinished(person, e)
     })
 
     if weeks.is_empty() { continue }
+
+    // A trend needs its history. All that follows it goes by the open weeks.
+    trend = Trend.of(weeks, rules)
+    if edit closed is some(earlier) { earlier.take_from(edit weeks) }
     listed.extend(weeks.map(week => week.start))
     doubtful_bonuses.append(doubts.in_bonuses(person, weeks, rules.calendar))
-    trend = Trend.of(weeks, rules)
     everyone.push(Findings { name: person.name, weeks, trend })
   }
 
   doubtful_rates = people.flat_map(person => doubts.in_rates(person, listed, rules.calendar))
-  Report { everyone, doubtful_rates, doubtful_bonuses, checked, checks }
+  Report { everyone, closed, doubtful_rates, doubtful_bonuses, checked, checks }
 }
 
 // Returns whether anything needs attention. Nothing is printed until everyone has been audited, so
 // a failure can't leave a report that looks whole.
 fn run(options: Options) -> Bool {
   rules = read_policy(options.rules)
-  found = examine(read_people(options, rules), rules)
+  if options.since is some(date) and not rules.calendar.starts_period(date) {
+    fail Failure.bad_input("--since {date} isn't the first day of a pay period")
+  }
+
+  found = examine(read_people(options, rules), rules, options.since)
   io.write_stdout(found.render(rules)) catch e {
     fail Failure.unfinished("the report is incomplete: {e}")
   }

@@ -3,6 +3,7 @@ import printf
 import unicode
 import ./audit { Comparison, Week }
 import ./calendar { Calendar, Period, date_of }
+import ./closing { Closed }
 import ./doubts { Doubt, DoubtfulRow }
 import ./overtime { Category }
 import ./payroll { Check }
@@ -12,6 +13,7 @@ import ./pricing { Money }
 import ./review { Fault, Problem }
 import ./trend { Trend }
 
+// `weeks` has only the open weeks, while `trend` covers the closed ones too.
 pub data Findings { name: Text, weeks: List<Week>, trend: Trend }
 
 fn Findings.needs_attention(self) -> Bool {
@@ -20,6 +22,7 @@ fn Findings.needs_attention(self) -> Bool {
 
 pub data Report {
   everyone: List<Findings>,
+  closed: Closed?,  // none without --since
   doubtful_rates: List<DoubtfulRow>,
   doubtful_bonuses: List<DoubtfulRow>,
   checked: Set<Period>,  // empty just if there's no payroll file
@@ -36,6 +39,7 @@ pub fn Report.needs_attention(self) -> Bool {
 pub fn Report.render(self, rules: Policy) -> Text {
   var text = @payroll_blocks()
     + totals(@everyone)
+    + @closed_weeks()
     + persistent_losses(@everyone)
     + held_weeks(@everyone, rules.calendar)
     + @worth_a_look()
@@ -112,6 +116,12 @@ fn totals(everyone: [Findings]) -> Text {
   people = everyone.size.with_noun("person", "people")
   "{people}: {priced.with_noun("week", "weeks")} priced, {held.with_commas()} held for review.\n"
     + "Gross pay is {money(rounded)} from rounded punches, and {money(actual)} from actual ones.\n"
+}
+
+fn Report.closed_weeks(self) -> Text {
+  closed = @closed else return ""
+  priced = closed.priced.with_noun("week", "weeks")
+  "Closed before {closed.since}: {priced} priced, {closed.held.with_commas()} held.\n"
 }
 
 // The largest loss comes first.
