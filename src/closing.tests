@@ -257,3 +257,85 @@ test "anything but one date in the years 1973 to 9998 is refused" with scenarios
     expect result.stderr.cut('\n').0.contains("--since")
   })
 }
+
+test "someone who has left isn't counted and has no table, but their weeks are counted"
+    with scenarios {
+  rows = """
+    Ann,cook,2027-01-04 08:00,2027-01-04 16:00
+    Bo,cook,2027-01-05 08:00,2027-01-05 16:00
+    Bo,cook,,2027-01-12 16:00
+    Ann,cook,2027-01-18 08:00,2027-01-18 16:00
+    Cy,cook,2027-01-26 08:00,
+    """
+  with_punches("biweekly", rows, () => {
+    expect run_with("--since 2027-01-17") == CommandResult {
+      exit_code: 1,
+      stdout: """
+        2 people: 1 week priced, 1 held for review.
+        Gross pay is 160.00 from rounded punches, and 160.00 from actual ones.
+        Closed before 2027-01-17: 2 weeks priced, 1 held.
+        No rounding losses persist across pay periods.
+
+        HELD FOR REVIEW
+          Cy, week of 2027-01-24
+            line 6, 2027-01-26 08:00: no clock-out
+
+        Ann, week of 2027-01-17
+                         Rounded     Rate     Pay    Actual     Rate     Pay
+          Regular, cook     8:00  20.0000  160.00      8:00  20.0000  160.00
+          Gross             8:00           160.00      8:00           160.00
+          Blended rate            20.0000                    20.0000
+          Rounding made no difference.
+
+        Ann, by pay period
+                                    Rounded  Actual  Minutes lost  Pay lost
+          2027-01-03 to 2027-01-16   160.00  160.00             0      0.00
+          2027-01-17 to 2027-01-30   160.00  160.00             0      0.00
+          Lost in 0 of 2 pay periods. Rounding made no difference.
+
+        Cy, week of 2027-01-24
+          HELD FOR REVIEW
+          line 6, 2027-01-26 08:00: no clock-out
+
+        Cy, by pay period
+                                    Rounded  Actual  Minutes lost  Pay lost
+          2027-01-17 to 2027-01-30     0.00    0.00             0      0.00  without 1 held week
+          No priced work to compare.
+
+        """,
+    }
+  })
+}
+
+test "someone who has left is still highlighted for persistent losses" with scenarios {
+  rows = ["04", "11", "18"].map(day => "Ann,cook,2027-01-{day} 07:54,2027-01-{day} 16:00")
+  with_punches("weekly", rows.join("\n"), () => {
+    expect run_with("--since 2027-01-24") == CommandResult {
+      exit_code: 1,
+      stdout: """
+        0 people: 0 weeks priced, 0 held for review.
+        Gross pay is 0.00 from rounded punches, and 0.00 from actual ones.
+        Closed before 2027-01-24: 3 weeks priced, 0 held.
+
+        PERSISTENT ROUNDING LOSSES
+          Ann: Lost in 3 of 3 pay periods, 3 in a row. Rounding took 6.00.
+
+        """,
+    }
+  })
+}
+
+test "a date after all the weeks leaves only their counts, with commas" with scenarios {
+  rows = List.filled_by(1000, person => "P{person},cook,2027-01-04 08:00,")
+  with_punches("monthly", rows.join("\n"), () => {
+    expect run_with("--since 9998-12-01") == CommandResult {
+      stdout: """
+        0 people: 0 weeks priced, 0 held for review.
+        Gross pay is 0.00 from rounded punches, and 0.00 from actual ones.
+        Closed before 9998-12-01: 0 weeks priced, 1,000 held.
+        No rounding losses persist across pay periods.
+
+        """,
+    }
+  })
+}

@@ -16,6 +16,9 @@ import ./trend { Trend }
 // `weeks` has only the open weeks, while `trend` covers the closed ones too.
 pub data Findings { name: Text, weeks: List<Week>, trend: Trend }
 
+// Someone who has left isn't counted and has no table, but is still highlighted (NOTES.md, rule 6).
+fn Findings.has_left(self) -> Bool { @weeks.is_empty() }
+
 fn Findings.needs_attention(self) -> Bool {
   @trend.is_persistent or @weeks.any(week => week.outcome is :held(_))
 }
@@ -44,6 +47,7 @@ pub fn Report.render(self, rules: Policy) -> Text {
     + held_weeks(@everyone, rules.calendar)
     + @worth_a_look()
   for person in @everyone {
+    if person.has_left() { continue }
     name = printable(person.name)
     for week in person.weeks {
       if not @itemizes(week) { continue }
@@ -113,7 +117,7 @@ fn totals(everyone: [Findings]) -> Text {
     }
   }
 
-  people = everyone.size.with_noun("person", "people")
+  people = everyone.count(person => not person.has_left()).with_noun("person", "people")
   "{people}: {priced.with_noun("week", "weeks")} priced, {held.with_commas()} held for review.\n"
     + "Gross pay is {money(rounded)} from rounded punches, and {money(actual)} from actual ones.\n"
 }
