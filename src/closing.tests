@@ -339,3 +339,75 @@ test "a date after all the weeks leaves only their counts, with commas" with sce
     }
   })
 }
+
+test "with a payroll file, all open weeks are counted, and the checked ones itemized"
+    with scenarios {
+  rows = """
+    Ann,cook,2027-01-04 08:00,
+    Ann,cook,2027-01-11 08:00,2027-01-11 16:00
+    Ann,cook,2027-01-18 08:00,2027-01-18 16:00
+    """
+  with_punches("weekly", rows, () => {
+    write_file("payroll", "employee,period_end,gross\nAnn,2027-01-23,170.00\n")
+    expect run_with("--payroll payroll --since 2027-01-10") == CommandResult {
+      exit_code: 1,
+      stdout: """
+        PAYROLL, 2027-01-17 to 2027-01-23
+          Ann: paid 170.00, due 160.00, over 10.00
+          Agreed: 0 of 1. Short 0.00, over 10.00.
+
+        1 person: 2 weeks priced, 0 held for review.
+        Gross pay is 320.00 from rounded punches, and 320.00 from actual ones.
+        Closed before 2027-01-10: 0 weeks priced, 1 held.
+        No rounding losses persist across pay periods.
+
+        Ann, week of 2027-01-17
+                         Rounded     Rate     Pay    Actual     Rate     Pay
+          Regular, cook     8:00  20.0000  160.00      8:00  20.0000  160.00
+          Gross             8:00           160.00      8:00           160.00
+          Blended rate            20.0000                    20.0000
+          Rounding made no difference.
+
+        Ann, by pay period
+                                    Rounded  Actual  Minutes lost  Pay lost
+          2027-01-03 to 2027-01-09     0.00    0.00             0      0.00  without 1 held week
+          2027-01-10 to 2027-01-16   160.00  160.00             0      0.00
+          2027-01-17 to 2027-01-23   160.00  160.00             0      0.00
+          Lost in 0 of 2 pay periods. Rounding made no difference.
+
+        """,
+    }
+  })
+}
+
+test "a payroll file that names a closed period is refused, whoever and whatever it pays"
+    with scenarios {
+  rows = "Ann,cook,2027-01-04 08:00,2027-01-04 16:00\nAnn,cook,2027-01-11 08:00,2027-01-11 16:00"
+  with_punches("weekly", rows, () => {
+    closed = each("Ann,2027-01-09,160.00", "Dot,2027-01-09,0")
+    write_file("payroll", "employee,period_end,gross\n{closed}\nAnn,2027-01-16,160.00\n")
+    expect run_with("--payroll payroll --since 2027-01-10") == CommandResult {
+      exit_code: 2,
+      stderr: "overtime-audit: --since 2027-01-10 closes 2027-01-03 to 2027-01-09, "
+        + "which the payroll file names\n",
+    }
+  })
+}
+
+test "the payroll check still sees a closed week's punch reach into its period" with scenarios {
+  rows = "Ann,cook,2027-01-09 22:00,\nBo,cook,2027-01-04 08:00,2027-01-04 16:00"
+  with_punches("weekly", rows, () => {
+    write_file("payroll", "employee,period_end,gross\nBo,2027-01-16,144.00\n")
+    result = run_with("--payroll payroll --since 2027-01-10")
+    expect result.exit_code == 1
+    expect result.stdout.starts_with("""
+      PAYROLL, 2027-01-10 to 2027-01-16
+        Ann: paid 0.00, unchecked, with 1 held week
+        Bo: paid 144.00, unchecked, with no punches or bonuses
+        Agreed: 0 of 2. Short 0.00, over 0.00.
+
+      0 people: 0 weeks priced, 0 held for review.
+
+      """)
+  })
+}

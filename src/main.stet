@@ -67,6 +67,12 @@ fn examine(people: [Person], rules: Policy, since: WorkDate?) -> Report {
   var everyone = List<Findings>(), listed = Set<Day>(), doubtful_bonuses = List<DoubtfulRow>()
   var checks = List<Check>(), closed = since.map(date => Closed { since: date })
   checked = payroll.checked_periods(people)
+  if since is some(date) and checked.keys().first_where(each => each.last < date) is some(period) {
+    fail Failure.bad_input(
+      "--since {date} closes {period.first} to {period.last}, which the payroll file names"
+    )
+  }
+
   for person in people {
     var weeks = audit.audit(person, rules) catch e { fail unfinished(person, e) }
     checks.append(payroll.check(person, weeks, checked, rules) catch e {
