@@ -1,6 +1,8 @@
 // These tests run the real main on a simulated machine.
+import random
 import time { Date }
 import server/scenarios { CommandResult, run_command, start_command, write_file }
+import ./model
 import ./pricing { Priced, Pricing }
 import ./printed
 import ./samples
@@ -61,6 +63,15 @@ test "the printed report agrees with the model" (seed: u64) with scenarios {
     result = run_command("{arguments} --bonuses bonuses")
     expect result.stderr == ""
     expect result.exit_code == if printed.expect_report(result.stdout, case) { 1 } else { 0 }
+
+    // One person's weeks end near day 19, and the others' near day 90.
+    var rng = random.new(seed)
+    for day in [rng.below(35) - 7, 28 + rng.below(100)] {
+      since = model.period_start(case, day)
+      later = run_command("{arguments} --bonuses bonuses --since {case.date(since)}")
+      expect later.stderr == ""
+      expect later.exit_code == if printed.expect_report(later.stdout, case, since) { 1 } else { 0 }
+    }
   })
 }
 

@@ -198,11 +198,15 @@ pub fn held_weeks(case: Case, person: Size) -> List<Int> {
   List.filled_by(22, at => at - 2).filter(week => faulty.any(row => holds(case, row, week)))
 }
 
+// `since` is the day that --since gives, if any.
+pub fn is_closed(week: Int, since: Int?) -> Bool { since is some(day) and week < day.floor_div(7) }
+
 // Returns the lines that should be worth a look. `weeks` has each person's.
-pub fn doubts_of(case: Case, weeks: [List<Week>]) -> List<Text> {
+pub fn doubts_of(case: Case, weeks: [List<Week>], since: Int?) -> List<Text> {
   var lines = List<Text>()
   for at, rate in case.rates {
     day = rate.since else continue
+    if is_closed(day.floor_div(7), since) { continue }
     if weeks.any(listed => listed.any(week => week.number == day.floor_div(7)))
         and not case.rows.any(row => row.person == rate.person and row.job == rate.job) {
       lines.push("rates line {at + 2}: no punch has this name and job")
@@ -212,6 +216,7 @@ pub fn doubts_of(case: Case, weeks: [List<Week>]) -> List<Text> {
   for at, bonus in case.bonuses {
     week = weeks[bonus.person].first_where(each => each.number == bonus.day / 7)
       else panic("a bonus's week is listed")
+    if is_closed(week.number, since) { continue }
     if case.bonuses[..at].find(bonus) is some(first) {
       lines.push("bonuses line {at + 2}: repeats line {first + 2}")
     } else if bonus.is_earned and week.holding.is_empty() and week.actual.minutes == 0 {
@@ -243,11 +248,16 @@ fn period_number(case: Case, day: Int) -> Int {
   }
 }
 
-pub fn period_dates(case: Case, day: Int) -> Text {
-  var first = day, last = day
+pub fn period_start(case: Case, day: Int) -> Int {
+  var first = day
   while period_number(case, first - 1) == period_number(case, day) { first -= 1 }
+  first
+}
+
+pub fn period_dates(case: Case, day: Int) -> Text {
+  var last = day
   while period_number(case, last + 1) == period_number(case, day) { last += 1 }
-  "{case.date(first)} to {case.date(last)}"
+  "{case.date(period_start(case, day))} to {case.date(last)}"
 }
 
 // These losses are small enough for a float's square root to settle even a tie.

@@ -105,21 +105,29 @@ fn period_lines(name: Str, history: History) -> List<Text> {
   lines
 }
 
-// Returns whether the model has anything that needs attention.
-pub fn expect_report(report: Str, case: Case) -> Bool {
+// Returns whether the model has anything that needs attention. `since` is the day that --since
+// gave, if any.
+pub fn expect_report(report: Str, case: Case, since: Int? = none) -> Bool {
   // This goes from the end, since the first paragraphs sum up the rest.
   var unread = paragraphs(report), priced = List<Week>()
   var held = List<Text>(), held_count = 0, persistent = List<(Int, Text)>()
+  var people = 0, closed = List<Week>()
   by_person = List.filled_by(names.size, person => model.weeks_of(case, person))
   for person in reverse 0..names.size {
     (name, weeks) = (names[person], by_person[person])
     history = model.history_of(case, weeks)
-    expect unread.pop() == period_lines(name, history)
+    open = weeks.filter(week => not model.is_closed(week.number, since))
+    closed.append(weeks.filter(week => model.is_closed(week.number, since)))
+    if not open.is_empty() {
+      people += 1
+      expect unread.pop() == period_lines(name, history)
+    }
+
     if history.is_persistent {
       persistent.insert(0, (history.losses.sum(), "{name}: {summary(history)}"))
     }
 
-    for week in reverse weeks {
+    for week in reverse open {
       lines = unread.pop() else panic("the report is too short")
       expect lines[0] == "{name}, week of {case.date(7 * week.number)}"
       if week.holding.is_empty() {
@@ -134,16 +142,23 @@ pub fn expect_report(report: Str, case: Case) -> Bool {
     }
   }
 
-  doubts = model.doubts_of(case, by_person)
+  doubts = model.doubts_of(case, by_person, since)
   if not doubts.is_empty() { expect unread.pop() == ["WORTH A LOOK"] + doubts }
   if held_count > 0 { expect unread.pop() == ["HELD FOR REVIEW"] + held }
 
   (rounded, actual) =
     (priced.sum(week => week.rounded.gross), priced.sum(week => week.actual.gross))
   var totals: List<Text> = [
-    "3 people: {priced.size.with_noun("week", "weeks")} priced, {held_count} held for review.",
+    "{people.with_noun("person", "people")}: "
+      + "{priced.size.with_noun("week", "weeks")} priced, {held_count} held for review.",
     "Gross pay is {money(rounded)} from rounded punches, and {money(actual)} from actual ones.",
   ]
+
+  if since is some(day) {
+    closed_held = closed.count(week => not week.holding.is_empty())
+    closed_priced = (closed.size - closed_held).with_noun("week", "weeks")
+    totals.push("Closed before {case.date(day)}: {closed_priced} priced, {closed_held} held.")
+  }
 
   if persistent.is_empty() {
     totals.push("No rounding losses persist across pay periods.")
