@@ -80,6 +80,11 @@ def write_payroll(report):
     )
 
 
+def is_week_before(paragraph, date):
+    title = re.match(r"P\d+, week of (.*)", paragraph)
+    return title is not None and title[1] < date
+
+
 write_files()
 command = [os.environ["PROGRAM"], "--rules", "rules.json", "--rates", "rates.csv", "--punches", "punches.csv"]
 result = subprocess.run(command, capture_output=True, text=True)
@@ -96,3 +101,13 @@ checked = subprocess.run(command + ["--payroll", "payroll.csv"], capture_output=
 assert (checked.returncode, checked.stderr) == (1, ""), checked.stderr
 assert blocks.count("PAYROLL") == WEEKS // 2
 assert checked.stdout == blocks + result.stdout
+
+# With all but the last period closed, its weeks, the highlights and the tables are as they were.
+since = str((FIRST_DAY + datetime.timedelta(weeks=WEEKS - 2)).date())
+latest = subprocess.run(command + ["--since", since], capture_output=True, text=True)
+assert (latest.returncode, latest.stderr) == (1, ""), latest.stderr
+
+totals, *paragraphs = latest.stdout.split("\n\n")
+assert totals.startswith(f"{PEOPLE:,} people: {PEOPLE * 2:,} weeks priced, 0 held for review.\n")
+assert totals.endswith(f"\nClosed before {since}: {PEOPLE * (WEEKS - 2) - 1:,} weeks priced, 1 held.")
+assert paragraphs == [persistent] + [each for each in result.stdout.split("\n\n")[3:] if not is_week_before(each, since)]
