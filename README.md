@@ -55,7 +55,21 @@ A line that's `short` or `over` ends with the first of these that would agree wi
 3. `as if there were no bonuses`
 4. `as if overtime paid no premium`
 
-Only the checked periods' weeks are then itemized. The rest of the report, and the exit code, still go by all the weeks.
+Only the checked periods' weeks are then itemized. The rest of the report, and the exit code, still go by all the weeks that aren't closed.
+
+## Leaving out closed periods
+To give a year's punches for the trend but look only at the latest pay, add `--since` with a pay period's first day. A week that ends before it is *closed*. With `--since 2026-12-20`, the example begins:
+
+    2 people: 2 weeks priced, 0 held for review.
+    Gross pay is 552.00 from rounded punches, and 561.86 from actual ones.
+    Closed before 2026-12-20: 3 weeks priced, 1 held.
+
+- The third line counts everyone's closed weeks. They aren't in the first two, nor itemized or listed as held, and no rate or bonus in one is worth a look.
+- Someone with only closed weeks has left. They aren't counted among the people, and have no pay period table. Other people's tables have all their periods.
+- Persistent losses are judged on all the weeks, and are highlighted even for someone who has left.
+- What's left out doesn't make the exit code 1.
+
+The date may be before or after all the weeks. It's refused if it isn't a pay period's first day, or if the payroll file names a period before it.
 
 ## The files
 There's one file of each kind, and a second is refused. The CSV files are UTF-8, with a header. Give whole workweeks, and several pay periods of them if you want to see a trend.
@@ -109,6 +123,7 @@ The proofs start from one person's rows and the rules, as they were read, and en
 - **The lines in the report.** In each column, the lines that are paired up for printing, with their payslip's bonuses, add up to its gross. None is paired with another category, job or rate.
 - **Persistence.** A pay period's loss is that of its priced weeks. A period counts if it has priced work or any difference in pay, even if it also has a held week. Someone is marked as persistent, or as losing by what could be chance, just as NOTES.md says. Anyone who lost in `persistent_periods` periods and gained in none is marked as persistent, and nobody is who isn't behind overall.
 - **Payroll.** Pay is never agreed if it's off by more than the tolerance, or if a week of that period, listed or not, has a faulty row or is in a punch's reach. A person gets one verdict for each checked period that covers them, so nobody who is short by more than the tolerance is left out. What's paid, what's due and the verdict are as NOTES.md says, and come from that person's rows and weeks for that period alone.
+- **Closing.** Of a person's audited weeks, closing keeps just those that end on or after the date, with their wages and holds unchanged. So a period that begins on or after it loses no week, and one that ends before it keeps none. Each other week is counted once, as priced or as held.
 - **Double time.** Rules that can give double time are never accepted with its multiplier below overtime's.
 - **The calendar.** Given when each workday starts, a punch is in the right workday and week, and a night shift is cut where the workday changes. A week's pay period includes its last day.
 
@@ -121,8 +136,9 @@ The proofs start from one person's rows and the rules, as they were read, and en
 - Passing each person's weeks from the audit to the persistence rule and the report, and their payroll verdicts to the report.
 - Which explanation a payroll line gets, how many held weeks it counts, and the shortfalls and overpayments that a block shows and adds up.
 - That what payroll pays changes no wages, holds or highlights.
+- That the audit, the trends and the payroll check still see closed weeks, who has left, and when `--since` is refused.
 - That no week is listed just for being in a punch's reach, and when the clocks showed a time again.
 - Which rows are worth a look, and that listing them changes no pay.
 - The reasons for a hold, the report's other totals and counts, its text, and the exit code.
 
-The tests run the command on generated files, and compare its report with a model that goes a minute at a time. Those have three people, raises, bonuses, each kind of faulty row and pay period, both of Chicago's clock changes, and varied values of every other rule. Their payrolls pay amounts at and just past the tolerance from what's due, and from each explanation. A script checks the built program on a year's punches. For 3,000 people (1.9 million rows), that took 25 to 45 seconds. With a payroll file in which every gross was wrong, it took about 80.
+The tests run the command on generated files, and compare its report with a model that goes a minute at a time. Those have three people, raises, bonuses, each kind of faulty row and pay period, both of Chicago's clock changes, and varied values of every other rule. Their payrolls pay amounts at and just past the tolerance from what's due, and from each explanation. They're also run with `--since`, at dates before, among and after their weeks. A script checks the built program on a year's punches. For 3,000 people (1.9 million rows), that took 25 to 45 seconds. With a payroll file in which every gross was wrong, it took about 80. `--since` makes a run no quicker, as closed weeks are still priced for the trend.
