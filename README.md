@@ -112,32 +112,32 @@ An overtime hour pays its job's rate plus a premium on the week's blended rate: 
 - Other columns are ignored, even a misnamed `from`. A job's only rate then applies from the beginning.
 
 ## How far to trust it
-The proofs start from one person's rows and the rules, as they were read, and end before anything is turned into text. They cover the runs that finish. [src/meaning.stet](src/meaning.stet) defines their terms.
+The proofs cover how time is counted and how pay is compared. The amounts themselves come from Python, so they're checked and tested, but not proved. Each proof starts from one person's rows and the rules, as they were read, and stops before the report is printed. None says that a run will finish. [src/meaning.stet](src/meaning.stet) defines their terms.
 
 **Proved:**
-- **Each minute once.** In a priced week, the actual lines for each job and rate have just the minutes between that work's punches. No week with any work or bonus is left out, and none comes twice.
-- **The limits.** Each priced week has just as much regular time, daily overtime, weekly overtime and double time as its days' minutes and limits give, with the seventh day's limits if all seven were worked. Daily overtime doesn't count toward the weekly limit. Which job the overtime falls on is only tested.
-- **Rounded against actual.** The rounded lines account in the same way for the shifts' rounded time, with the same limits, multipliers and bonuses. Rounding never makes two shifts overlap, and moves no punch by a whole step. That a shift's punches go the employer's way, by the local clock, is only tested.
-- **Holds.** A row with a missing punch, and each of two rows that overlap, leaves its week held and without a figure. Nor is there a figure for any week in which the longest shift with that lone punch would have had a minute. A listed week is held just when one of that person's rows in it has one of the faults in NOTES.md, or a row's punch reaches it as NOTES.md says.
-- **Rates.** A shift has its job's latest rate that had begun on its first workday. For the itemized wages, Python is asked to price each line's minutes at that rate, with the employer's multiplier for its category and the week's bonuses.
-- **The lines in the report.** In each column, the lines that are paired up for printing, with their payslip's bonuses, add up to its gross. None is paired with another category, job or rate.
-- **Persistence.** A pay period's loss is that of its priced weeks. A period counts if it has priced work or any difference in pay, even if it also has a held week. Someone is marked as persistent, or as losing by what could be chance, just as NOTES.md says. Anyone who lost in `persistent_periods` periods and gained in none is marked as persistent, and nobody is who isn't behind overall.
-- **Payroll.** Pay is never agreed if it's off by more than the tolerance, or if a week of that period, listed or not, has a faulty row or is in a punch's reach. A person gets one verdict for each checked period that covers them, so nobody who is short by more than the tolerance is left out. What's paid, what's due and the verdict are as NOTES.md says, and come from that person's rows and weeks for that period alone.
-- **Closing.** Of a person's audited weeks, closing keeps just those that end on or after the date, with their wages and holds unchanged. So a period that begins on or after it loses no week, and one that ends before it keeps none. Each other week is counted once, as priced or as held.
+- **Each minute once.** In a priced week, every minute between the actual punches is on exactly one pay line, under its own job and rate. Every week with work or a bonus is audited, and only once.
+- **The limits.** Each priced week has exactly the regular time, daily overtime, weekly overtime and double time that its limits give. Daily overtime doesn't count toward the weekly limit. The seventh day has its own limits if all seven were worked. That those follow `seventh_day_hours`, and which job the overtime falls on, are only tested.
+- **Rounded against actual.** In a priced week, every rounded minute is on exactly one pay line too, with the same limits, multipliers and bonuses. Rounding never makes two shifts overlap, and moves each punch by less than a step. That punches are rounded as the employer's rules say is only tested.
+- **Holds.** A missing punch, an overlap or any other fault in NOTES.md holds its week, which then has no figure. Nor has any week that the shift with a missing punch could have reached. No week is held for any other reason.
+- **Rates.** A shift has its job's latest rate that had begun by its first workday. Python is given each line's minutes, that rate, the employer's multiplier for the line, and the week's bonuses.
+- **Side by side.** Putting the rounded lines beside the actual ones changes neither side's total time or pay. No line is put beside one with another category, job or rate.
+- **Persistence.** Losses are judged persistent, or possibly chance, just as NOTES.md says. Anyone who lost in at least `persistent_periods` pay periods and gained in none has persistent losses, and nobody has who isn't behind overall. A period's loss is that of its priced weeks, and it counts even if another of its weeks is held.
+- **Payroll.** Pay is never agreed if it's off by more than the tolerance, or if a week of that period is held or in a missing punch's reach. Someone with a week or any pay in a checked period gets one verdict for it, so no shortfall beyond the tolerance is missed. What's paid, what's due and the verdict are as NOTES.md says, and no other person's or period's pay changes them.
+- **Closing.** Once a person's weeks are priced or held, `--since` drops just those that end before its date, and changes none of the others. So a pay period that begins on or after the date keeps all its weeks, and one that ends before it keeps none. Each dropped week is counted once, as priced or held.
 - **Double time.** Rules that can give double time are never accepted with its multiplier below overtime's.
-- **The calendar.** Given when each workday starts, a punch is in the right workday and week, and a night shift is cut where the workday changes. A week's pay period includes its last day.
+- **The calendar.** Given when each workday starts, a punch is in the right workday and week, and a night shift is cut where the workday changes. A week belongs to the pay period in which it ends.
 
-**Checked on every run:** Python's pay lines add up to its gross, to the cent, and none has an hourly rate below its job's own. Each pays its time at that hourly rate, to within a cent and the rate's rounding. Otherwise there's no report.
+**Checked on every run:** The pay lines and bonuses add up to the gross, to the cent. No line has an hourly rate below its job's own. Each pays its time at its hourly rate, to within a cent and the rate's rounding. If a check fails, there's no report.
 
 **Only tested:**
-- Python's arithmetic, and copying its prices to the right lines.
-- Reading the rules and the CSV files, which includes telling people and jobs apart, and so that one person's fault holds nobody else's week.
-- When a workday starts in the employer's zone, which week a lone clock-out is in, and where a pay period begins and ends.
-- Passing each person's weeks from the audit to the persistence rule and the report, and their payroll verdicts to the report.
+- Python's arithmetic, including the blended rate and the overtime premium, and copying its prices to the right lines.
+- Reading the rules and the CSV files, including which names are one person and which are one job. If two spellings are taken for two people, their hours aren't added together for overtime.
+- When a workday starts in the employer's zone, when the clocks skip or repeat a time, which week a lone clock-out is in, and where a pay period begins and ends.
+- That the audit, the persistence rule and the payroll check each get everyone's rows or weeks, even closed ones, and that their results reach the report.
+- That a week is listed if it has only rounded minutes, and isn't if it's only in a missing punch's reach.
 - Which explanation a payroll line gets, how many held weeks it counts, and the shortfalls and overpayments that a block shows and adds up.
 - That what payroll pays changes no wages, holds or highlights.
-- That the audit, the trends and the payroll check still see closed weeks, who has left, and when `--since` is refused.
-- That no week is listed just for being in a punch's reach, and when the clocks showed a time again.
+- Who has left, and when `--since` is refused.
 - Which rows are worth a look, and that listing them changes no pay.
 - The reasons for a hold, the report's other totals and counts, its text, and the exit code.
 
