@@ -47,3 +47,50 @@ Two limits that the owner has already accepted still give wrong pay with exit co
 - **Edges:** the years 1973 and 9998, the largest rate and bonuses, rounding across a week's end, and README.md's examples.
 - **The system:** input by a pipe or a link, the report piped back in, a full disk for the output, a missing main.foreign, and a planted decimal.py.
 - **Size:** a year for 3,000 people took 46 s. For 200 people it took 3 s, or 10 s with 100 jobs' rates each.
+
+## 2027-01-07, of 376ee3c
+This looked where the review above didn't. It found three bugs, none of which gives a wrong amount. The code hasn't changed since that review, so its bug and questions are still open. The cases use its rules, and Ann earns 20.00 unless they say otherwise.
+
+### Bug 1: a long table of rates takes minutes
+A rate with no job doesn't cover a punch that has one. So an employer whose clock records work orders may well export a rate for every person and work order. Take 200 people with two shifts on each weekday for two weeks (4,000 punch rows), each at one of 2,000 jobs named like `Work order 10000`. The rates file has a row for each person and job (400,000 rows, 12 MB).
+
+**Right answer:** the report within seconds. With only the rates that are used, the same report takes 0.4 s, and README.md has 1.9 million punch rows taking 25 to 45 s.
+
+**The program** takes 136 s. Twice the jobs take nearly four times as long:
+
+| Jobs | 250 | 500 | 1,000 | 2,000 |
+|-|-|-|-|-|
+| Seconds | 2.6 | 10 | 37 | 136 |
+
+Leaving out unused rates helps less over a year. With 1,000 jobs, of which each person works about 400, a year takes 24 s, against 1.5 s with one job.
+
+### Bug 2: some punches are refused for a one-digit month, day or hour
+    employee,in,out
+    Ann,2027-1-4 16:00,2027-1-4 24:00
+
+**Right answer:** 160.00. NOTES.md says that a punch's month, day and hour may have one digit. The same row gives 160.00 if it ends with `2027-01-04 24:00`, and `2027-1-4 23:59` is read too.
+
+**The program** refuses the whole run with exit code 2: `"2027-1-4 24:00" isn't a time such as 2027-01-04 08:53`. It also refuses `2027-1-4T08:00` and `2027-01-04T8:00`, though it reads `2027-01-04T08:00`.
+
+### Bug 3: the program panics if its Python process is killed
+Start a year for 200 people, and send SIGKILL to the program's `python3` process, as the system might when it's short of memory.
+
+**Right answer:** a message and exit code 3, which README.md gives for an audit that couldn't be finished.
+
+**The program** prints a panic with a stack trace, and exits with 101. It prints no report, so nobody is misled about pay.
+
+### For the owner to decide
+These follow a ticket, README.md or NOTES.md, but could hurt a user. All but the last exit with 0.
+1. **Should losing more take away a highlight?** Ann works 08:00 to 16:00 on weekdays. In her first week she leaves once at 15:59, and in each of the next 12 once at 16:03. She's highlighted, for 17.67. Add a week in which she leaves at 16:07 every day. She has now lost 35.17, in 13 periods running, but the report says "No rounding losses persist" and "This could be chance." One large loss in the last week outweighs the rest in the sum of squares, and that's the week being paid.
+2. **Should old gains hide a steady loss?** Ann leaves at 15:53 every day for 13 weeks, and then at 16:07 three days a week for 13 more. She has lost 10.50 in each of the last 13 periods, but is 15.21 ahead overall, so she gets no highlight or remark. Here giving a longer history hides the trend.
+3. **Should a quoted cell that swallows rows be pointed out?** Ann works 8 hours on five days, and the punches have a `note` column. The second and third rows' notes are each a ditto mark, `"`, typed in a text editor. That's valid CSV for one note with a line break, so the third shift vanishes, and she's due 640.00 and not 800.00.
+4. **Should ignored columns be named?** The owner has accepted this for `from`, but it reaches further. With `in,out,in 2,out 2`, a day of 08:00 to 12:00 and 12:30 to 18:30 is due 80.00 and not 220.00. If Ann has 20.00 with no job and 30.00 as `lead`, 8 hours as lead are due 160.00 and not 240.00 when the punches' header is `Job Title`. So they are when it's `job` with a no-break space after it, which looks right on screen.
+5. **Should a misspelled raise from before the first week be pointed out?** With the rate `Anne,25,2027-01-01` and punches from 2027-01-04, Ann's 8 hours are due 160.00 and not 200.00. Unlike the first question of the last review, this needs no `--since`.
+6. **Should touching rows count as one shift for `longest_shift_hours`?** Some clocks cut a shift at midnight. A forgotten clock-out then gives `2027-01-04 08:00` to `2027-01-05 00:00`, and from there to `2027-01-05 16:00`. Those 32 unbroken hours are priced at 800.00, though one row of them would be held.
+7. **Should `EST` be accepted as a zone?** It has no daylight saving time. The night from `2027-11-06 22:00` to 06:00 is due 160.00 with it, and 180.00 with `America/New_York`.
+8. **Should a discretionary bonus go by its own date?** With monthly pay, Ann earns 800.00 in January and has a bonus of 500.00 dated 2027-01-31, whose week ends in February. A January payroll that leaves the bonus out is agreed, and one that pays it is "over 500.00".
+
+### What was tried
+- **A new model,** in Python with exact fractions, of what the last one left out: highlights and their order, pay period tables, explanations, and which job each category's minutes fall on. It agreed on all of 1,000 generated sets of files, with 599 highlights, 351 remarks of chance, 2,733 short or over lines (with all four explanations) and 9,542 itemized weeks. They had up to 22 weeks, raises, bonuses, held weeks and each kind of pay period, in a zone with no clock changes.
+- **Odd input:** other ISO 8601 forms, amounts with exponents, signs or too many decimals, negative pay, null, quoted and repeated rules, unseen characters in headers, control characters in a job, and line numbers after blank lines and cells with line breaks.
+- **The system:** four runs at once, the program started through a link or the PATH, an empty or misleading environment, closed standard streams, a folder for a file, either process paused for 15 s, and signals during a run. Apart from bug 3, each gave the usual report or stopped without one.
