@@ -3,6 +3,7 @@ import time { Date, TimeOfDay }
 import tzdata
 import ./audit
 import ./samples
+import ./timesheets { pick }
 
 fn chicago() -> Calendar {
   Calendar {
@@ -13,12 +14,16 @@ fn chicago() -> Calendar {
   }
 }
 
-fn read_people(rates: Str, punches: Str = "", bonuses: Str = "") -> List<Person> {
+fn read_staff(rates: Str, punches: Str, bonuses: Str) -> Staff {
   var staff = Staff.new()
   staff.read_rates("employee,job,rate,from\n{rates}")
   staff.read_punches("employee,job,in,out\n{punches}", chicago())
   staff.read_bonuses("employee,date,amount,kind\n{bonuses}")
-  staff.into_people()
+  staff
+}
+
+fn read_people(rates: Str, punches: Str = "", bonuses: Str = "") -> List<Person> {
+  read_staff(rates, punches, bonuses).into_people()
 }
 
 fn complaint(rates: Str, punches: Str = "", bonuses: Str = "") -> Text {
@@ -48,6 +53,18 @@ test "rows are gathered by person, whatever their case and spaces" {
 const gaps: [Str; 7] = [" ", "\t", "\n", "\u{a0}", "\u{2009}", "\u{202f}", "\u{3000}"]
 const unseen: [Str; 6] = ["\u{ad}", "\u{200b}", "\u{200d}", "\u{200e}", "\u{2060}", "\u{feff}"]
 
+// Returns the ways to write a small letter or an apostrophe.
+fn spellings(char: Char) -> List<Text> {
+  capital = unicode.upper("{char}")
+  match char {
+    'i' => ["i", "I", "İ", "ı", "I\u{307}", "i\u{307}"]
+    'í' => ["í", "Í", "İ\u{301}", "ı\u{301}"]
+    'ị' => ["ị", "Ị", "İ\u{323}", "ı\u{323}"]
+    '\'' => ["'", "‘", "’"]
+    else => ["{char}", capital, unicode.nfd(capital)]
+  }
+}
+
 // Returns a CSV cell that a person would read as the same words.
 fn respell(edit rng: random.Rng, words: Str) -> Text {
   var cell = ""
@@ -55,7 +72,7 @@ fn respell(edit rng: random.Rng, words: Str) -> Text {
     if char == ' ' {
       for _ in 0..=rng.below(2) { cell.add(gaps[rng.below(gaps.size)]) }
     } else {
-      cell.add(if rng.below(4) == 0 { "{char}".upper_ascii() } else { "{char}" })
+      cell.add(pick(edit rng, spellings(char)))
     }
 
     if rng.below(8) == 0 { cell.add(unseen[rng.below(unseen.size)]) }
@@ -64,24 +81,41 @@ fn respell(edit rng: random.Rng, words: Str) -> Text {
   "\"{cell}\""
 }
 
-test "names and jobs match just when they read the same, in every file" (seed: u64) {
-  names: [Str; 3] = ["jo ann lee", "jo anne lee", "joann lee"]
-  jobs: [Str; 2] = ["line cook", "line cook 2"]
-  var rng = random.new(seed), rates = "", punches = "", bonuses = ""
-  for name in names {
+// These are in order, and no two are the same person.
+const names =
+  "ilia,ilja,jo ann lee,jo anne lee,joann lee,lia,lía,lịa,o'neil,oneil,ziba,zoe,zoë,żiba"
+
+test "names and jobs match and sort just as they read, in every file" (seed: u64) {
+  jobs: [Str; 4] = ["line cook", "line cook 2", "chef's aide", "chefs aide"]
+  var rng = random.new(seed), rates = "", punches = "", bonuses = "", payroll = ""
+  for number, name in names.split(',').list() {
     for at, job in jobs {
       rates.add("{respell(edit rng, name)},{respell(edit rng, job)},{20 + at},\n")
       punches.add("{respell(edit rng, name)},{respell(edit rng, job)},2027-01-04 08:00,\n")
     }
 
     bonuses.add("{respell(edit rng, name)},2027-01-04,5,earned\n")
+    payroll.add("{respell(edit rng, name)},2027-01-09,{number}\n")
   }
 
-  people = read_people(rates, punches, bonuses)
-  expect people.size == names.size
-  for person in people {
+  var staff = read_staff(rates, punches, bonuses)
+  staff.read_payroll("employee,period_end,gross\n{payroll}", chicago())
+  people = staff.into_people()
+  expect people.size == names.split(',').count()
+  for number, person in people {
     expect person.rates.size == jobs.size and person.bonuses.size == 1
-    expect person.entries.map(entry => person.rate_on(entry.job, 0)) == [0, 1]
+    expect person.entries.map(entry => person.rate_on(entry.job, 0)) == [0, 1, 2, 3]
+    expect person.payments.map(payment => payment.gross.units) == [100 * number]
+  }
+}
+
+test "every letter in Unicode matches its own capital and small forms" {
+  for code in 0..0x20000 {  // No later character has a case.
+    char = Char.of(u32(code)) else continue
+    if not unicode.is_letter(char) or unicode.category(char) == :other_letter { continue }
+    for other in [unicode.upper("{char}"), unicode.lower("{char}")] {
+      expect match_key(other) == match_key("{char}")
+    }
   }
 }
 
