@@ -16,6 +16,7 @@
 10. What payroll pays changes none of my wages, holds or highlights.
 11. Closing earlier periods changes none of my wages or holds in the later ones.
 12. Without `--since`, no week is closed, and the report says nothing of closing.
+13. Writing my name or job in capitals, or with another of the apostrophes `'`, `‘` and `’`, changes none of my pay.
 
 ## Other rules
 **Time**
@@ -60,5 +61,6 @@
 - Shifts that only touch don't overlap. A faulty shift that spans two weeks holds both.
 - A row that's too long or has an unclear time can overlap others, so one mistyped date holds every week that has a shift between the row's two punches. A lone punch overlaps nothing.
 - A held week, with its bonuses, is left out of all totals. A pay period with no priced work neither counts toward a run of losses nor ends one.
-- Names and jobs match whatever their case, the kind and number of spaces between their words, and any invisible characters. Someone with no punches and no bonuses isn't listed, except by the payroll check.
+- Names and jobs match whatever their case, the kind and number of spaces between their words, and any invisible characters. `I`, `İ` and `ı` match and sort as `i`, and `‘` and `’` as `'`. Other accents count, so `Zoe` isn't `Zoë`.
+- Someone with no punches and no bonuses isn't listed, except by the payroll check.
 - The whole run is refused for a row that can't be read, a row with neither punch, two rates for one job and date, a bonus for an unknown person, a payroll file with no rows, a `period_end` that isn't a pay period's last day, or an unknown name in the rules.

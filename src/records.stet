@@ -169,7 +169,25 @@ fn match_key(name: Str) -> Text {
     if not unicode.is_default_ignorable(char) { visible.push_char(char) }
   }
 
-  unicode.name_key(unicode.words(visible).join(" "))
+  key = unicode.name_key(unicode.words(visible).join(" "))
+  if key.is_ascii() { key } else { with_plain_i_and_apostrophe(key) }
+}
+
+// Turkish pairs I with ı and İ with i, so all four have to match. By now İ is an i with a combining
+// dot, which may come after another accent.
+fn with_plain_i_and_apostrophe(key: Str) -> Text {
+  var plain = "", is_on_i = false
+  for char in unicode.nfd(key).chars {
+    if unicode.category(char) != :nonspacing_mark { is_on_i = char is 'i' | 'ı' }
+    match char {
+      '\u{307}' if is_on_i => {}
+      'ı' => plain.push('i')
+      '‘' | '’' => plain.push('\'')
+      else => plain.push_char(char)
+    }
+  }
+
+  unicode.nfc(plain)
 }
 
 fn key_of(name: Str, line: Size) -> Text {
