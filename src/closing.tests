@@ -215,6 +215,92 @@ test "a closed week's last night still pays for, or holds, the open week" with s
   })
 }
 
+test "an open week that a closed week's missing punch reaches is listed, with nothing of its own"
+    with scenarios {
+  with_punches("weekly", "Ann,cook,2027-01-09 22:00,", () => {
+    expect run_with("--since 2027-01-10") == CommandResult {
+      exit_code: 1,
+      stdout: """
+        1 person: 0 weeks priced, 1 held for review.
+        Gross pay is 0.00 from rounded punches, and 0.00 from actual ones.
+        Closed before 2027-01-10: 0 weeks priced, 1 held.
+        No rounding losses persist across pay periods.
+
+        HELD FOR REVIEW
+          Ann, week of 2027-01-10
+            line 2, 2027-01-09 22:00: no clock-out
+
+        Ann, week of 2027-01-10
+          HELD FOR REVIEW
+          line 2, 2027-01-09 22:00: no clock-out
+
+        Ann, by pay period
+                                    Rounded  Actual  Minutes lost  Pay lost
+          2027-01-03 to 2027-01-09     0.00    0.00             0      0.00  without 1 held week
+          2027-01-10 to 2027-01-16     0.00    0.00             0      0.00  without 1 held week
+          No priced work to compare.
+
+        """,
+    }
+  })
+}
+
+test "other weeks that are only within reach stay unlisted" with scenarios {
+  // Bo's shift would have ended by midnight, and Cy's punch is in an open week.
+  rows = "Ann,cook,2027-01-09 06:01,\nBo,cook,2027-01-09 06:00,\nCy,cook,2027-01-16 22:00,"
+  with_punches("weekly", rows, () => {
+    write_file("payroll", "employee,period_end,gross\nAnn,2027-01-16,100.00\n")
+    result = run_with("--payroll payroll --since 2027-01-10")
+    expect result.exit_code == 1
+    expect result.stdout.starts_with("""
+      PAYROLL, 2027-01-10 to 2027-01-16
+        Ann: paid 100.00, unchecked, with 1 held week
+        Cy: paid 0.00, unchecked, with 1 held week
+        Agreed: 0 of 2. Short 0.00, over 0.00.
+
+      2 people: 0 weeks priced, 2 held for review.
+      Gross pay is 0.00 from rounded punches, and 0.00 from actual ones.
+      Closed before 2027-01-10: 0 weeks priced, 2 held.
+      No rounding losses persist across pay periods.
+
+      HELD FOR REVIEW
+        Ann, week of 2027-01-10
+          line 2, 2027-01-09 06:01: no clock-out
+        Cy, week of 2027-01-10
+          line 4, 2027-01-16 22:00: no clock-out
+
+      Ann, week of 2027-01-10
+
+      """)
+
+    expect run_with("--since 2027-01-17").stdout.starts_with("""
+      1 person: 0 weeks priced, 1 held for review.
+      Gross pay is 0.00 from rounded punches, and 0.00 from actual ones.
+      Closed before 2027-01-17: 0 weeks priced, 3 held.
+
+      """)
+  })
+}
+
+test "a week that's listed for a closed punch has all its reasons, and counts for a doubtful rate"
+    with scenarios {
+  with_punches("weekly", "Ann,cook,,2027-01-17 06:00\nAnn,cook,2027-01-09 22:00,", () => {
+    write_file("rates", "employee,job,rate,from\nAnn,cook,20,\nAnn,cok,22,2027-01-12\n")
+    expect run_with("--since 2027-01-10").stdout.contains("""
+      HELD FOR REVIEW
+        Ann, week of 2027-01-10
+          line 3, 2027-01-09 22:00: no clock-out
+          line 2, 2027-01-17 06:00: no clock-in
+        Ann, week of 2027-01-17
+          line 2, 2027-01-17 06:00: no clock-in
+
+      WORTH A LOOK
+        rates line 3: no punch has this name and job
+
+      """)
+  })
+}
+
 test "a week is closed though its last workday runs on into the date" with scenarios {
   with_punches("weekly", "Ann,cook,2027-01-10 04:00,2027-01-10 07:00", () => {
     write_file("rules", samples.rules_with(`"day_start": "06:00"`))
@@ -406,7 +492,7 @@ test "the payroll check still sees a closed week's punch reach into its period" 
         Bo: paid 144.00, unchecked, with no punches or bonuses
         Agreed: 0 of 2. Short 0.00, over 0.00.
 
-      0 people: 0 weeks priced, 0 held for review.
+      1 person: 0 weeks priced, 1 held for review.
 
       """)
   })
