@@ -1,8 +1,8 @@
 // Sets aside the weeks of pay periods that are closed. It comes after the audit, which has seen all
 // the rows, so closing changes nobody's wages or holds in the later periods.
 import time { Date }
-import ./audit { Week }
-import ./calendar { Calendar }
+import ./audit { Week, shows_hold }
+import ./calendar { Calendar, Day }
 
 // Counts everyone's weeks that end before `since`.
 pub data Closed { since: Date, priced: Int = 0, held: Int = 0 }
@@ -20,6 +20,14 @@ pub fn Closed.take_from(edit self, edit weeks: List<Week>) {
     == old @priced + (old weeks).count(week => week.outcome is :priced(_))
   claim @held + weeks.count(week => week.outcome is :held(_))
     == old @held + (old weeks).count(week => week.outcome is :held(_))
+
+  // **No missing punch is hidden.** If an open week is held, even one that isn't listed, a week
+  // that's kept still tells of it.
+  claim every start: Day {
+    if start + 7 > @since.day_number() and (old weeks).any(week => shows_hold(week, start)) {
+      weeks.any(week => shows_hold(week, start))
+    }
+  }
 
   // **No later period loses a week,** even one that began before the date, and no earlier one keeps
   // any.

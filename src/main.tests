@@ -6,7 +6,7 @@ import ./model
 import ./pricing { Priced, Pricing }
 import ./printed
 import ./samples
-import ./timesheets { Case }
+import ./timesheets { Case, pick }
 
 const arguments = "--rules rules --rates rates --punches punches"
 
@@ -71,6 +71,29 @@ test "the printed report agrees with the model" (seed: u64) with scenarios {
       later = run_command("{arguments} --bonuses bonuses --since {case.date(since)}")
       expect later.stderr == ""
       expect later.exit_code == if printed.expect_report(later.stdout, case, since) { 1 } else { 0 }
+    }
+  })
+}
+
+// The other cases' weeks are too full for many of them to be only within a punch's reach.
+test "the report on a few faulty rows agrees with the model, whatever is closed" (seed: u64)
+    with scenarios {
+  set_time_limit(120s)
+  var rng = random.new(seed), case = Case { ..Case.random(seed), rows: [], bonuses: [] }
+  case.pay_period = pick(edit rng, ["weekly", "weekly", case.pay_period])
+  case.longest_shift_hours = pick(edit rng, [18, 168])
+  for person in 0..timesheets.names.size {
+    for _ in 0..=rng.below(2) { case.add_row_between_weeks(edit rng, person) }
+  }
+
+  with_punches("", () => {
+    write_file("rules", case.rules_file())
+    write_file("rates", case.rates_file())
+    write_file("punches", case.punches_file())
+    for since in Set.of(List.filled_by(5, week => model.period_start(case, 7 * (week + 1)))) {
+      result = run_command("{arguments} --since {case.date(since)}")
+      expect result.exit_code
+        == if printed.expect_report(result.stdout, case, since) { 1 } else { 0 }
     }
   })
 }

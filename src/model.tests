@@ -163,8 +163,13 @@ fn pay(case: Case, paid: [PaidMinute], bonuses: [BonusRow]) -> Pay {
   }
 }
 
-// Returns the weeks that the report should list for a person.
-pub fn weeks_of(case: Case, person: Size) -> List<Week> {
+fn has_closed_punch(case: Case, row: Row, since: Int?) -> Bool {
+  row.start is some(start) and is_closed(week_at(case, start), since)
+    or row.end is some(end) and is_closed(week_at(case, end - 1), since)
+}
+
+// Returns a person's closed weeks, and those that the report should list.
+pub fn weeks_of(case: Case, person: Size, since: Int? = none) -> List<Week> {
   var shifts = List<Row>(), faulty = List<(Int, Row)>()
   for at, row in case.rows {
     if row.person != person { continue }
@@ -183,7 +188,13 @@ pub fn weeks_of(case: Case, person: Size) -> List<Week> {
       bonuses,
     }
 
-    faulty_rows = faulty.count(((_, row)) => reaches(case, row, 1, number))
+    faulty_rows = faulty.count(((_, row)) => {
+      reaches(case, row, 1, number)
+        or has_closed_punch(case, row, since)
+          and not is_closed(number, since)
+          and holds(case, row, number)
+    })
+
     if faulty_rows + week.bonuses.size + week.rounded.minutes + week.actual.minutes > 0 {
       weeks.push(week)
     }

@@ -112,7 +112,7 @@ pub fn expect_report(report: Str, case: Case, since: Int? = none) -> Bool {
   var unread = paragraphs(report), priced = List<Week>()
   var held = List<Text>(), held_count = 0, persistent = List<(Int, Text)>()
   var people = 0, closed = List<Week>()
-  by_person = List.filled_by(names.size, person => model.weeks_of(case, person))
+  by_person = List.filled_by(names.size, person => model.weeks_of(case, person, since))
   for person in reverse 0..names.size {
     (name, weeks) = (names[person], by_person[person])
     history = model.history_of(case, weeks)

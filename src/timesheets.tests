@@ -159,6 +159,23 @@ fn Case.add_rows(edit self, edit rng: random.Rng, person: Size, day_count: Int, 
   }
 }
 
+// Each punch is near the turn of one of the first weeks. One may be missing, and they may be in
+// either order.
+pub fn Case.add_row_between_weeks(edit self, edit rng: random.Rng, person: Size) {
+  punches = List.filled_by(2, _ => {
+    (2 + rng.below(3)) * 7 * 1440 + @day_start + pick(edit rng, [-1200, -120, -60, 0, 60, 360])
+  })
+
+  var row = Row { person, job: "cook", start: punches[0], end: punches[1] }
+  match rng.below(3) {
+    0 => row.end = none
+    1 => row.start = none
+    else => {}
+  }
+
+  @rows.push(row)
+}
+
 // Without its offset, a time that the clocks show twice is taken as the first.
 fn Case.as_read(self, row: Row) -> Row {
   Row {
