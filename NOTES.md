@@ -17,6 +17,7 @@
 11. Closing earlier periods changes none of my wages or holds in the later ones.
 12. Without `--since`, no week is closed, and the report says nothing of closing.
 13. Writing my name or job in capitals, or with another of the apostrophes `'`, `‘` and `’`, changes none of my pay.
+14. Closing a period never hides a missing punch that could have reached one of my open weeks.
 
 ## Other rules
 **Time**
@@ -50,14 +51,14 @@
 
 **Closed weeks**
 - A week is closed if its last workday is before `--since`, even if that workday runs on into the date's morning. So it's closed just when its pay period is, and a week that the date cuts is open, with all its rates and bonuses.
-- A faulty row in a closed week still holds any open week that it's in or reaches.
-- The count of closed weeks, and who has left, go by the weeks that would be listed without `--since`. A week that's only in a punch's reach isn't one of them, though the payroll check still counts it as held.
+- A faulty row with a punch in a closed week still holds any open week that it's in, or that either of its punches reaches. That week is listed even if it has nothing of its own, and counts like any listed week, so its person hasn't left.
+- The count of closed weeks goes by the weeks that would be listed without `--since`. A week that's only in a punch's reach isn't one of them.
 - A rate dated in an open week that's listed for anyone can be worth a look, even if its person has left.
 
 **Holds and refusals**
 - A week is also held for a clock-out that isn't after its clock-in, a job with no rate on that day, or a time with no offset that the clocks skipped or repeated.
 - A lone punch reaches `longest_shift_hours` ahead of a clock-in or back from a clock-out, in actual time. So does each punch of a row that's too long, out of order or unclear. A time that the clocks repeated reaches from both of its showings.
-- A week within that reach is held and lists the row, but is only in the report if it has work, a bonus or a faulty row of its own. A week's reasons are in order of time.
+- A week within that reach is held and lists the row, but is only in the report if it has work, a bonus or a faulty row of its own, or is an open week that's reached from a closed one. A week's reasons are in order of time.
 - Shifts that only touch don't overlap. A faulty shift that spans two weeks holds both.
 - A row that's too long or has an unclear time can overlap others, so one mistyped date holds every week that has a shift between the row's two punches. A lone punch overlaps nothing.
 - A held week, with its bonuses, is left out of all totals. A pay period with no priced work neither counts toward a run of losses nor ends one.

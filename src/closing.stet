@@ -1,8 +1,8 @@
 // Sets aside the weeks of pay periods that are closed. It comes after the audit, which has seen all
 // the rows, so closing changes nobody's wages or holds in the later periods.
 import time { Date }
-import ./audit { Week, shows_hold }
-import ./calendar { Calendar, Day }
+import ./audit { Week, show_open_holds, shows_hold }
+import ./calendar { Calendar, Day, ends_before }
 
 // Counts everyone's weeks that end before `since`.
 pub data Closed { since: Date, priced: Int = 0, held: Int = 0 }
@@ -11,6 +11,8 @@ spec fn is_open(week: Week, since: Date) -> Bool { week.start + 7 > since.day_nu
 
 // Counts one person's closed weeks, and leaves them the open ones.
 pub fn Closed.take_from(edit self, edit weeks: List<Week>) {
+  proved require show_open_holds(weeks, @since)
+
   // **The open weeks are kept as they were,** in order, and no others.
   claim @since == old @since
   claim weeks == (old weeks).filter(week => is_open(week, @since))
@@ -41,9 +43,7 @@ pub fn Closed.take_from(edit self, edit weeks: List<Week>) {
   }
 
   since = @since
-  @priced += weeks.count(week => ends_before(week, since) and week.outcome is :priced(_))
-  @held += weeks.count(week => ends_before(week, since) and week.outcome is :held(_))
-  weeks.retain(week => not ends_before(week, since))
+  @priced += weeks.count(week => ends_before(week.start, since) and week.outcome is :priced(_))
+  @held += weeks.count(week => ends_before(week.start, since) and week.outcome is :held(_))
+  weeks.retain(week => not ends_before(week.start, since))
 }
-
-fn ends_before(week: Week, date: Date) -> Bool { week.start + 6 < date.day_number() }

@@ -74,7 +74,7 @@ fn examine(people: [Person], rules: Policy, since: WorkDate?) -> Report {
   }
 
   for person in people {
-    var weeks = audit.audit(person, rules) catch e { fail unfinished(person, e) }
+    var weeks = audit.audit(person, rules, since) catch e { fail unfinished(person, e) }
     checks.append(payroll.check(person, weeks, checked, rules) catch e {
       fail unfinished(person, e)
     })

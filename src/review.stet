@@ -21,7 +21,7 @@ pub type Fault =
   | overlaps(line: Size)
 
 // `held` has the weeks that this row's punches are in. `reachable` has those that its work could
-// have run into, if a punch is missing. They're held too, but only if they're listed anyway.
+// have run into, if a punch is missing. They're held too, but may not be listed.
 pub data Problem {
   line: Size,
   at: Minute,
