@@ -280,6 +280,35 @@ test "someone who never gained is highlighted, however uneven their losses" with
   })
 }
 
+test "a much larger loss in the last week doesn't take away a highlight" with scenarios {
+  // She gains 0.33 in the first week, and loses 1.50 in each of the next 12.
+  var rows = ""
+  for week in 0..13 {
+    monday = Date.from_day_number(Date { year: 2027, month: 1, day: 4 }.day_number() + 7 * week)
+    rows.add("Ann,cook,{monday} 08:00,{monday} {if week == 0 { "15:59" } else { "16:03" }}\n")
+  }
+
+  for day in 5..=9 {
+    rows.add("Ann,cook,2027-04-0{day} 08:00,2027-04-0{day} 16:07\n")
+  }
+
+  with_punches(rows, () => {
+    result = run_command("{arguments} {each("", "--since 2027-04-04")}")
+    expect result.exit_code == 1
+    expect result.stdout.ends_with(
+      "\n  PERSISTENT: Lost in 13 of 14 pay periods, 13 in a row. Rounding took 35.17.\n"
+    )
+  })
+}
+
+test "losses that a later week's gain follows could still be chance" with scenarios {
+  with_mondays(["07:57", "07:57", "07:57", "07:57", "08:07", "07:57"], () => {
+    result = run_command(arguments)
+    expect result.exit_code == 0
+    expect result.stdout.ends_with("4 in a row. Rounding took 4.00. This could be chance.\n")
+  })
+}
+
 test "chance is judged by weeks and not periods, and passes over a held week" with scenarios {
   with_mondays(["08:07", "08:07", "07:54", "07:55", "17:00", "07:54", "07:55", "07:54"], () => {
     write_file("rules", samples.rules_text().replace("weekly", "biweekly"))
