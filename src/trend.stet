@@ -88,6 +88,25 @@ spec fn rules_out_chance(losses: [Int], weeks: [Week]) -> Bool {
     or any start in 0..weeks.size { is_beyond_chance(weeks[start..]) }
 }
 
+// **Losing more takes away no highlight.** A later week's loss either adds to the last judged
+// period's or begins another, so each period's loss is at least what it was.
+pub proof fn one_more_loss(
+  losses: [Int],
+  weeks: [Week],
+  later_losses: [Int],
+  week: Week,
+  periods: PeriodCount,
+) {
+  require is_losing_pattern(losses, periods) and rules_out_chance(losses, weeks)
+  require cents_lost(week) > 0
+  require later_losses == losses + [cents_lost(week)]
+    or losses.last() is some(last)
+      and later_losses == losses[..losses.size - 1] + [last + cents_lost(week)]
+
+  claim is_losing_pattern(later_losses, periods)
+  claim rules_out_chance(later_losses, weeks + [week])
+}
+
 pub fn Trend.of(weeks: [Week], rules: Policy) -> Trend {
   // **The losses come from the weeks' pay,** and are judged by the employer's number of periods.
   claim are_totals_of(result.totals, weeks)

@@ -1,6 +1,11 @@
-import ./audit
+import random
+import ./audit { Comparison }
+import ./calendar { Frequency }
+import ./overtime { Portion }
+import ./payslip { Bonus, Payslip, Position }
 import ./pricing
 import ./samples { ann }
+import ./timesheets { pick }
 
 fn trend_of(rows: [Str], rules: Policy, bonuses: Str = "") -> Trend {
   Trend.of(audit.audit(ann(rows, bonuses), rules), rules)
@@ -111,4 +116,38 @@ test "a week's gain doesn't count as one if its pay period lost" {
   rules.calendar.frequency = :biweekly
   rows = ["cook,04 07:54,04 09:00", "cook,11 08:03,11 09:00", "cook,18 07:54,18 09:00"]
   expect trend_of(rows, rules).is_persistent
+}
+
+// An hour's pay, and this much more.
+fn slip_with(extra: Money, rules: Policy) -> Payslip {
+  Payslip.price(
+    [Portion { category: :regular, position: 0, minutes: 60 }],
+    [Position { job: "cook", rate: 20 }],
+    [Bonus { kind: :discretionary, amount: extra }],
+    rules.multipliers,
+  )
+}
+
+test "whoever is highlighted still is after one more week's loss, of any size" (seed: u64) {
+  set_time_limit(120s)
+  var rng = random.new(seed), rules = samples.policy(), weeks = List<Week>()
+  rules.calendar.frequency = pick(edit rng, Frequency.all)
+  rules.persistent_periods = 2 + rng.below(3)
+
+  // Even losses are what rule out chance, and an uneven one is what could undo that.
+  losses: [Money; 10] = [-4, -0.33, 0, 0.01, 1.50, 1.50, 1.50, 1.60, 17.50, 900]
+  rounded = slip_with(5, rules)
+  outcomes = losses.map(loss => {
+    audit.Outcome.priced(Comparison { rounded, actual: slip_with(5 + loss, rules) })
+  }) + [:held([])]
+
+  var start = rules.calendar.week_start.day_number(), was_persistent = false
+  for _ in 0..40 {
+    outcome = pick(edit rng, outcomes)
+    weeks.push(Week { start, period: rules.calendar.period_of(start), outcome })
+    is_persistent = Trend.of(weeks, rules).is_persistent
+    if was_persistent and outcome is :priced(pay) and pay.loss() > 0 { expect is_persistent }
+    was_persistent = is_persistent
+    start += 7 * pick(edit rng, [1, 1, 1, 2])
+  }
 }
