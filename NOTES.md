@@ -1,7 +1,7 @@
 # Notes
 
 ## Open questions about the spec
-- Should someone who has left still be highlighted under `--since`? The ticket leaves them out of the count of people and the tables, but doesn't name the highlights, and rule 6 has no exception. So they're highlighted like anyone else, which makes the exit code 1. Dropping them would mean changing rule 6.
+- Should rule 15 also cover a week in the middle of someone's history, such as a held one that's been mended? It's taken to mean a week after their last. A large loss inside the stretch that ruled out chance can still undo it, and stopping that would mean changing the rest of the rule, which the owner has kept.
 
 ## Rules that must always hold
 1. Every minute that I worked is paid in exactly one category. Daily and weekly overtime never count it twice.
@@ -18,6 +18,7 @@
 12. Without `--since`, no week is closed, and the report says nothing of closing.
 13. Writing my name or job in capitals, or with another of the apostrophes `'`, `‘` and `’`, changes none of my pay.
 14. Closing a period never hides a missing punch that could have reached one of my open weeks.
+15. If I'm highlighted, one more week of losing to rounding leaves me highlighted.
 
 ## Other rules
 **Time**
@@ -38,7 +39,7 @@
 
 **Persistent losses**
 - Someone keeps losing if they're behind overall, and lost in `persistent_periods` pay periods running, or in at least that many and at least twice as often as they gained.
-- They're highlighted if they also gained in no pay period, or if there's a week from which, through their last, their priced weeks' losses add up to more than zero and to at least twice the square root of the sum of their squares. A gain is a negative loss, and the comparison is exact.
+- They're highlighted if they also gained in no pay period, or if there's a stretch of their priced weeks whose losses add up to more than zero and to at least twice the square root of the sum of their squares. It may end before their last week, so long as they gained in no later one. A gain is a negative loss, and the comparison is exact.
 - Anyone else who keeps losing gets "This could be chance." under their pay periods, which doesn't make the exit code 1.
 
 **The payroll check**
@@ -53,6 +54,7 @@
 - A week is closed if its last workday is before `--since`, even if that workday runs on into the date's morning. So it's closed just when its pay period is, and a week that the date cuts is open, with all its rates and bonuses.
 - A faulty row with a punch in a closed week still holds any open week that it's in, or that either of its punches reaches. That week is listed even if it has nothing of its own, and counts like any listed week, so its person hasn't left.
 - The count of closed weeks goes by the weeks that would be listed without `--since`. A week that's only in a punch's reach isn't one of them.
+- Someone who has left is still highlighted, and makes the exit code 1, since they may be owed back pay.
 - A rate dated in an open week that's listed for anyone can be worth a look, even if its person has left.
 
 **Holds and refusals**

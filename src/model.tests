@@ -272,11 +272,21 @@ pub fn period_dates(case: Case, day: Int) -> Text {
 }
 
 // These losses are small enough for a float's square root to settle even a tie.
-fn stands_out_from(first: Week, weeks: [Week]) -> Bool {
-  losses = weeks
-    .filter(week => week.number >= first.number and week.holding.is_empty())
-    .map(week => week.actual.gross - week.rounded.gross)
+fn stands_out(losses: [Int]) -> Bool {
   losses.sum() > 0 and F64(losses.sum()) >= 2.0 * F64(losses.sum(loss => loss * loss)).sqrt()
+}
+
+fn has_stretch_that_stands_out(weeks: [Week]) -> Bool {
+  losses = weeks
+    .filter(week => week.holding.is_empty())
+    .map(week => week.actual.gross - week.rounded.gross)
+  for end in 0..=losses.size {
+    for start in 0..end {
+      if stands_out(losses[start..end]) and losses[end..].all(loss => loss >= 0) { return true }
+    }
+  }
+
+  false
 }
 
 // `losses` has one for each period with some priced work.
@@ -310,7 +320,7 @@ pub fn history_of(case: Case, weeks: [Week]) -> History {
   (losing, gaining) = (losses.count(loss => loss > 0), losses.count(loss => loss < 0))
   is_steady = losing >= case.persistent_periods and losing >= 2 * gaining
   has_pattern = losses.sum() > 0 and (longest_run >= case.persistent_periods or is_steady)
-  is_persistent = has_pattern and (gaining == 0 or weeks.any(week => stands_out_from(week, weeks)))
+  is_persistent = has_pattern and (gaining == 0 or has_stretch_that_stands_out(weeks))
   History {
     periods,
     losses,

@@ -82,10 +82,19 @@ spec fn is_beyond_chance(weeks: [Week]) -> Bool {
   total > 0 and total * total >= 4 * weeks.sum(week => cents_lost(week) * cents_lost(week))
 }
 
+// Some stretch that stops just before `end` is beyond chance, and no week from there on gained.
+spec fn has_stretch_until(end: Int, weeks: [Week]) -> Bool {
+  opaque
+
+  0 <= end <= weeks.size
+    and (every later in end..weeks.size { cents_lost(weeks[later]) >= 0 })
+    and any start in 0..end { is_beyond_chance(weeks[..end][start..]) }
+}
+
 // The second half of the rule.
 spec fn rules_out_chance(losses: [Int], weeks: [Week]) -> Bool {
   (every loss in losses { loss >= 0 })
-    or any start in 0..weeks.size { is_beyond_chance(weeks[start..]) }
+    or any end in 0..=weeks.size { has_stretch_until(end, weeks) }
 }
 
 // **Losing more takes away no highlight.** A later week's loss either adds to the last judged
@@ -129,17 +138,42 @@ pub fn Trend.of(weeks: [Week], rules: Policy) -> Trend {
   totals = period_totals(weeks)
   losses =
     totals.filter(total => total.minutes_worked > 0 or total.loss() != 0).map(total => total.loss())
+  prove in_cents(losses) == judged_cents(totals)
+  prove losses.all(loss => loss >= 0) == every loss in judged_cents(totals) { loss >= 0 }
+  prove losses.count(loss => loss > 0) == totals.count(total => total.actual > total.rounded)
+  prove losses.sum(loss => loss.units) == weeks.sum(cents_lost)
+  prove losses.count(loss => loss < 0) == totals.count(total => total.actual < total.rounded)
   has_pattern = keeps_losing(losses, rules.persistent_periods)
-  is_telling = losses.all(loss => loss >= 0) or ends_beyond_chance(weeks)
+  is_persistent = has_pattern and (losses.all(loss => loss >= 0) or has_telling_stretch(weeks))
   Trend {
     totals,
     compared: losses.size,
     losing: losses.count(loss => loss > 0),
     longest_run: longest_run(losses),
     net_loss: losses.sum(),
-    is_persistent: has_pattern and is_telling,
-    could_be_chance: has_pattern and not is_telling,
+    is_persistent,
+    could_be_chance: has_pattern and not is_persistent,
   }
+}
+
+// The stretch may end in any week back to the last gain, since one large loss adds so much to the
+// squares that it can make a steady run look like chance.
+fn has_telling_stretch(weeks: [Week]) -> Bool {
+  claim result == any end in 0..=weeks.size { has_stretch_until(end, weeks) }
+
+  for at, week in reverse weeks {
+    invariant every later in at..weeks.size { cents_lost(weeks[later]) >= 0 }
+    invariant every end in at + 1..=weeks.size { not has_stretch_until(end, weeks) }
+
+    if ends_beyond_chance(weeks[..at + 1]) {
+      prove has_stretch_until(at + 1, weeks)
+      return true
+    }
+
+    if week.outcome is :priced(pay) and pay.loss() < 0 { break }
+  }
+
+  false
 }
 
 // Every starting week is tried, so that months of fair rounding can't hide a recent change. Both
@@ -220,6 +254,9 @@ fn keeps_losing(losses: [Money], periods: PeriodCount) -> Bool {
       result
     }
   }
+
+  // It holds for anyone who lost in enough periods, and gained in none.
+  claim if losses.all(loss => loss >= 0) and losses.count(loss => loss > 0) >= periods { result }
 
   // **No false alarm** for someone who isn't behind, or who lost only now and then.
   claim if result {
