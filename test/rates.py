@@ -27,7 +27,7 @@ def seconds_for(rates, punches):
 
     command = [os.environ["PROGRAM"], "--rules", "rules.json", "--rates", "rates.csv", "--punches", "punches.csv"]
     before = resource.getrusage(resource.RUSAGE_CHILDREN).ru_utime
-    result = subprocess.run(command, capture_output=True, text=True)
+    result = subprocess.run(command, capture_output=True, text=True, timeout=60)
     assert result.returncode in (0, 1) and result.stderr == "", result.stderr
     return resource.getrusage(resource.RUSAGE_CHILDREN).ru_utime - before, result.stdout
 
@@ -55,4 +55,22 @@ def check_work_orders():
     assert seconds < 10, f"the work orders took {seconds:.1f} s"
 
 
+def check_growth(title, rate_row):
+    """Eight times the rates should take 8 times as long. Comparing each with each would take 64."""
+    punches = [shift("Ann", job(0), day, 8) for day in range(364)]
+    few, many = [
+        seconds_for([f"Ann,{job(0)},20,", *map(rate_row, range(1, count))], punches)[0]
+        for count in [25_000, 200_000]
+    ]
+    assert many < 24 * few, f"{title} took {few:.2f} s, and eight times as many took {many:.2f} s"
+
+
+def date(day):
+    return (FIRST_DAY + datetime.timedelta(day)).date()
+
+
+check_growth("people", lambda n: f"P{n},{job(0)},20,")
+check_growth("jobs", lambda n: f"Ann,{job(n)},20,")
+check_growth("raises", lambda n: f"Ann,{job(0)},20,{date(n)}")
+check_growth("rates that are worth a look", lambda n: f"Ann,{job(n)},20,{date(0)}")
 check_work_orders()
