@@ -13,12 +13,8 @@ pub data DoubtfulRow { line: Size, doubt: Doubt }
 // `listed` has every week that the report lists for anyone. A rates file often names people who
 // didn't work, so only a rate that begins in one of those is in doubt.
 pub fn in_rates(person: Person, listed: Set<Day>, workdays: Calendar) -> List<DoubtfulRow> {
-  person.rates
-    .filter(rate => {
-      rate.since is some(day)
-        and listed.has(workdays.week_of(day))
-        and not person.has_punch_for(rate.job)
-    })
+  person.unused_rates()
+    .filter(rate => rate.since is some(day) and listed.has(workdays.week_of(day)))
     .map(rate => DoubtfulRow { line: rate.line, doubt: :unused_rate })
 }
 

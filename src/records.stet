@@ -14,7 +14,14 @@ type Gross = Money
   where -100_000_000 <= it <= 100_000_000, "must be from -100,000,000 to 100,000,000"
 
 // A rate with no `since` applies from the beginning.
-pub data JobRate { line: Size, job: Text, rate: Rate, since: Day? }
+pub type JobRate {
+  pub line: Size,
+  pub readonly job: Text,
+  job_key: Text,  // This is slow to work out, and each punch is compared with it.
+  pub rate: Rate,
+  pub since: Day?,
+}
+  claim @job_key == match_key(@job)
 
 // `is_clear` is false for a time that the clocks skipped or showed twice, so `at` is only a guess.
 // If they showed it twice, `at` is the first, and the second came `repeated_after` minutes later.
@@ -72,14 +79,16 @@ pub fn Staff.into_people(take self) -> List<Person> {
 }
 
 pub fn Staff.read_rates(edit self, text: Str) {
+  var seen = Set<(Text, Text, Day?)>()
   each_row<RateRow>(text, ["job", "from"], (row, line) => {
     since: Day? = if row.since is some(date) { date.day_number() } else { none }
-    edit person = @by_key.get_or_insert(key_of(row.employee, line), Person { name: row.employee })
-    if person.rates.any(other => other.since == since and is_same_job(other.job, row.job)) {
+    (key, job_key) = (key_of(row.employee, line), match_key(row.job))
+    if not seen.add((key, job_key, since)) {
       fail InvalidRow { line, message: "this person already has a rate for this job and date" }
     }
 
-    person.rates.push(JobRate { line, job: row.job, rate: row.rate, since })
+    edit person = @by_key.get_or_insert(key, Person { name: row.employee })
+    person.rates.push(JobRate { line, job: row.job, job_key, rate: row.rate, since })
   })
 }
 
@@ -128,7 +137,7 @@ pub fn Staff.read_payroll(edit self, text: Str, workdays: Calendar) {
 }
 
 spec fn has_begun(rate: JobRate, job: Str, day: Day) -> Bool {
-  is_same_job(rate.job, job) and (rate.since else day) <= day
+  match_key(rate.job) == match_key(job) and (rate.since else day) <= day
 }
 
 // Returns the index of the rate that's in force for a job on a workday.
@@ -143,9 +152,10 @@ pub fn Person.rate_on(self, job: Str, day: Day) -> Size? {
     }
   }
 
+  job_key = match_key(job)
   var found: Size? = none
   for at, each in @rates {
-    if each.start() > day or not is_same_job(each.job, job) { continue }
+    if each.start() > day or each.job_key != job_key { continue }
     if found is some(best) and @rates[best].start() > each.start() { continue }
     found = at
   }
@@ -153,14 +163,14 @@ pub fn Person.rate_on(self, job: Str, day: Day) -> Size? {
   found
 }
 
-// A faulty row counts too.
-pub fn Person.has_punch_for(self, job: Str) -> Bool {
-  @entries.any(entry => is_same_job(entry.job, job))
+// Returns the rates whose job is in no row of punches, even a faulty one.
+pub fn Person.unused_rates(self) -> List<JobRate> {
+  spellings = Set.of(@entries.map(entry => entry.job))
+  punched = Set.of(spellings.map(job => match_key(job)))
+  @rates.filter(rate => not punched.has(rate.job_key))
 }
 
 fn JobRate.start(self) -> Day { @since else Int.min_value() }
-
-fn is_same_job(a: Str, b: Str) -> Bool { a == b or match_key(a) == match_key(b) }
 
 // Drops case, and what a reader can't see: the kind and number of spaces, and invisible characters.
 fn match_key(name: Str) -> Text {

@@ -139,7 +139,8 @@ test "the job and from columns may be left out, and no others" {
   staff.read_rates("Employee, Rate\nAnn,20")
   expect staff.read_punches("employee,in\n", chicago()) fails InvalidRow { line: 1, .. }
   expect staff.read_rates("") fails InvalidRow { line: 1, .. }
-  expect staff.into_people()[0].rates == [JobRate { line: 2, job: "", rate: 20, since: none }]
+  expect staff.into_people()[0].rates
+    == [JobRate { line: 2, job: "", job_key: "", rate: 20, since: none }]
 }
 
 test "a time can be written in several ways" {
