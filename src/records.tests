@@ -155,6 +155,40 @@ test "each way to write the hour goes with each ending" {
   expect reading(text, chicago(), 2) == Reading { at: utc("2027-01-04T14:53") }
 }
 
+fn try_reading(text: Str, workdays: Calendar) -> Reading? {
+  reading(text, workdays, 2) catch _ { return none }
+}
+
+// Each date comes with its zeros, and then without some.
+const short_dates: [(Str, Str); 10] = [
+  ("2027-01-04", "2027-01-04"),
+  ("2027-01-04", "2027-1-04"),
+  ("2027-01-04", "2027-01-4"),
+  ("2027-01-04", "2027-1-4"),
+  ("2027-01-31", "2027-1-31"),
+  ("2027-11-07", "2027-11-7"),
+  ("2027-02-29", "2027-2-29"),
+  ("2027-W01-1", "2027-W01-1"),
+  ("2027-004", "2027-004"),
+  ("20270104", "20270104"),
+]
+
+test "in every form, a month, day or hour means the same with one digit as with two" {
+  (date, short_date) = each(short_dates)
+  workdays = chicago()
+  for separator in [" ", "T", "t", "  ", "\t", "\u{a0}"] {
+    for hour in [0, 1, 8, 10, 24, 25] {
+      for minutes in ["", ":00", ":53", ":5", ":53:07", ":00:00.000"] {
+        for offset in ["", "Z", "-06:00", " -0600", "-6", "+01:00[Europe/Paris]"] {
+          padded = try_reading("{date}{separator}{hour.zero_pad(2)}{minutes}{offset}", workdays)
+          expect try_reading("{short_date}{separator}{hour}{minutes}{offset}", workdays) == padded
+          if minutes == ":5" or offset == "-6" { expect padded is none }
+        }
+      }
+    }
+  }
+}
+
 test "a local time that's cut short is refused, or is still the same minute" {
   for minute in 0..1440 {
     whole = "2027-01-04 {minute / 60}:{(minute % 60).zero_pad(2)}:30"
