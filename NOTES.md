@@ -22,7 +22,7 @@
 
 ## Other rules
 **Time**
-- A punch's month, day and hour may have one digit, but its minutes need two. Its seconds are dropped. Dates are in the years 1973 to 9998.
+- In every form of punch, a month, day or hour with one digit means the same as with two, if it's set apart from the digits beside it. Minutes need two, and so do an offset's hours. Seconds are dropped. Dates are in the years 1973 to 9998.
 - Minutes are real ones, so a night when the clocks change is an hour shorter or longer.
 - A minute belongs to the workday and week in which it falls, so a night shift is split between two.
 - A week belongs to the pay period in which it ends.

@@ -231,9 +231,24 @@ fn parse_time(text: Str) -> zone.ParsedTime? {
   // ISO 8601 would take a bare date as midnight.
   (date_and_hour, some(rest)) = text.cut(':') else return none
   if zone.parse_iso8601(text) is some(parsed) { return parsed }
+  if zone.parse_iso8601(with_zeros(text)) is some(parsed) { return parsed }
 
+  // This takes any spacing before the hour.
   start = (try zone.parse("%Y-%m-%d %H", date_and_hour)).local_time()
   zone.parse_iso8601("{start.date} {start.time.hour.zero_pad(2)}:{rest}")
+}
+
+const separators = ascii_set(" Tt")
+
+// Puts a zero before a month, a day or an hour that has one digit.
+fn with_zeros(text: Str) -> Text {
+  at = text.find_in(separators) else return text
+  (date, time) = (text[..at], text[at + 1..])
+
+  // The last digit of a date such as 2027-W01-1 is a weekday.
+  parts = date.split('-').map(part => if date.has('W') { "{part}" } else { part.pad_start(2, '0') })
+  zero = if time.bytes.find_where(byte => not byte.is_digit()) == 1 { "0" } else { "" }
+  "{parts.join("-")}{Char(text[at])}{zero}{time}"
 }
 
 // Passes each row that isn't blank to `handle`, with its line number.
