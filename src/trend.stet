@@ -162,6 +162,7 @@ fn has_telling_stretch(weeks: [Week]) -> Bool {
   claim result == any end in 0..=weeks.size { has_stretch_until(end, weeks) }
 
   for at, week in reverse weeks {
+    // No week so far gained, or ends a stretch that's beyond chance.
     invariant every later in at..weeks.size { cents_lost(weeks[later]) >= 0 }
     invariant every end in at + 1..=weeks.size { not has_stretch_until(end, weeks) }
 
