@@ -29,7 +29,7 @@ The report begins like this:
       Blended rate                    23.0000                      22.9770
       Rounding took 25.87.
 
-It exits with 0 if nothing needs attention, 1 if a week is held, a loss persists, a row is worth a look or someone's pay isn't agreed, 2 for bad input or a missing tmp/main.foreign, and 3 if the audit couldn't be finished.
+It exits with 0 if nothing needs attention, 1 if a week is held, a loss persists, a row is worth a look or someone's pay isn't agreed, 2 for bad input or a missing tmp/main.foreign, and 3 if the audit couldn't be finished. If its Python process is killed, it exits with 101 and prints no report.
 
 After any held weeks, `WORTH A LOOK` lists the rows that were accepted but may be mistakes: rates and then bonuses, each in order of line. Listing one changes no pay.
 - A rate whose `from` date is in a week that the report lists for anyone, if no row of punches, even a faulty one, has its name and job. A rate with no date is never listed.
@@ -65,8 +65,9 @@ To give a year's punches for the trend but look only at the latest pay, add `--s
     Closed before 2026-12-20: 3 weeks priced, 1 held.
 
 - The third line counts everyone's closed weeks. They aren't in the first two, nor itemized or listed as held, and no rate or bonus in one is worth a look.
+- An open week that a closed week's missing punch could have reached is listed as held, even if it has nothing of its own.
 - Someone with only closed weeks has left. They aren't counted among the people, and have no pay period table. Other people's tables have all their periods.
-- Persistent losses are judged on all the weeks, and are highlighted even for someone who has left.
+- Persistent losses are judged on all the weeks, and are highlighted even for someone who has left, since they may be owed back pay. That makes the exit code 1.
 - What's left out doesn't make the exit code 1.
 
 The date may be before or after all the weeks. It's refused if it isn't a pay period's first day, or if the payroll file names a period before it.
@@ -107,9 +108,17 @@ An overtime hour pays its job's rate plus a premium on the week's blended rate: 
 ## Limits
 - The blended rate is the US federal one: a week's straight-time pay and earned bonuses, divided by all its hours. California's formula for flat-sum bonuses, and overtime at the rate of the job in hand, aren't offered.
 - A week belongs to the pay period in which it ends. A payroll that splits weeks between periods will differ from what's due here.
-- One name is one person. To tell two people apart, put an id in the `employee` column.
+- One name is one person. To tell two people apart, put an id in the `employee` column. Accents count, even in capitals, so `JOSE` isn't `José`.
 - Any offset is accepted, so that times in UTC can be read. One with the wrong sign moves its punch by hours, without a warning.
-- Other columns are ignored, even a misnamed `from`. A job's only rate then applies from the beginning.
+- A zone such as `EST` is accepted, but has no daylight saving time. Use one such as `America/New_York`.
+- Other columns are ignored without a warning, even misnamed ones. With a misnamed `from`, a job's only rate applies from the beginning. With `Job Title` for `job`, punches have no job, and time under `in 2` and `out 2` isn't paid.
+- Two lone `"` marks, such as dittos in a column of notes, make one cell of all that's between them, so those shifts are lost.
+- A file that was cut short may be read as it is. Punches with only a header give `0 people` and exit code 0.
+- `longest_shift_hours` goes by each row. If the clock cuts shifts at midnight, a forgotten clock-out can be paid as work.
+- A misspelled raise isn't pointed out if it begins in a closed week or before the first week, though later weeks miss it.
+- Under `--since`, a shift that's mistyped with an earlier year is in a closed week, so it's left out and not named.
+- A bonus is due in the period in which its week ends, even if it's discretionary and its own date is in the period before.
+- Nobody who is ahead overall is highlighted, so old gains can hide a recent steady loss. Give fewer periods to see it.
 
 ## How far to trust it
 The proofs cover how time is counted and how pay is compared. The amounts themselves come from Python, so they're checked and tested, but not proved. Each proof starts from one person's rows and the rules, as they were read, and stops before the report is printed. None says that a run will finish. [src/meaning.stet](src/meaning.stet) defines their terms.
@@ -121,9 +130,9 @@ The proofs cover how time is counted and how pay is compared. The amounts themse
 - **Holds.** A missing punch, an overlap or any other fault in NOTES.md holds its week, which then has no figure. Nor has any week that the shift with a missing punch could have reached. No week is held for any other reason.
 - **Rates.** A shift has its job's latest rate that had begun by its first workday. Python is given each line's minutes, that rate, the employer's multiplier for the line, and the week's bonuses.
 - **Side by side.** Putting the rounded lines beside the actual ones changes neither side's total time or pay. No line is put beside one with another category, job or rate.
-- **Persistence.** Losses are judged persistent, or possibly chance, just as NOTES.md says. Anyone who lost in at least `persistent_periods` pay periods and gained in none has persistent losses, and nobody has who isn't behind overall. A period's loss is that of its priced weeks, and it counts even if another of its weeks is held.
+- **Persistence.** Losses are judged persistent, or possibly chance, just as NOTES.md says. Anyone who lost in at least `persistent_periods` pay periods and gained in none has persistent losses, and nobody has who isn't behind overall. A period's loss is that of its priced weeks, and it counts even if another of its weeks is held. A further week's loss takes away no highlight, given that it adds to the last period's loss or begins another period. That it does so is only tested.
 - **Payroll.** Pay is never agreed if it's off by more than the tolerance, or if a week of that period is held or in a missing punch's reach. Someone with a week or any pay in a checked period gets one verdict for it, so no shortfall beyond the tolerance is missed. What's paid, what's due and the verdict are as NOTES.md says, and no other person's or period's pay changes them.
-- **Closing.** Once a person's weeks are priced or held, `--since` drops just those that end before its date, and changes none of the others. So a pay period that begins on or after the date keeps all its weeks, and one that ends before it keeps none. Each dropped week is counted once, as priced or held.
+- **Closing.** Once a person's weeks are priced or held, `--since` drops just those that end before its date, and changes none of the others. So a pay period that begins on or after the date keeps all its weeks, and one that ends before it keeps none. Each dropped week is counted once, as priced or held. If a missing punch could have reached an open week, some open week is listed as held, and is either that week or has a row that reaches it.
 - **Double time.** Rules that can give double time are never accepted with its multiplier below overtime's.
 - **The calendar.** Given when each workday starts, a punch is in the right workday and week, and a night shift is cut where the workday changes. A week belongs to the pay period in which it ends.
 
@@ -134,11 +143,11 @@ The proofs cover how time is counted and how pay is compared. The amounts themse
 - Reading the rules and the CSV files, including which names are one person and which are one job. If two spellings are taken for two people, their hours aren't added together for overtime.
 - When a workday starts in the employer's zone, when the clocks skip or repeat a time, which week a lone clock-out is in, and where a pay period begins and ends.
 - That the audit, the persistence rule and the payroll check each get everyone's rows or weeks, even closed ones, and that their results reach the report.
-- That a week is listed if it has only rounded minutes, and isn't if it's only in a missing punch's reach.
+- That a week is listed if it has only rounded minutes, and that one that's only in a missing punch's reach is listed just if it's open and the row has a punch in a closed week.
 - Which explanation a payroll line gets, how many held weeks it counts, and the shortfalls and overpayments that a block shows and adds up.
 - That what payroll pays changes no wages, holds or highlights.
 - Who has left, and when `--since` is refused.
 - Which rows are worth a look, and that listing them changes no pay.
 - The reasons for a hold, the report's other totals and counts, its text, and the exit code.
 
-The tests run the command on generated files, and compare its report with a model that goes a minute at a time. Those have three people, raises, bonuses, each kind of faulty row and pay period, both of Chicago's clock changes, and varied values of every other rule. Their payrolls pay amounts at and just past the tolerance from what's due, and from each explanation. They're also run with `--since`, at dates before, among and after their weeks. A script checks the built program on a year's punches. For 3,000 people (1.9 million rows), that took 25 to 45 seconds. With a payroll file in which every gross was wrong, it took about 80. `--since` makes a run no quicker, as closed weeks are still priced for the trend.
+The tests run the command on generated files, and compare its report with a model that goes a minute at a time. Those have three people, raises, bonuses, each kind of faulty row and pay period, both of Chicago's clock changes, and varied values of every other rule. Their payrolls pay amounts at and just past the tolerance from what's due, and from each explanation. They're also run with `--since`, at dates before, among and after their weeks. A script checks the built program on a year's punches. For 3,000 people (1.9 million rows), that took 25 to 45 seconds. With a payroll file in which every gross was wrong, it took about 80. `--since` makes a run no quicker, as closed weeks are still priced for the trend. Another script checks that the time grows in step with the rates. For 200 people with 1,000 jobs each, two weeks took under a second, and a year about 4.
