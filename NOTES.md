@@ -1,8 +1,5 @@
 # Notes
 
-## Open questions about the spec
-- Should rule 15 also cover a week in the middle of someone's history, such as a held one that's been mended? It's taken to mean a week after their last. A large loss inside the stretch that ruled out chance can still undo it, and stopping that would mean changing the rest of the rule, which the owner has kept.
-
 ## Rules that must always hold
 1. Every minute that I worked is paid in exactly one category. Daily and weekly overtime never count it twice.
 2. I'm never paid the regular rate for time past the daily or the weekly limit.
@@ -18,7 +15,7 @@
 12. Without `--since`, no week is closed, and the report says nothing of closing.
 13. Writing my name or job in capitals, or with another of the apostrophes `'`, `‘` and `’`, changes none of my pay.
 14. Closing a period never hides a missing punch that could have reached one of my open weeks.
-15. If I'm highlighted, one more week of losing to rounding leaves me highlighted.
+15. If I'm highlighted, one more week of losing to rounding, after my last week, leaves me highlighted.
 
 ## Other rules
 **Time**

@@ -119,6 +119,7 @@ An overtime hour pays its job's rate plus a premium on the week's blended rate: 
 - Under `--since`, a shift that's mistyped with an earlier year is in a closed week, so it's left out and not named.
 - A bonus is due in the period in which its week ends, even if it's discretionary and its own date is in the period before.
 - Nobody who is ahead overall is highlighted, so old gains can hide a recent steady loss. Give fewer periods to see it.
+- Mending an earlier held week that has a large loss can turn a highlight into "This could be chance."
 
 ## How far to trust it
 The proofs cover how time is counted and how pay is compared. The amounts themselves come from Python, so they're checked and tested, but not proved. Each proof starts from one person's rows and the rules, as they were read, and stops before the report is printed. None says that a run will finish. [src/meaning.stet](src/meaning.stet) defines their terms.
