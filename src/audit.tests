@@ -1,10 +1,10 @@
-import ./samples { ann }
+import ./samples { Rules, ann }
 
 const california = `"daily_hours": 8, "double_time_hours": 12, "seventh_day_hours": 8`
 
 // Describes each of Ann's weeks by its day of the month, and its rounded and actual pay.
 fn weeks(rows: [Str], overtime_rules: Str = "", bonuses: Str = "") -> Text {
-  described = audit(ann(rows, bonuses), samples.policy(overtime_rules)).map(week => {
+  described = audit(ann(rows, bonuses), Rules { overtime: overtime_rules }.policy()).map(week => {
     day = calendar.date_of(week.start).day
     match week.outcome {
       :held(_) => "{day}: held"
@@ -72,9 +72,7 @@ test "a shift that rounds to nothing is all loss" {
 }
 
 test "rounding goes by the clock on the wall, where that isn't whole hours from UTC" {
-  rules = Policy.read(
-    samples.rules_text(rounding: `"minutes": 60`).replace("America/Chicago", "Asia/Kolkata")
-  )
+  rules = Rules { time_zone: "Asia/Kolkata", rounding: `"minutes": 60` }.policy()
 
   // The sample's punches are Chicago's, so in Kolkata this is from 19:50 to 21:10.
   :priced(pay) = audit(ann(["cook,04 08:20,04 09:40"]), rules)[0].outcome else panic("it's sound")
@@ -82,7 +80,7 @@ test "rounding goes by the clock on the wall, where that isn't whole hours from 
 }
 
 test "a week that only rounding reaches is still priced" {
-  rules = samples.policy_with(`"day_start": "06:10"`)
+  rules = Rules { day_start: "06:10" }.policy()
   found = audit(ann(["cook,10 05:00,10 06:09"]), rules).map(week => {
     :priced(pay) = week.outcome else panic("it's sound")
     (pay.rounded.minutes(), pay.actual.minutes())
@@ -94,7 +92,8 @@ test "a week that only rounding reaches is still priced" {
 test "punches that rounding doesn't move give the same payslip twice" {
   rows = ["cook,19 06:00,19 14:15", "host,19 14:15,19 19:30", "cook,20 22:45,21 09:00"]
   person = ann(rows, "Ann,2027-01-19,33.33,earned")
-  :priced(pay) = audit(person, samples.policy(california))[0].outcome else panic("it's sound")
+  :priced(pay) =
+    audit(person, Rules { overtime: california }.policy())[0].outcome else panic("it's sound")
   expect pay.rounded.wages == pay.actual.wages and pay.loss() == 0
 }
 

@@ -1,17 +1,11 @@
-import tzdata
+import ./samples { Rules }
 
-// Weeks start on Sundays.
 fn calendar_in(
-  zone_name: Str,
-  day_start: Str = "00:00:00",
+  time_zone: Str,
+  day_start: Str = "00:00",
   frequency: Frequency = :weekly,
 ) -> Calendar {
-  Calendar {
-    zone: tzdata.load(zone_name) else panic("that's a zone"),
-    week_start: date_of(day("2027-01-03")),
-    day_start: TimeOfDay.parse(day_start) else panic("that's a time"),
-    frequency,
-  }
+  Rules { time_zone, day_start, pay_period: frequency.name }.policy().calendar
 }
 
 fn day(text: Str) -> Day { (Date.parse(text) else panic("that's a date")).day_number() }
@@ -31,7 +25,7 @@ fn period(frequency: Frequency, week: Str) -> Text {
 test "a night shift is cut where the workday starts" {
   (start, end) = ("2027-01-04T22:00:00-06:00", "2027-01-05T07:00:00-06:00")
   expect calendar_in("America/Chicago").pieces(start, end) == "2027-01-04 120, 2027-01-05 420"
-  expect calendar_in("America/Chicago", "06:00:00").pieces(start, end)
+  expect calendar_in("America/Chicago", "06:00").pieces(start, end)
     == "2027-01-04 480, 2027-01-05 60"
   expect calendar_in("America/Chicago").pieces(start, start) == ""
 }
@@ -45,10 +39,10 @@ test "a day on which the clocks change has 23 or 25 hours" {
 }
 
 test "a workday may start at a time that's skipped or repeated" {
-  expect calendar_in("America/Chicago", "02:30:00")
+  expect calendar_in("America/Chicago", "02:30")
       .pieces("2027-03-14T01:00:00-06:00", "2027-03-14T04:00:00-05:00")
     == "2027-03-13 90, 2027-03-14 30"
-  expect calendar_in("America/Chicago", "01:30:00")
+  expect calendar_in("America/Chicago", "01:30")
       .pieces("2027-11-07T01:00:00-05:00", "2027-11-07T02:00:00-06:00")
     == "2027-11-06 30, 2027-11-07 90"
 }

@@ -1,10 +1,10 @@
 // These tests run the real main with --since, on a simulated machine.
 import server/scenarios { CommandResult, run_command, write_file }
 import ./main
-import ./samples
+import ./samples { Rules }
 
 fn with_punches(frequency: Str, rows: Str, scene: fn()) {
-  rules = samples.rules_text().replace("weekly", frequency)
+  rules = Rules { pay_period: frequency }.file()
   rates = "employee,job,rate,from\nAnn,cook,20,\nBo,cook,18,\nCy,cook,25,\n"
   punches = "employee,job,in,out\n{rows}\n"
   files: [(Str, [u8])] = [("rules", rules), ("rates", rates), ("punches", punches)]
@@ -303,7 +303,7 @@ test "a week that's listed for a closed punch has all its reasons, and counts fo
 
 test "a week is closed though its last workday runs on into the date" with scenarios {
   with_punches("weekly", "Ann,cook,2027-01-10 04:00,2027-01-10 07:00", () => {
-    write_file("rules", samples.rules_with(`"day_start": "06:00"`))
+    write_file("rules", Rules { day_start: "06:00" }.file())
     expect run_with("--since 2027-01-10").stdout.starts_with("""
       1 person: 1 week priced, 0 held for review.
       Gross pay is 20.00 from rounded punches, and 20.00 from actual ones.

@@ -5,14 +5,14 @@ import server/scenarios { CommandResult, run_command, start_command, write_file 
 import ./model
 import ./pricing { Priced, Pricing }
 import ./printed
-import ./samples
+import ./samples { Rules }
 import ./timesheets { Case, pick }
 
 const arguments = "--rules rules --rates rates --punches punches"
 
 // Runs a test's commands on a machine that has these rows of punches.
 fn with_punches(rows: Str, scene: fn()) {
-  rules = samples.rules_text(`"daily_hours": 8`)
+  rules = Rules { overtime: `"daily_hours": 8` }.file()
   rates = "employee,job,rate\nAnn,cook,20\nAnn,host,15\nBo,cook,18\n"
   punches = "employee,job,in,out\n{rows}\n"
   files: [(Str, [u8])] = [("rules", rules), ("rates", rates), ("punches", punches)]
@@ -55,7 +55,7 @@ test "the printed report agrees with the model" (seed: u64) with scenarios {
   set_time_limit(120s)
   case = Case.random(seed)
   with_punches("", () => {
-    write_file("rules", case.rules_file())
+    write_file("rules", case.rules().file())
     write_file("rates", case.rates_file())
     write_file("punches", case.punches_file())
     write_file("bonuses", case.bonuses_file())
@@ -87,7 +87,7 @@ test "the report on a few faulty rows agrees with the model, whatever is closed"
   }
 
   with_punches("", () => {
-    write_file("rules", case.rules_file())
+    write_file("rules", case.rules().file())
     write_file("rates", case.rates_file())
     write_file("punches", case.punches_file())
     for since in Set.of(List.filled_by(5, week => model.period_start(case, 7 * (week + 1)))) {
@@ -195,7 +195,7 @@ test "a missing punch holds a week that its shift could have run right across" w
   // The clocks go forward on the 14th, so that week is shorter than the longest shift.
   lone = each("2027-03-13 23:30,", ",2027-03-21 00:30")
   with_punches("Ann,cook,{lone}\nAnn,cook,2027-03-17 08:00,2027-03-17 09:00", () => {
-    write_file("rules", samples.rules_with(`"longest_shift_hours": 168`))
+    write_file("rules", Rules { longest_shift_hours: 168 }.file())
     expect run_command(arguments).stdout.starts_with("1 person: 0 weeks priced, 2 held")
   })
 }
@@ -203,7 +203,7 @@ test "a missing punch holds a week that its shift could have run right across" w
 test "a lone punch that the clocks showed twice reaches as far as either time" with scenarios {
   // Weeks start on Monday, which is 23:30 after the first 01:30, and 22:30 after the second.
   with_punches("Ann,cook,2027-11-07 01:30,\nAnn,cook,2027-11-09 08:00,2027-11-09 09:00", () => {
-    write_file("rules", samples.rules_with(`"longest_shift_hours": 23`).replace("01-03", "01-04"))
+    write_file("rules", Rules { week_start: "2027-01-04", longest_shift_hours: 23 }.file())
     expect run_command(arguments).stdout.starts_with("1 person: 0 weeks priced, 2 held")
   })
 }
@@ -239,7 +239,7 @@ fn with_mondays(clock_ins: [Str], scene: fn()) {
   }
 
   with_punches(rows, () => {
-    write_file("rules", samples.rules_text())
+    write_file("rules", Rules {}.file())
     write_file("rates", "employee,job,rate\nAnn,cook,30\n")
     scene()
   })
@@ -311,7 +311,7 @@ test "losses that a later week's gain follows could still be chance" with scenar
 
 test "chance is judged by weeks and not periods, and passes over a held week" with scenarios {
   with_mondays(["08:07", "08:07", "07:54", "07:55", "17:00", "07:54", "07:55", "07:54"], () => {
-    write_file("rules", samples.rules_text().replace("weekly", "biweekly"))
+    write_file("rules", Rules { pay_period: "biweekly" }.file())
     expect run_command(arguments).stdout
       .ends_with("\n  PERSISTENT: Lost in 3 of 4 pay periods, 3 in a row. Rounding took 7.00.\n")
   })
@@ -440,7 +440,7 @@ test "doubtful rates and then bonuses follow the held weeks, and every bonus is 
   with_punches("Ann,cook,2027-01-04 06:00,2027-01-04 20:00\nBo,cook,2027-01-05 08:00,", () => {
     write_file(
       "rules",
-      samples.rules_text(`"daily_hours": 8, "double_time_hours": 12, "multiplier": 2`),
+      Rules { overtime: `"daily_hours": 8, "double_time_hours": 12, "multiplier": 2` }.file(),
     )
     write_file(
       "rates",
@@ -524,7 +524,7 @@ test "rules whose double time would pay less than overtime are refused" with sce
   with_punches("Ann,cook,2027-01-04 06:00,2027-01-04 20:00", () => {
     write_file(
       "rules",
-      samples.rules_text(`"daily_hours": 8, "double_time_hours": 12, "multiplier": 2.5`),
+      Rules { overtime: `"daily_hours": 8, "double_time_hours": 12, "multiplier": 2.5` }.file(),
     )
     expect run_command(arguments) == CommandResult {
       exit_code: 2,

@@ -355,7 +355,7 @@ fn read_people(case: Case, rules: Policy) -> List<Person> {
 test "the audit agrees with a model that goes a minute at a time" (seed: u64) {
   set_time_limit(120s)
   case = Case.random(seed)
-  rules = Policy.read(case.rules_file())
+  rules = case.rules().policy()
   people = read_people(case, rules)
   expect people.size == timesheets.names.size
   for index, person in people {
@@ -407,7 +407,7 @@ test "no week that a shift was worked in gets a figure once it has lost a punch"
     if start == punch { row.end = none } else { row.start = none }
     case.rows = [row]
 
-    rules = Policy.read(case.rules_file())
+    rules = case.rules().policy()
     weeks = audit.audit(read_people(case, rules)[0], rules)
     for number in max(week_at(case, start), 0)..=week_at(case, end - 1) {
       first_day = case.date(7 * number).day_number()

@@ -2,17 +2,15 @@
 import server/scenarios { CommandResult, run_command, write_file }
 import ./main
 import ./pricing { Price, Priced, Pricing }
-import ./samples
+import ./samples { Rules }
 
 const without_payroll = "--rules rules --rates rates --punches punches --bonuses bonuses"
 
-// Everyone cooks at 20 an hour, and the rules have `setting` besides the usual ones.
-fn with_punches(frequency: Str, setting: Str, rows: Str, scene: fn()) {
-  usual = if setting.is_empty() { samples.rules_text() } else { samples.rules_with(setting) }
-  rules = usual.replace("weekly", frequency)
+// Everyone cooks at 20 an hour.
+fn with_punches(rules: Rules, rows: Str, scene: fn()) {
   punches = "employee,in,out\n{rows}"
   files: [(Str, [u8])] = [
-    ("rules", rules),
+    ("rules", rules.file()),
     ("rates", "employee,rate\nAnn,20\nAnn Lee,20\nBo,20\nCy,20\nDee,20\nEd,20\nFlo,20\n"),
     ("punches", punches),
     ("bonuses", "employee,date,amount,kind\n"),
@@ -39,7 +37,7 @@ test "each kind of line is shown, in order of name" with scenarios {
     + shifts("Cy", [4, 11])
     + shifts("Dee", first_week)
     + "Dee,2027-01-12 08:00,\nEd,2027-01-05 08:00,\nEd,,2027-01-13 16:00\n"
-  with_punches("biweekly", "", rows, () => {
+  with_punches(Rules { pay_period: "biweekly" }, rows, () => {
     result = run_payroll([
       "Flo,2027-01-16,500.00",
       "Ed,2027-01-16,1900.00",
@@ -68,7 +66,7 @@ test "each kind of line is shown, in order of name" with scenarios {
 test "a difference beyond the tolerance is shown whole" with scenarios {
   rows =
     ["Ann", "Bo", "Cy", "Dee"].map(name => shifts(name, [4])).join("") + shifts("Ed", [4], "07:54")
-  with_punches("weekly", `"payroll_tolerance": 0.02`, rows, () => {
+  with_punches(Rules { payroll_tolerance: "0.02" }, rows, () => {
     result = run_payroll([
       "Ann,2027-01-09,159.98",
       "Bo,2027-01-09,159.97",
@@ -91,59 +89,67 @@ test "a difference beyond the tolerance is shown whole" with scenarios {
 
 test "with a held week, only a shortfall beyond the tolerance is shown" with scenarios {
   rows = ["Ann", "Bo", "Cy"].map(name => shifts(name, [4]) + "{name},2027-01-12 08:00,\n").join("")
-  with_punches("biweekly", `"payroll_tolerance": 1`, rows + "Dee,2027-01-12 08:00,", () => {
-    result = run_payroll([
-      "Ann,2027-01-16,158.99",
-      "Bo,2027-01-16,159",
-      "Cy,2027-01-16,160",
-      "Dee,2027-01-16,-5",
-      "Ed,2027-01-16,0.01",
-    ])
+  with_punches(
+    Rules { pay_period: "biweekly", payroll_tolerance: "1" },
+    rows + "Dee,2027-01-12 08:00,",
+    () => {
+      result = run_payroll([
+        "Ann,2027-01-16,158.99",
+        "Bo,2027-01-16,159",
+        "Cy,2027-01-16,160",
+        "Dee,2027-01-16,-5",
+        "Ed,2027-01-16,0.01",
+      ])
 
-    expect result.stdout.starts_with("""
-      PAYROLL, 2027-01-03 to 2027-01-16
-        Ann: paid 158.99, short at least 1.01, with 1 held week
-        Bo: paid 159.00, unchecked, with 1 held week
-        Cy: paid 160.00, unchecked, with 1 held week
-        Dee: paid -5.00, short at least 5.00, with 1 held week
-        Ed: paid 0.01, unchecked, with no punches or bonuses
-        Agreed: 0 of 5. Short 6.01, over 0.00.
+      expect result.stdout.starts_with("""
+        PAYROLL, 2027-01-03 to 2027-01-16
+          Ann: paid 158.99, short at least 1.01, with 1 held week
+          Bo: paid 159.00, unchecked, with 1 held week
+          Cy: paid 160.00, unchecked, with 1 held week
+          Dee: paid -5.00, short at least 5.00, with 1 held week
+          Ed: paid 0.01, unchecked, with no punches or bonuses
+          Agreed: 0 of 5. Short 6.01, over 0.00.
 
-      """)
-  })
+        """)
+    },
+  )
 }
 
 test "rows are added up by person and period, and no overpayment hides a shortfall" with scenarios {
-  with_punches("semimonthly", "", shifts("Ann Lee", [4, 11]) + shifts("Bo", [5, 19]), () => {
-    result = run_payroll([
-      "ANN  LEE,2027-01-31,200",
-      "ann lee,2027-01-15,120.00",
-      "Bo,2027-01-15,200.00",
-      "Bo,2027-01-15,-40.00",
-      "Cy,2027-01-15,0.00",
-      "al,2027-01-31,30.00",
-      "AL,2027-01-15,-25.50",
-      "Zed,2027-01-31,75.00",
-      "Zed,2027-01-31,-75.00",
-    ])
+  with_punches(
+    Rules { pay_period: "semimonthly" },
+    shifts("Ann Lee", [4, 11]) + shifts("Bo", [5, 19]),
+    () => {
+      result = run_payroll([
+        "ANN  LEE,2027-01-31,200",
+        "ann lee,2027-01-15,120.00",
+        "Bo,2027-01-15,200.00",
+        "Bo,2027-01-15,-40.00",
+        "Cy,2027-01-15,0.00",
+        "al,2027-01-31,30.00",
+        "AL,2027-01-15,-25.50",
+        "Zed,2027-01-31,75.00",
+        "Zed,2027-01-31,-75.00",
+      ])
 
-    expect result.exit_code == 1
-    expect result.stdout.starts_with("""
-      PAYROLL, 2027-01-01 to 2027-01-15
-        al: paid -25.50, unchecked, with no punches or bonuses
-        Ann Lee: paid 120.00, due 160.00, short 40.00
-        Agreed: 1 of 3. Short 40.00, over 0.00.
+      expect result.exit_code == 1
+      expect result.stdout.starts_with("""
+        PAYROLL, 2027-01-01 to 2027-01-15
+          al: paid -25.50, unchecked, with no punches or bonuses
+          Ann Lee: paid 120.00, due 160.00, short 40.00
+          Agreed: 1 of 3. Short 40.00, over 0.00.
 
-      PAYROLL, 2027-01-16 to 2027-01-31
-        al: paid 30.00, unchecked, with no punches or bonuses
-        Ann Lee: paid 200.00, due 160.00, over 40.00
-        Bo: paid 0.00, due 160.00, short 160.00
-        Agreed: 0 of 3. Short 160.00, over 40.00.
+        PAYROLL, 2027-01-16 to 2027-01-31
+          al: paid 30.00, unchecked, with no punches or bonuses
+          Ann Lee: paid 200.00, due 160.00, over 40.00
+          Bo: paid 0.00, due 160.00, short 160.00
+          Agreed: 0 of 3. Short 160.00, over 40.00.
 
-      2 people: 4 weeks priced, 0 held for review.
+        2 people: 4 weeks priced, 0 held for review.
 
-      """)
-  })
+        """)
+    },
+  )
 }
 
 test "a week in a missing punch's reach counts as held, though it isn't listed" with scenarios {
@@ -151,7 +157,7 @@ test "a week in a missing punch's reach counts as held, though it isn't listed" 
     + shifts("Ann", [25])
     + shifts("Bo", [4, 18], "07:54")
     + "Cy,2027-01-16 22:00,\n"
-  with_punches("biweekly", `"persistent_periods": 2`, rows, () => {
+  with_punches(Rules { pay_period: "biweekly", persistent_periods: 2 }, rows, () => {
     result = run_payroll(["Ann,2027-01-30,160.00", "Bo,2027-01-30,160.00"])
     expect result.exit_code == 1
     expect result.stdout.starts_with("""
@@ -183,7 +189,7 @@ test "a week in a missing punch's reach counts as held, though it isn't listed" 
 
 test "a week counts once, however many punches reach it from either side" with scenarios {
   rows = "Ann,2027-01-09 21:00,\nAnn,2027-01-09 22:00,\nAnn,,2027-01-17 06:00\nBo,,2027-01-17 06:00"
-  with_punches("weekly", "", rows, () => {
+  with_punches(Rules {}, rows, () => {
     expect run_payroll(["Ann,2027-01-16,0"]).stdout.starts_with("""
       PAYROLL, 2027-01-10 to 2027-01-16
         Ann: paid 0.00, unchecked, with 1 held week
@@ -196,7 +202,7 @@ test "a week counts once, however many punches reach it from either side" with s
 test "a line ends with the first explanation that fits, if any does" with scenarios {
   names = ["Ann", "Bo", "Cy", "Dee", "Ed"]
   rows = names.map(name => shifts(name, first_week, "07:54", "17:00")).join("")
-  with_punches("weekly", "", rows + shifts("Flo", first_week, end: "17:00"), () => {
+  with_punches(Rules {}, rows + shifts("Flo", first_week, end: "17:00"), () => {
     earned = names.map(name => "{name},2027-01-08,90.00,earned\n").join("")
     write_file("bonuses", "employee,date,amount,kind\n{earned}Flo,2027-01-08,50.00,discretionary")
 
@@ -228,9 +234,8 @@ test "a line ends with the first explanation that fits, if any does" with scenar
 test "an explanation prices each week to the cent, and takes double time's premium too"
     with scenarios {
   // Each week is 13:15 at 20.02, which is 265.265 with no premium.
-  with_punches("biweekly", "", shifts("Ann", [4, 11], "06:00", "19:15"), () => {
-    rules = samples.rules_text(`"daily_hours": 8, "double_time_hours": 12`)
-    write_file("rules", rules.replace("weekly", "biweekly"))
+  rules = Rules { pay_period: "biweekly", overtime: `"daily_hours": 8, "double_time_hours": 12` }
+  with_punches(rules, shifts("Ann", [4, 11], "06:00", "19:15"), () => {
     write_file("rates", "employee,rate\nAnn,20.02")
     expect run_payroll(["Ann,2027-01-16,530.54"]).stdout.contains("as if overtime paid no premium")
     expect not run_payroll(["Ann,2027-01-16,530.53"]).stdout.contains("as if")
@@ -239,8 +244,7 @@ test "an explanation prices each week to the cent, and takes double time's premi
 
 test "a line with a held week gets no explanation" with scenarios {
   with_punches(
-    "biweekly",
-    "",
+    Rules { pay_period: "biweekly" },
     shifts("Ann", first_week, end: "17:00") + "Ann,2027-01-12 08:00,",
     () => {
       expect run_payroll(["Ann,2027-01-16,900"]).stdout
@@ -250,7 +254,7 @@ test "a line with a held week gets no explanation" with scenarios {
 }
 
 test "no report is printed if Python's answer for an explanation is wrong" with scenarios {
-  with_punches("weekly", "", shifts("Ann", [4]), () => {
+  with_punches(Rules {}, shifts("Ann", [4]), () => {
     right = Priced { blended_rate: 20, prices: [Price { hourly: 20, amount: 160 }], gross: 160 }
     for answer in [right, right, Priced { ..right, gross: 150 }] {
       Pricing.price_week.answer_next(answer)
@@ -265,7 +269,7 @@ test "no report is printed if Python's answer for an explanation is wrong" with 
 
 test "only the checked periods are itemized, but the totals go by all the weeks" with scenarios {
   rows = shifts("Ann", [4]) + shifts("Ann", [11], "07:55") + shifts("Bo", [5])
-  with_punches("weekly", "", rows, () => {
+  with_punches(Rules {}, rows, () => {
     expect run_payroll(["Ann,2027-01-16,160.00"]) == CommandResult {
       stdout: """
         PAYROLL, 2027-01-10 to 2027-01-16
@@ -299,14 +303,14 @@ test "only the checked periods are itemized, but the totals go by all the weeks"
 }
 
 test "a held week needs attention even if its period isn't checked" with scenarios {
-  with_punches("weekly", "", "Ann,2027-01-04 08:00,\n" + shifts("Ann", [11]), () => {
+  with_punches(Rules {}, "Ann,2027-01-04 08:00,\n" + shifts("Ann", [11]), () => {
     result = run_payroll(["Ann,2027-01-16,160"])
     expect result.exit_code == 1 and result.stdout.contains("Agreed: 1 of 1.")
   })
 }
 
 test "a period that covers nobody still has its block" with scenarios {
-  with_punches("weekly", "", shifts("Ann", [4]), () => {
+  with_punches(Rules {}, shifts("Ann", [4]), () => {
     result = run_payroll(["Ann,2027-01-16,0"])
     expect result.exit_code == 0
     expect result.stdout.starts_with(
@@ -316,14 +320,14 @@ test "a period that covers nobody still has its block" with scenarios {
 }
 
 test "a stranger's name can't put control characters in the report" with scenarios {
-  with_punches("weekly", "", "", () => {
+  with_punches(Rules {}, "", () => {
     result = run_payroll(["\"E\u{1b}[2J\nve\",2027-01-09,5"])
     expect result.exit_code == 1 and not result.stdout.has(0x1b)
   })
 }
 
 test "a bad payroll file is refused by name" with scenarios {
-  with_punches("biweekly", "", shifts("Ann", [4]), () => {
+  with_punches(Rules { pay_period: "biweekly" }, shifts("Ann", [4]), () => {
     expect run_payroll(["Ann,2027-01-16,100.00", "Ann,2027-01-09,60.00"]) == CommandResult {
       exit_code: 2,
       stderr: "overtime-audit: payroll: line 3: period_end 2027-01-09 isn't the last day of a pay "
@@ -341,7 +345,7 @@ test "a bad payroll file is refused by name" with scenarios {
 }
 
 test "a stranger's bonus is refused even if payroll pays them" with scenarios {
-  with_punches("weekly", "", shifts("Ann", [4]), () => {
+  with_punches(Rules {}, shifts("Ann", [4]), () => {
     write_file("bonuses", "employee,date,amount,kind\nAnne,2027-01-04,20,earned\n")
     expect run_payroll(["Anne,2027-01-09,20"]) == CommandResult {
       exit_code: 2,

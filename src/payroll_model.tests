@@ -6,6 +6,7 @@ import server/scenarios { CommandResult, run_command, write_file }
 import ./main
 import ./model { Week }
 import ./printed { money }
+import ./samples { Rules }
 import ./timesheets { Case, pick }
 
 // The first three are the people of a Case, and the last is a stranger.
@@ -140,8 +141,7 @@ test "the payroll blocks agree with the model, and the rest of the report is unc
   blocks = periods.map(period => block(case, period, wages, rows, tolerance)).join("")
 
   scenarios.run(main.main, autostart: false, () => {
-    setting = "\"payroll_tolerance\": {money(tolerance)}"
-    write_file("rules", case.rules_file().replace(`"overtime"`, "{setting}, \"overtime\""))
+    write_file("rules", Rules { ..case.rules(), payroll_tolerance: money(tolerance) }.file())
     write_file("rates", case.rates_file())
     write_file("punches", case.punches_file())
     write_file("bonuses", case.bonuses_file())

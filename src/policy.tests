@@ -1,16 +1,14 @@
-const least = `{"time_zone": "America/Chicago", "week_start": "2027-01-03", `
-  + `"pay_period": "weekly", "overtime": {}, "rounding": {"minutes": 15}}`
+import ./samples { Rules }
 
-fn with_overtime(rules: Str) -> Policy { Policy.read(least.replace(`{}`, "\{{rules}}")) }
+fn with_overtime(settings: Str) -> Policy { Rules { overtime: settings }.policy() }
 
-// Returns the complaint about the least rules, once a part of them has been replaced.
-fn complaint(part: Str, replacement: Str) -> Text {
-  _ = Policy.read(least.replace(part, replacement)) catch e { return e.message }
+fn complaint(rules: Rules) -> Text {
+  _ = rules.policy() catch e { return e.message }
   "accepted"
 }
 
 test "the defaults are the US federal rules" {
-  policy = Policy.read(least)
+  policy = Rules {}.policy()
   expect policy.weekly_limit == 2400 and policy.multipliers.overtime == 1.5
   expect policy.day_limits == DayLimits {} and policy.seventh_day_limits == DayLimits {}
   expect policy.rounding == Rounding { minutes: 15, clock_in: :nearest, clock_out: :nearest }
@@ -30,14 +28,16 @@ test "a seventh day never pays less than another day would" {
 }
 
 test "rules that make no sense are refused" {
-  expect complaint(`{}`, `{"daly_hours": 8}`).contains("daly_hours")
-  expect complaint(`{}`, `{"daily_hours": 7.33}`).contains("whole number of minutes")
-  expect complaint(`{}`, `{"multiplier": 0.5}`).contains("multiplier")
-  expect complaint(`{}`, `{"daily_hours": 9, "double_time_hours": 8}`).contains("is less than")
-  expect complaint("15", each("7", "0")).contains("must divide an hour evenly")
-  expect complaint("Chicago", "Gotham").contains("time_zone")
-  expect complaint("2027", "0027").contains("1973 to 9998")
-  expect complaint(`"overtime"`, `"day_start": "6 am", "overtime"`).contains("day_start")
+  expect complaint(Rules { overtime: `"daly_hours": 8` }).contains("daly_hours")
+  expect complaint(Rules { overtime: `"daily_hours": 7.33` }).contains("whole number of minutes")
+  expect complaint(Rules { overtime: `"multiplier": 0.5` }).contains("multiplier")
+  expect complaint(Rules { overtime: `"daily_hours": 9, "double_time_hours": 8` })
+    .contains("is less than")
+  expect complaint(Rules { rounding: each(`"minutes": 7`, `"minutes": 0`) })
+    .contains("must divide an hour evenly")
+  expect complaint(Rules { time_zone: "America/Gotham" }).contains("time_zone")
+  expect complaint(Rules { week_start: "0027-01-03" }).contains("1973 to 9998")
+  expect complaint(Rules { day_start: "6 am" }).contains("day_start")
 }
 
 test "double time may pay the same as overtime, but not less" {
@@ -47,10 +47,11 @@ test "double time may pay the same as overtime, but not less" {
     `"double_time_multiplier": 1.4999`,
     `"multiplier": 3, "double_time_multiplier": 2.5`,
   )
-  expect complaint(`{}`, "\{{limit}, {lower}}") == "double_time_multiplier is less than multiplier"
+  expect complaint(Rules { overtime: "{limit}, {lower}" })
+    == "double_time_multiplier is less than multiplier"
 
   same = each(`"multiplier": 2`, `"double_time_multiplier": 1.5`)
-  expect complaint(`{}`, "\{{limit}, {same}}") == "accepted"
+  expect complaint(Rules { overtime: "{limit}, {same}" }) == "accepted"
 }
 
 test "with no double time, its multiplier doesn't matter" {
@@ -59,15 +60,13 @@ test "with no double time, its multiplier doesn't matter" {
 }
 
 test "the payroll tolerance is whole cents from 0 to 100, and 0 unless it's given" {
-  expect Policy.read(least).payroll_tolerance == 0
+  expect Rules {}.policy().payroll_tolerance == 0
 
   amount = each(Money(0), Money(0.02), Money(100))
-  given = least.replace(`"overtime"`, "\"payroll_tolerance\": {amount}, \"overtime\"")
-  expect Policy.read(given).payroll_tolerance == amount
+  expect Rules { payroll_tolerance: "{amount}" }.policy().payroll_tolerance == amount
 }
 
 test "any other payroll tolerance is refused" {
   amount = each("-0.01", "100.01", "0.005", "null")
-  expect complaint(`"overtime"`, "\"payroll_tolerance\": {amount}, \"overtime\"")
-    .contains("payroll_tolerance")
+  expect complaint(Rules { payroll_tolerance: amount }).contains("payroll_tolerance")
 }

@@ -1,23 +1,13 @@
 import random
-import time { Date, TimeOfDay }
-import tzdata
+import time { Date }
 import ./audit
-import ./samples
+import ./samples { Rules }
 import ./timesheets { pick }
-
-fn chicago() -> Calendar {
-  Calendar {
-    zone: tzdata.load("America/Chicago") else panic("that's a zone"),
-    week_start: Date { year: 2027, month: 1, day: 3 },
-    day_start: TimeOfDay.from_ms_since_midnight(0),
-    frequency: :weekly,
-  }
-}
 
 fn read_staff(rates: Str, punches: Str, bonuses: Str) -> Staff {
   var staff = Staff.new()
   staff.read_rates("employee,job,rate,from\n{rates}")
-  staff.read_punches("employee,job,in,out\n{punches}", chicago())
+  staff.read_punches("employee,job,in,out\n{punches}", Rules {}.policy().calendar)
   staff.read_bonuses("employee,date,amount,kind\n{bonuses}")
   staff
 }
@@ -99,7 +89,7 @@ test "names and jobs match and sort just as they read, in every file" (seed: u64
   }
 
   var staff = read_staff(rates, punches, bonuses)
-  staff.read_payroll("employee,period_end,gross\n{payroll}", chicago())
+  staff.read_payroll("employee,period_end,gross\n{payroll}", Rules {}.policy().calendar)
   people = staff.into_people()
   expect people.size == names.split(',').count()
   for number, person in people {
@@ -137,7 +127,11 @@ test "the latest rate that has begun is in force, whatever the order of the rows
 test "the job and from columns may be left out, and no others" {
   var staff = Staff.new()
   staff.read_rates("Employee, Rate\nAnn,20")
-  expect staff.read_punches("employee,in\n", chicago()) fails InvalidRow { line: 1, .. }
+  expect staff.read_punches("employee,in\n", Rules {}.policy().calendar) fails InvalidRow {
+    line: 1,
+    ..,
+  }
+
   expect staff.read_rates("") fails InvalidRow { line: 1, .. }
   expect staff.into_people()[0].rates
     == [JobRate { line: 2, job: "", job_key: "", rate: 20, since: none }]
@@ -146,13 +140,13 @@ test "the job and from columns may be left out, and no others" {
 test "a time can be written in several ways" {
   text =
     each("2027-01-04 8:53", "2027-01-04T08:53:59", "2027-01-04 14:53Z", "2027-01-04 08:53-06:00")
-  expect reading(text, chicago(), 2) == Reading { at: utc("2027-01-04T14:53") }
+  expect reading(text, Rules {}.policy().calendar, 2) == Reading { at: utc("2027-01-04T14:53") }
 }
 
 test "each way to write the hour goes with each ending" {
   start = each("2027-01-04 08", "2027-01-04T08", "2027-01-04 8", "2027-1-4 08", "2027-1-4  8")
   text = "{start}:53{each("", ":00", ":59", ":59.999")}{each("", "-06:00", " -06:00", "-0600")}"
-  expect reading(text, chicago(), 2) == Reading { at: utc("2027-01-04T14:53") }
+  expect reading(text, Rules {}.policy().calendar, 2) == Reading { at: utc("2027-01-04T14:53") }
 }
 
 fn try_reading(text: Str, workdays: Calendar) -> Reading? {
@@ -175,7 +169,7 @@ const short_dates: [(Str, Str); 10] = [
 
 test "in every form, a month, day or hour means the same with one digit as with two" {
   (date, short_date) = each(short_dates)
-  workdays = chicago()
+  workdays = Rules {}.policy().calendar
   for separator in [" ", "T", "t", "  ", "\t", "\u{a0}"] {
     for hour in [0, 1, 8, 10, 24, 25] {
       for minutes in ["", ":00", ":53", ":5", ":53:07", ":00:00.000"] {
@@ -190,18 +184,24 @@ test "in every form, a month, day or hour means the same with one digit as with 
 }
 
 test "a local time that's cut short is refused, or is still the same minute" {
+  workdays = Rules {}.policy().calendar
   for minute in 0..1440 {
     whole = "2027-01-04 {minute / 60}:{(minute % 60).zero_pad(2)}:30"
     for size in 0..whole.size {
-      found = reading(whole[..size], chicago(), 2) catch _ { continue }
+      found = reading(whole[..size], workdays, 2) catch _ { continue }
       expect found.at == utc("2027-01-04T06:00") + minute
     }
   }
 }
 
 test "a time that the clocks skip or repeat is unclear without its offset" {
-  expect not reading(each("2027-03-14 02:30", "2027-11-07 01:30"), chicago(), 2).is_clear
-  expect reading("2027-11-07 01:30-06:00", chicago(), 2) == Reading { at: utc("2027-11-07T07:30") }
+  expect not reading(
+    each("2027-03-14 02:30", "2027-11-07 01:30"),
+    Rules {}.policy().calendar,
+    2,
+  ).is_clear
+  expect reading("2027-11-07 01:30-06:00", Rules {}.policy().calendar, 2)
+    == Reading { at: utc("2027-11-07T07:30") }
 }
 
 test "a row that can't be understood is refused, with its line" {
@@ -231,7 +231,7 @@ test "a bonus is whole cents, and isn't negative" {
 fn read_payees(rows: Str) -> List<Person> {
   var staff = Staff.new()
   staff.read_rates("employee,rate\nAnn,20")
-  staff.read_payroll("Employee, Period_End ,gross\n{rows}", chicago())
+  staff.read_payroll("Employee, Period_End ,gross\n{rows}", Rules {}.policy().calendar)
   staff.into_people()
 }
 
@@ -280,8 +280,8 @@ test "damaged punches are audited or refused" (position: u16, new_byte: u8?) {
 
   var staff = Staff.new()
   staff.read_rates("employee,job,rate\nAnn,cook,20")
-  staff.read_punches(input.utf8_lossy(), chicago()) catch _ { return }
+  staff.read_punches(input.utf8_lossy(), Rules {}.policy().calendar) catch _ { return }
   for person in staff.into_people() {
-    expect audit.audit(person, samples.policy()).is_empty() == person.entries.is_empty()
+    expect audit.audit(person, Rules {}.policy()).is_empty() == person.entries.is_empty()
   }
 }

@@ -1,13 +1,13 @@
 import ./records { Reading }
-import ./samples { ann }
+import ./samples { Rules, ann }
 
-fn faults(rows: [Str], rules: Policy = samples.policy()) -> List<(Size, Fault)> {
+fn faults(rows: [Str], rules: Policy = Rules {}.policy()) -> List<(Size, Fault)> {
   review(ann(rows), rules).problems.map(problem => (problem.line, problem.fault))
 }
 
 // Returns the days of the month on which a row's held and reachable weeks start.
 fn weeks(row: Str) -> Text {
-  problem = review(ann([row]), samples.policy()).problems[0]
+  problem = review(ann([row]), Rules {}.policy()).problems[0]
   days = [problem.held, problem.reachable].map(
     each => Set.of(each).map(week => calendar.date_of(week).day)
   )
@@ -29,11 +29,11 @@ expect pair_up(:both(Reading { at: 60 }, Reading { at: 0, is_clear: false }))
   == :unpaired(:unclear_time)
 
 test "the employer says how long a shift may be" {
-  strict = samples.policy_with(`"longest_shift_hours": 10`)
+  strict = Rules { longest_shift_hours: 10 }.policy()
   expect faults(["cook,04 06:00,04 16:00"], strict) == []
   expect faults(["cook,04 06:00,04 16:01"], strict) == [(2, :too_long)]
 
-  on_call = samples.policy_with(`"longest_shift_hours": 24`)
+  on_call = Rules { longest_shift_hours: 24 }.policy()
   expect faults(["cook,04 06:00,05 06:00"], on_call) == []
   expect faults(["cook,04 06:00,05 06:01"], on_call) == [(2, :too_long)]
 }
@@ -61,7 +61,7 @@ test "a shift overlaps a row that has a fault of its own" {
   var person = ann(["cook,09 22:00,10 06:00", "host,10 01:30,10 08:00"])
   :both(start, end) = person.entries[1].punches else panic("it has both punches")
   person.entries[1].punches = :both(Reading { ..start, is_clear: false }, end)
-  expect review(person, samples.policy()).problems.map(problem => problem.fault)
+  expect review(person, Rules {}.policy()).problems.map(problem => problem.fault)
     == [:overlaps(3), :unclear_time]
 }
 
@@ -75,6 +75,6 @@ test "a problem holds the weeks that its punches are in" {
 }
 
 test "a shift has the rate of the workday on which it began" {
-  reviewed = review(ann(["cook,20 22:00,21 06:00", "cook,19 22:00,20 06:00"]), samples.policy())
+  reviewed = review(ann(["cook,20 22:00,21 06:00", "cook,19 22:00,20 06:00"]), Rules {}.policy())
   expect reviewed.shifts.map(shift => reviewed.positions[shift.position].rate) == [20, 22]
 }

@@ -2,6 +2,7 @@
 // They're in Chicago, and begin a week before its clocks change.
 import random
 import time { Date }
+import ./samples { Rules }
 
 pub const names: [Str; 3] = ["Ann", "Bo", "Cy"]
 pub const jobs: [Str; 3] = ["cook", "host", "driver"]
@@ -224,17 +225,23 @@ fn or_null(hours: Int?) -> Text {
   if hours is some(number) { "{number}" } else { "null" }
 }
 
-pub fn Case.rules_file(self) -> Text {
-  """
-    \{"time_zone": "America/Chicago", "week_start": "{@date(7 * @opening_week)}",
-      "day_start": "{time_of_day(@day_start)}", "pay_period": "{@pay_period}",
-      "longest_shift_hours": {@longest_shift_hours}, "persistent_periods": {@persistent_periods},
-      "rounding": \{"minutes": {@step}, "clock_in": "{@clock_in}", "clock_out": "{@clock_out}"},
-      "overtime": \{"weekly_hours": {or_null(@weekly_hours)}, "daily_hours": {or_null(@daily_hours)},
-        "double_time_hours": {or_null(@double_time_hours)},
-        "seventh_day_hours": {or_null(@seventh_day_hours)},
-        "multiplier": {@overtime_percent}e-2, "double_time_multiplier": {@double_time_percent}e-2}}
-    """
+pub fn Case.rules(self) -> Rules {
+  Rules {
+    week_start: "{@date(7 * @opening_week)}",
+    pay_period: @pay_period,
+    overtime: """
+      "weekly_hours": {or_null(@weekly_hours)}, "daily_hours": {or_null(@daily_hours)},
+      "double_time_hours": {or_null(@double_time_hours)},
+      "seventh_day_hours": {or_null(@seventh_day_hours)},
+      "multiplier": {@overtime_percent}e-2, "double_time_multiplier": {@double_time_percent}e-2
+      """,
+    rounding: """
+      "minutes": {@step}, "clock_in": "{@clock_in}", "clock_out": "{@clock_out}"
+      """,
+    day_start: time_of_day(@day_start),
+    longest_shift_hours: @longest_shift_hours,
+    persistent_periods: @persistent_periods,
+  }
 }
 
 pub fn Case.rates_file(self) -> Text {

@@ -4,7 +4,7 @@ import ./calendar { Frequency }
 import ./overtime { Portion }
 import ./payslip { Bonus, Payslip, Position }
 import ./pricing
-import ./samples { ann }
+import ./samples { Rules, ann }
 import ./timesheets { pick }
 
 fn trend_of(rows: [Str], rules: Policy, bonuses: Str = "") -> Trend {
@@ -36,23 +36,21 @@ test "a held week neither counts nor ends a run" {
     "cook,11 07:54,",
     "cook,25 07:54,25 09:00",
   ])
-  found = Trend.of(audit.audit(person, samples.policy()), samples.policy())
+  found = Trend.of(audit.audit(person, Rules {}.policy()), Rules {}.policy())
   expect found.totals.map(total => total.held_weeks) == [0, 0, 1, 0]
   expect found.compared == 3 and found.longest_run == 3 and found.net_loss == 6.20
   expect found.is_persistent
 }
 
 test "a period's weeks are added together" {
-  var rules = samples.policy()
-  rules.calendar.frequency = :biweekly
+  rules = Rules { pay_period: "biweekly" }.policy()
   person = ann(["cook,04 07:54,04 09:00", "cook,11 08:03,11 09:00", "cook,18 08:00,18 09:00"])
   totals = Trend.of(audit.audit(person, rules), rules).totals
   expect totals.map(total => (total.minutes_lost, total.loss())) == [(3, Money(1)), (0, Money(0))]
 }
 
 test "a period with a held week counts for its other week" {
-  var rules = samples.policy()
-  rules.calendar.frequency = :biweekly
+  rules = Rules { pay_period: "biweekly" }.policy()
   found = trend_of(
     [
       "cook,01 07:54,01 09:00",
@@ -69,21 +67,21 @@ test "a period with a held week counts for its other week" {
 
 test "a period with only a bonus neither counts nor ends a run" {
   rows = ["cook,01 07:54,01 09:00", "cook,04 07:54,04 09:00", "cook,18 07:54,18 09:00"]
-  found = trend_of(rows, samples.policy(), "Ann,2027-01-11,25,{each("earned", "discretionary")}")
+  found = trend_of(rows, Rules {}.policy(), "Ann,2027-01-11,25,{each("earned", "discretionary")}")
   expect found.totals.size == 4 and found.compared == 3 and found.longest_run == 3
 }
 
 test "a period whose work lost nothing ends a run" {
   rows = ["cook,04 07:54,04 09:00", "cook,11 08:00,11 09:00", "cook,18 07:54,18 09:00"]
-  found = trend_of(rows, samples.policy())
+  found = trend_of(rows, Rules {}.policy())
   expect found.compared == 3 and found.losing == 2 and found.longest_run == 1
 }
 
 test "the employer says how many losing periods it takes" {
   rows = ["cook,04 07:54,04 09:00", "cook,11 07:54,11 09:00", "cook,18 07:54,18 09:00"]
-  expect trend_of(rows[..2], samples.policy_with(`"persistent_periods": 2`)).is_persistent
-  expect not trend_of(rows[..2], samples.policy()).is_persistent
-  expect not trend_of(rows, samples.policy_with(`"persistent_periods": 4`)).is_persistent
+  expect trend_of(rows[..2], Rules { persistent_periods: 2 }.policy()).is_persistent
+  expect not trend_of(rows[..2], Rules {}.policy()).is_persistent
+  expect not trend_of(rows, Rules { persistent_periods: 4 }.policy()).is_persistent
 }
 
 // Ann cooks for an hour in each of four weeks, at one rate, and loses six minutes each time.
@@ -95,7 +93,7 @@ fn four_losses(rate: pricing.Rate) -> List<Week> {
     "cook,25 07:54,25 09:00",
   ])
   for edit each in person.rates { each.rate = rate }
-  audit.audit(person, samples.policy())
+  audit.audit(person, Rules {}.policy())
 }
 
 test "chance is ruled out exactly, at any rate" {
@@ -108,12 +106,11 @@ test "one cent breaks the tie, even at the highest rate" {
 }
 
 test "weeks that lose nothing aren't beyond chance" {
-  expect not ends_beyond_chance(audit.audit(ann(["cook,04 08:00,04 09:00"]), samples.policy()))
+  expect not ends_beyond_chance(audit.audit(ann(["cook,04 08:00,04 09:00"]), Rules {}.policy()))
 }
 
 test "a week's gain doesn't count as one if its pay period lost" {
-  var rules = samples.policy_with(`"persistent_periods": 2`)
-  rules.calendar.frequency = :biweekly
+  rules = Rules { pay_period: "biweekly", persistent_periods: 2 }.policy()
   rows = ["cook,04 07:54,04 09:00", "cook,11 08:03,11 09:00", "cook,18 07:54,18 09:00"]
   expect trend_of(rows, rules).is_persistent
 }
@@ -130,9 +127,9 @@ fn slip_with(extra: Money, rules: Policy) -> Payslip {
 
 test "whoever is highlighted still is after one more week's loss, of any size" (seed: u64) {
   set_time_limit(120s)
-  var rng = random.new(seed), rules = samples.policy(), weeks = List<Week>()
-  rules.calendar.frequency = pick(edit rng, Frequency.all)
-  rules.persistent_periods = 2 + rng.below(3)
+  var rng = random.new(seed), weeks = List<Week>()
+  pay_period = pick(edit rng, Frequency.all).name
+  rules = Rules { pay_period, persistent_periods: 2 + rng.below(3) }.policy()
 
   // Even losses are what rule out chance, and an uneven one is what could undo that.
   losses: [Money; 10] = [-4, -0.33, 0, 0.01, 1.50, 1.50, 1.50, 1.60, 17.50, 900]
