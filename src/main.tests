@@ -1,78 +1,57 @@
 // These tests run the real main on a simulated machine.
 import random
 import time { Date }
-import server/scenarios { CommandResult, run_command, start_command, write_file }
+import server/scenarios { CommandResult, run_command, start_command }
 import ./model
 import ./pricing { Priced, Pricing }
 import ./printed
-import ./samples { Rules }
+import ./samples { Files, Rules }
 import ./timesheets { Case, pick }
-
-const arguments = "--rules rules --rates rates --punches punches"
-
-// Runs a test's commands on a machine that has these rows of punches.
-fn with_punches(rows: Str, scene: fn()) {
-  rules = Rules { overtime: `"daily_hours": 8` }.file()
-  rates = "employee,job,rate\nAnn,cook,20\nAnn,host,15\nBo,cook,18\n"
-  punches = "employee,job,in,out\n{rows}\n"
-  files: [(Str, [u8])] = [("rules", rules), ("rates", rates), ("punches", punches)]
-  scenarios.run(main, autostart: false, files: files, scene)
-}
 
 test "wages are itemized side by side" with scenarios {
   rows = "Ann,cook,2027-01-04 07:54,2027-01-04 12:00\nAnn,host,2027-01-04 12:00,2027-01-04 16:00"
-  with_punches(rows, () => {
-    write_file("bonuses", "employee,date,amount,kind\nAnn,2027-01-04,20,earned\n")
+  files = Files {
+    rules: Rules { overtime: `"daily_hours": 8` },
+    punches: rows,
+    bonuses: "Ann,2027-01-04,20,earned",
+  }
 
-    // The actual blended rate is (82 + 60 + 20) / 8.1, so overtime as a host pays 15 + 10.
-    expect run_command("{arguments} --bonuses bonuses") == CommandResult {
-      stdout: """
-        1 person: 1 week priced, 0 held for review.
-        Gross pay is 160.00 from rounded punches, and 163.00 from actual ones.
-        No rounding losses persist across pay periods.
+  // The actual blended rate is (82 + 60 + 20) / 8.1, so overtime as a host pays 15 + 10.
+  expect files.run() == CommandResult {
+    stdout: """
+      1 person: 1 week priced, 0 held for review.
+      Gross pay is 160.00 from rounded punches, and 163.00 from actual ones.
+      No rounding losses persist across pay periods.
 
-        Ann, week of 2027-01-03
-                                Rounded     Rate     Pay    Actual     Rate     Pay
-          Regular, cook            4:00  20.0000   80.00      4:06  20.0000   82.00
-          Regular, host            4:00  15.0000   60.00      3:54  15.0000   58.50
-          Daily overtime, host        -        -       -      0:06  25.0000    2.50
-          Bonus, earned                            20.00                      20.00
-          Gross                    8:00           160.00      8:06           163.00
-          Blended rate                   20.0000                    20.0000
-          Rounding took 3.00.
+      Ann, week of 2027-01-03
+                              Rounded     Rate     Pay    Actual     Rate     Pay
+        Regular, cook            4:00  20.0000   80.00      4:06  20.0000   82.00
+        Regular, host            4:00  15.0000   60.00      3:54  15.0000   58.50
+        Daily overtime, host        -        -       -      0:06  25.0000    2.50
+        Bonus, earned                            20.00                      20.00
+        Gross                    8:00           160.00      8:06           163.00
+        Blended rate                   20.0000                    20.0000
+        Rounding took 3.00.
 
-        Ann, by pay period
-                                    Rounded  Actual  Minutes lost  Pay lost
-          2027-01-03 to 2027-01-09   160.00  163.00             6      3.00
-          Lost in 1 of 1 pay period. Rounding took 3.00.
+      Ann, by pay period
+                                  Rounded  Actual  Minutes lost  Pay lost
+        2027-01-03 to 2027-01-09   160.00  163.00             6      3.00
+        Lost in 1 of 1 pay period. Rounding took 3.00.
 
-        """,
-    }
-  })
+      """,
+  }
 }
 
 test "the printed report agrees with the model" (seed: u64) with scenarios {
   set_time_limit(120s)
   case = Case.random(seed)
-  with_punches("", () => {
-    write_file("rules", case.rules().file())
-    write_file("rates", case.rates_file())
-    write_file("punches", case.punches_file())
-    write_file("bonuses", case.bonuses_file())
+  printed.expect_run(case)
 
-    result = run_command("{arguments} --bonuses bonuses")
-    expect result.stderr == ""
-    expect result.exit_code == if printed.expect_report(result.stdout, case) { 1 } else { 0 }
-
-    // One person's weeks end near day 19, and the others' near day 90.
-    var rng = random.new(seed)
-    for day in [rng.below(35) - 7, 28 + rng.below(100)] {
-      since = model.period_start(case, day)
-      later = run_command("{arguments} --bonuses bonuses --since {case.date(since)}")
-      expect later.stderr == ""
-      expect later.exit_code == if printed.expect_report(later.stdout, case, since) { 1 } else { 0 }
-    }
-  })
+  // One person's weeks end near day 19, and the others' near day 90.
+  var rng = random.new(seed)
+  for day in [rng.below(35) - 7, 28 + rng.below(100)] {
+    printed.expect_run(case, model.period_start(case, day))
+  }
 }
 
 // The other cases' weeks are too full for many of them to be only within a punch's reach.
@@ -86,58 +65,52 @@ test "the report on a few faulty rows agrees with the model, whatever is closed"
     for _ in 0..=rng.below(2) { case.add_row_between_weeks(edit rng, person) }
   }
 
-  with_punches("", () => {
-    write_file("rules", case.rules().file())
-    write_file("rates", case.rates_file())
-    write_file("punches", case.punches_file())
-    for since in Set.of(List.filled_by(5, week => model.period_start(case, 7 * (week + 1)))) {
-      result = run_command("{arguments} --since {case.date(since)}")
-      expect result.exit_code
-        == if printed.expect_report(result.stdout, case, since) { 1 } else { 0 }
-    }
-  })
+  for since in Set.of(List.filled_by(5, week => model.period_start(case, 7 * (week + 1)))) {
+    printed.expect_run(case, since)
+  }
 }
 
 test "a job has a line for each rate in the week of a raise" with scenarios {
   rows = "Ann,cook,2027-01-04 08:00,2027-01-04 09:00\nAnn,cook,2027-01-06 07:57,2027-01-06 10:00"
-  with_punches(rows, () => {
-    write_file("rates", "employee,job,rate,from\nAnn,cook,20,\nAnn,cook,22,2027-01-06\n")
-    expect run_command(arguments).stdout.contains("""
-      Ann, week of 2027-01-03
-                       Rounded     Rate    Pay    Actual     Rate    Pay
-        Regular, cook     1:00  20.0000  20.00      1:00  20.0000  20.00
-        Regular, cook     2:00  22.0000  44.00      2:03  22.0000  45.10
-        Gross             3:00           64.00      3:03           65.10
+  files = Files { rates: "Ann,cook,20,\nAnn,cook,22,2027-01-06", punches: rows }
+  expect files.run().stdout.contains("""
+    Ann, week of 2027-01-03
+                     Rounded     Rate    Pay    Actual     Rate    Pay
+      Regular, cook     1:00  20.0000  20.00      1:00  20.0000  20.00
+      Regular, cook     2:00  22.0000  44.00      2:03  22.0000  45.10
+      Gross             3:00           64.00      3:03           65.10
 
-      """)
-  })
+    """)
 }
 
 test "one person's missing punch holds nobody else's week" with scenarios {
-  with_punches("Ann,cook,2027-01-04 08:00,\nBo,cook,2027-01-04 08:00,2027-01-04 09:00", () => {
-    result = run_command(arguments)
-    expect result.exit_code == 1
-    expect result.stdout.starts_with("""
-      2 people: 1 week priced, 1 held for review.
-      Gross pay is 18.00 from rounded punches, and 18.00 from actual ones.
-      No rounding losses persist across pay periods.
+  files = Files {
+    rates: "Ann,cook,20,\nBo,cook,18,",
+    punches: "Ann,cook,2027-01-04 08:00,\nBo,cook,2027-01-04 08:00,2027-01-04 09:00",
+  }
 
-      HELD FOR REVIEW
-        Ann, week of 2027-01-03
-          line 2, 2027-01-04 08:00: no clock-out
+  result = files.run()
+  expect result.exit_code == 1
+  expect result.stdout.starts_with("""
+    2 people: 1 week priced, 1 held for review.
+    Gross pay is 18.00 from rounded punches, and 18.00 from actual ones.
+    No rounding losses persist across pay periods.
 
+    HELD FOR REVIEW
       Ann, week of 2027-01-03
-        HELD FOR REVIEW
         line 2, 2027-01-04 08:00: no clock-out
 
-      Ann, by pay period
-                                  Rounded  Actual  Minutes lost  Pay lost
-        2027-01-03 to 2027-01-09     0.00    0.00             0      0.00  without 1 held week
-        No priced work to compare.
+    Ann, week of 2027-01-03
+      HELD FOR REVIEW
+      line 2, 2027-01-04 08:00: no clock-out
 
-      Bo, week of 2027-01-03
-      """)
-  })
+    Ann, by pay period
+                                Rounded  Actual  Minutes lost  Pay lost
+      2027-01-03 to 2027-01-09     0.00    0.00             0      0.00  without 1 held week
+      No priced work to compare.
+
+    Bo, week of 2027-01-03
+    """)
 }
 
 test "a missing punch leaves no short figure in the next week" with scenarios {
@@ -149,63 +122,63 @@ test "a missing punch leaves no short figure in the next week" with scenarios {
   // Bo's shift would have ended by midnight, and Cy has nothing in the next week.
   rows.add("Bo,cook,2027-01-09 06:00,\nBo,cook,2027-01-11 08:00,2027-01-11 16:00\n")
   rows.add("Cy,cook,2027-01-09 22:00,")
-  with_punches(rows, () => {
-    result = run_command(arguments)
-    expect result.exit_code == 1
-    expect result.stdout.starts_with("""
-      3 people: 1 week priced, 4 held for review.
-      Gross pay is 144.00 from rounded punches, and 144.00 from actual ones.
-      No rounding losses persist across pay periods.
+  result = Files { rates: "Ann,cook,20,\nBo,cook,18,", punches: rows }.run()
+  expect result.exit_code == 1
+  expect result.stdout.starts_with("""
+    3 people: 1 week priced, 4 held for review.
+    Gross pay is 144.00 from rounded punches, and 144.00 from actual ones.
+    No rounding losses persist across pay periods.
 
-      HELD FOR REVIEW
-        Ann, week of 2027-01-03
-          line 2, 2027-01-09 22:00: no clock-out
-        Ann, week of 2027-01-10
-          line 2, 2027-01-09 22:00: no clock-out
-        Bo, week of 2027-01-03
-          line 8, 2027-01-09 06:00: no clock-out
-        Cy, week of 2027-01-03
-          line 10, 2027-01-09 22:00: no clock-out
+    HELD FOR REVIEW
+      Ann, week of 2027-01-03
+        line 2, 2027-01-09 22:00: no clock-out
+      Ann, week of 2027-01-10
+        line 2, 2027-01-09 22:00: no clock-out
+      Bo, week of 2027-01-03
+        line 8, 2027-01-09 06:00: no clock-out
+      Cy, week of 2027-01-03
+        line 10, 2027-01-09 22:00: no clock-out
 
-      """)
-  })
+    """)
 }
 
 test "each week in a missing punch's reach lists its row, in order of time" with scenarios {
   rows = "Ann,cook,2027-01-04 08:00,2027-01-04 16:00\nAnn,cook,,2027-01-10 06:00\n"
     + "Bo,cook,2027-01-12 08:00,\nBo,cook,2027-01-09 06:01,"
-  with_punches(rows, () => {
-    expect run_command(arguments).stdout.contains("""
-      HELD FOR REVIEW
-        Ann, week of 2027-01-03
-          line 3, 2027-01-10 06:00: no clock-in
-        Ann, week of 2027-01-10
-          line 3, 2027-01-10 06:00: no clock-in
-        Bo, week of 2027-01-03
-          line 5, 2027-01-09 06:01: no clock-out
-        Bo, week of 2027-01-10
-          line 5, 2027-01-09 06:01: no clock-out
-          line 4, 2027-01-12 08:00: no clock-out
+  expect Files { punches: rows }.run().stdout.contains("""
+    HELD FOR REVIEW
+      Ann, week of 2027-01-03
+        line 3, 2027-01-10 06:00: no clock-in
+      Ann, week of 2027-01-10
+        line 3, 2027-01-10 06:00: no clock-in
+      Bo, week of 2027-01-03
+        line 5, 2027-01-09 06:01: no clock-out
+      Bo, week of 2027-01-10
+        line 5, 2027-01-09 06:01: no clock-out
+        line 4, 2027-01-12 08:00: no clock-out
 
-      """)
-  })
+    """)
 }
 
 test "a missing punch holds a week that its shift could have run right across" with scenarios {
   // The clocks go forward on the 14th, so that week is shorter than the longest shift.
   lone = each("2027-03-13 23:30,", ",2027-03-21 00:30")
-  with_punches("Ann,cook,{lone}\nAnn,cook,2027-03-17 08:00,2027-03-17 09:00", () => {
-    write_file("rules", Rules { longest_shift_hours: 168 }.file())
-    expect run_command(arguments).stdout.starts_with("1 person: 0 weeks priced, 2 held")
-  })
+  files = Files {
+    rules: Rules { longest_shift_hours: 168 },
+    punches: "Ann,cook,{lone}\nAnn,cook,2027-03-17 08:00,2027-03-17 09:00",
+  }
+
+  expect files.run().stdout.starts_with("1 person: 0 weeks priced, 2 held")
 }
 
 test "a lone punch that the clocks showed twice reaches as far as either time" with scenarios {
   // Weeks start on Monday, which is 23:30 after the first 01:30, and 22:30 after the second.
-  with_punches("Ann,cook,2027-11-07 01:30,\nAnn,cook,2027-11-09 08:00,2027-11-09 09:00", () => {
-    write_file("rules", Rules { week_start: "2027-01-04", longest_shift_hours: 23 }.file())
-    expect run_command(arguments).stdout.starts_with("1 person: 0 weeks priced, 2 held")
-  })
+  files = Files {
+    rules: Rules { week_start: "2027-01-04", longest_shift_hours: 23 },
+    punches: "Ann,cook,2027-11-07 01:30,\nAnn,cook,2027-11-09 08:00,2027-11-09 09:00",
+  }
+
+  expect files.run().stdout.starts_with("1 person: 0 weeks priced, 2 held")
 }
 
 test "persistent losses are at the top, the largest first" with scenarios {
@@ -215,69 +188,56 @@ test "persistent losses are at the top, the largest first" with scenarios {
     rows.add("Bo,cook,2027-01-{day} 07:55,2027-01-{day} 09:00\n")
   }
 
-  with_punches(rows, () => {
-    result = run_command(arguments)
-    expect result.exit_code == 1
-    expect result.stdout.starts_with("""
-      2 people: 6 weeks priced, 0 held for review.
-      Gross pay is 114.00 from rounded punches, and 119.49 from actual ones.
+  result = Files { rates: "Ann,cook,20,\nBo,cook,18,", punches: rows }.run()
+  expect result.exit_code == 1
+  expect result.stdout.starts_with("""
+    2 people: 6 weeks priced, 0 held for review.
+    Gross pay is 114.00 from rounded punches, and 119.49 from actual ones.
 
-      PERSISTENT ROUNDING LOSSES
-        Bo: Lost in 3 of 3 pay periods, 3 in a row. Rounding took 4.50.
-        Ann: Lost in 3 of 3 pay periods, 3 in a row. Rounding took 0.99.
+    PERSISTENT ROUNDING LOSSES
+      Bo: Lost in 3 of 3 pay periods, 3 in a row. Rounding took 4.50.
+      Ann: Lost in 3 of 3 pay periods, 3 in a row. Rounding took 0.99.
 
-      """)
-  })
+    """)
 }
 
 // Ann cooks on each Monday from 2027-01-04, until 16:00. At 30 an hour, a minute is worth 0.50.
-fn with_mondays(clock_ins: [Str], scene: fn()) {
+fn mondays(clock_ins: [Str]) -> Files {
   var rows = "", monday = Date { year: 2027, month: 1, day: 4 }
   for clock_in in clock_ins {
     rows.add("Ann,cook,{monday} {clock_in},{monday} 16:00\n")
     monday = Date.from_day_number(monday.day_number() + 7)
   }
 
-  with_punches(rows, () => {
-    write_file("rules", Rules {}.file())
-    write_file("rates", "employee,job,rate\nAnn,cook,30\n")
-    scene()
-  })
+  Files { rates: "Ann,cook,30,", punches: rows }
 }
 
 test "losses that could be chance are remarked on, and need no attention" with scenarios {
-  with_mondays(["08:04", "07:54", "07:54", "07:54"], () => {
-    result = run_command(arguments)
-    expect result.exit_code == 0 and result.stdout.contains("No rounding losses persist")
-    expect result.stdout.ends_with(
-      "\n  Lost in 3 of 4 pay periods, 3 in a row. Rounding took 7.00. This could be chance.\n"
-    )
-  })
+  result = mondays(["08:04", "07:54", "07:54", "07:54"]).run()
+  expect result.exit_code == 0 and result.stdout.contains("No rounding losses persist")
+  expect result.stdout.ends_with(
+    "\n  Lost in 3 of 4 pay periods, 3 in a row. Rounding took 7.00. This could be chance.\n"
+  )
 }
 
 test "after a gain, four final losses of 3.00 just qualify" with scenarios {
-  with_mondays(["08:07", "07:54", "07:54", "07:54", "07:54"], () => {
-    result = run_command(arguments)
-    expect result.exit_code == 1
-    expect result.stdout.ends_with(
-      "\n  PERSISTENT: Lost in 4 of 5 pay periods, 4 in a row. Rounding took 8.50.\n"
-    )
-  })
+  result = mondays(["08:07", "07:54", "07:54", "07:54", "07:54"]).run()
+  expect result.exit_code == 1
+  expect result.stdout.ends_with(
+    "\n  PERSISTENT: Lost in 4 of 5 pay periods, 4 in a row. Rounding took 8.50.\n"
+  )
 }
 
 test "after a gain, three final losses of 3.00 and one of 3.50 don't" with scenarios {
-  with_mondays(["08:07", "07:54", "07:54", "07:54", "07:53"], () => {
-    result = run_command(arguments)
-    expect result.exit_code == 0
-    expect result.stdout.ends_with("4 in a row. Rounding took 9.00. This could be chance.\n")
-  })
+  result = mondays(["08:07", "07:54", "07:54", "07:54", "07:53"]).run()
+  expect result.exit_code == 0
+  expect result.stdout.ends_with("4 in a row. Rounding took 9.00. This could be chance.\n")
 }
 
 test "someone who never gained is highlighted, however uneven their losses" with scenarios {
-  with_mondays(["07:59", "08:00", "07:58", "07:53"], () => {
-    expect run_command(arguments).stdout
-      .ends_with("\n  PERSISTENT: Lost in 3 of 4 pay periods, 2 in a row. Rounding took 5.00.\n")
-  })
+  files = mondays(["07:59", "08:00", "07:58", "07:53"])
+  expect files.run().stdout
+    .ends_with("\n  PERSISTENT: Lost in 3 of 4 pay periods, 2 in a row. Rounding took 5.00.\n")
 }
 
 test "a much larger loss in the last week doesn't take away a highlight" with scenarios {
@@ -292,42 +252,41 @@ test "a much larger loss in the last week doesn't take away a highlight" with sc
     rows.add("Ann,cook,2027-04-0{day} 08:00,2027-04-0{day} 16:07\n")
   }
 
-  with_punches(rows, () => {
-    result = run_command("{arguments} {each("", "--since 2027-04-04")}")
-    expect result.exit_code == 1
-    expect result.stdout.ends_with(
-      "\n  PERSISTENT: Lost in 13 of 14 pay periods, 13 in a row. Rounding took 35.17.\n"
-    )
-  })
+  files = Files { rules: Rules { overtime: `"daily_hours": 8` }, punches: rows }
+  result = files.run(each("", "--since 2027-04-04"))
+  expect result.exit_code == 1
+  expect result.stdout.ends_with(
+    "\n  PERSISTENT: Lost in 13 of 14 pay periods, 13 in a row. Rounding took 35.17.\n"
+  )
 }
 
 test "losses that a later week's gain follows could still be chance" with scenarios {
-  with_mondays(["07:57", "07:57", "07:57", "07:57", "08:07", "07:57"], () => {
-    result = run_command(arguments)
-    expect result.exit_code == 0
-    expect result.stdout.ends_with("4 in a row. Rounding took 4.00. This could be chance.\n")
-  })
+  result = mondays(["07:57", "07:57", "07:57", "07:57", "08:07", "07:57"]).run()
+  expect result.exit_code == 0
+  expect result.stdout.ends_with("4 in a row. Rounding took 4.00. This could be chance.\n")
 }
 
 test "chance is judged by weeks and not periods, and passes over a held week" with scenarios {
-  with_mondays(["08:07", "08:07", "07:54", "07:55", "17:00", "07:54", "07:55", "07:54"], () => {
-    write_file("rules", Rules { pay_period: "biweekly" }.file())
-    expect run_command(arguments).stdout
-      .ends_with("\n  PERSISTENT: Lost in 3 of 4 pay periods, 3 in a row. Rounding took 7.00.\n")
-  })
+  var files = mondays(["08:07", "08:07", "07:54", "07:55", "17:00", "07:54", "07:55", "07:54"])
+  files.rules.pay_period = "biweekly"
+  expect files.run().stdout
+    .ends_with("\n  PERSISTENT: Lost in 3 of 4 pay periods, 3 in a row. Rounding took 7.00.\n")
 }
 
 test "a name with a no-break space is the same person, with one day's limit" with scenarios {
   rows = "Ann Lee,cook,2027-01-04 08:00,2027-01-04 16:00\n"
     + "Ann\u{a0}Lee,host,2027-01-04 17:00,2027-01-04 21:00"
-  with_punches(rows, () => {
-    write_file("rates", "employee,job,rate\nAnn Lee,cook,20\nAnn\u{a0}Lee,host,20\n")
-    expect run_command(arguments).stdout.starts_with("""
-      1 person: 1 week priced, 0 held for review.
-      Gross pay is 280.00 from rounded punches, and 280.00 from actual ones.
+  files = Files {
+    rules: Rules { overtime: `"daily_hours": 8` },
+    rates: "Ann Lee,cook,20,\nAnn\u{a0}Lee,host,20,",
+    punches: rows,
+  }
 
-      """)
-  })
+  expect files.run().stdout.starts_with("""
+    1 person: 1 week priced, 0 held for review.
+    Gross pay is 280.00 from rounded punches, and 280.00 from actual ones.
+
+    """)
 }
 
 test "a name in Turkish capitals or with another apostrophe has one day's limit" with scenarios {
@@ -335,19 +294,22 @@ test "a name in Turkish capitals or with another apostrophe has one day's limit"
     each(("Ayşe Yılmaz", "AYŞE YILMAZ"), ("İpek", "IPEK"), ("Pat O'Neil", "Pat O’Neil"))
   rows = "{name},cook,2027-01-04 08:00,2027-01-04 14:00\n"
     + "{respelled},host,2027-01-04 14:00,2027-01-04 20:00"
-  with_punches(rows, () => {
-    write_file("rates", "employee,job,rate\n{name},cook,20\n{respelled},host,20\n")
-    result = run_command(arguments)
-    expect result.exit_code == 0
-    expect result.stdout.starts_with("""
-      1 person: 1 week priced, 0 held for review.
-      Gross pay is 280.00 from rounded punches, and 280.00 from actual ones.
-      No rounding losses persist across pay periods.
+  files = Files {
+    rules: Rules { overtime: `"daily_hours": 8` },
+    rates: "{name},cook,20,\n{respelled},host,20,",
+    punches: rows,
+  }
 
-      {name}, week of 2027-01-03
+  result = files.run()
+  expect result.exit_code == 0
+  expect result.stdout.starts_with("""
+    1 person: 1 week priced, 0 held for review.
+    Gross pay is 280.00 from rounded punches, and 280.00 from actual ones.
+    No rounding losses persist across pay periods.
 
-      """)
-  })
+    {name}, week of 2027-01-03
+
+    """)
 }
 
 test "raises and payroll rows find such a name and job, and other accents still count"
@@ -355,164 +317,150 @@ test "raises and payroll rows find such a name and job, and other accents still 
   rows = ["ipek demir,chef’s aide", "Zoe,cook", "Zoë,cook"].map(
     who => "{who},2027-01-04 08:00,2027-01-04 16:00"
   )
-  with_punches(rows.join("\n"), () => {
-    write_file(
-      "rates",
-      """
-        employee,job,rate,from
-        İpek Demir,chef's aide,20,
-        İPEK DEMİR,CHEF‘S AİDE,25,2027-01-01
-        Zoe,cook,20,
-        Zoë,cook,20,
-        """,
-    )
-    write_file(
-      "payroll",
-      """
-        employee,period_end,gross
-        IPEK DEMIR,2027-01-09,200.00
-        ZOE,2027-01-09,160.00
-        ZOË,2027-01-09,160.00
-        """,
-    )
+  files = Files {
+    rates: """
+      İpek Demir,chef's aide,20,
+      İPEK DEMİR,CHEF‘S AİDE,25,2027-01-01
+      Zoe,cook,20,
+      Zoë,cook,20,
+      """,
+    punches: rows.join("\n"),
+    payroll: """
+      IPEK DEMIR,2027-01-09,200.00
+      ZOE,2027-01-09,160.00
+      ZOË,2027-01-09,160.00
+      """,
+  }
 
-    result = run_command("{arguments} --payroll payroll")
-    expect result.exit_code == 0
-    expect result.stdout.starts_with("""
-      PAYROLL, 2027-01-03 to 2027-01-09
-        Agreed: 3 of 3. Short 0.00, over 0.00.
+  result = files.run()
+  expect result.exit_code == 0
+  expect result.stdout.starts_with("""
+    PAYROLL, 2027-01-03 to 2027-01-09
+      Agreed: 3 of 3. Short 0.00, over 0.00.
 
-      3 people: 3 weeks priced, 0 held for review.
-      Gross pay is 520.00 from rounded punches, and 520.00 from actual ones.
-      No rounding losses persist across pay periods.
+    3 people: 3 weeks priced, 0 held for review.
+    Gross pay is 520.00 from rounded punches, and 520.00 from actual ones.
+    No rounding losses persist across pay periods.
 
-      İpek Demir, week of 2027-01-03
+    İpek Demir, week of 2027-01-03
 
-      """)
-  })
+    """)
 }
 
 test "a raise counts though its row has an extra space in the job" with scenarios {
-  with_punches("Ann,line cook,2027-01-04 08:00,2027-01-04 09:00", () => {
-    write_file("rates", "employee,job,rate,from\nAnn,line cook,20,\nAnn,line  cook,25,2027-01-01\n")
-    expect run_command(arguments).stdout.contains("Gross pay is 25.00 from rounded punches")
-  })
+  files = Files {
+    rates: "Ann,line cook,20,\nAnn,line  cook,25,2027-01-01",
+    punches: "Ann,line cook,2027-01-04 08:00,2027-01-04 09:00",
+  }
+
+  expect files.run().stdout.contains("Gross pay is 25.00 from rounded punches")
 }
 
 test "a misspelled raise is pointed out, and changes no pay" with scenarios {
-  with_punches("Ann,cook,2027-01-04 08:00,2027-01-04 09:00", () => {
-    without = run_command(arguments)
-    expect without.exit_code == 0
+  var files = Files { punches: "Ann,cook,2027-01-04 08:00,2027-01-04 09:00" }
+  without = files.run()
+  expect without.exit_code == 0
 
-    // The week is Ann's alone, but counts for Anne's rate too.
-    raise = "{each("Ann,cok", "Anne,cook", "Ann,")},22,{each("2027-01-03", "2027-01-09")}"
-    write_file("rates", "employee,job,rate,from\nAnn,cook,20,\n{raise}\n")
-    section = "\nWORTH A LOOK\n  rates line 3: no punch has this name and job\n"
-    expect run_command(arguments) == CommandResult {
-      exit_code: 1,
-      stdout: without.stdout.replace("\nAnn, week of", "{section}\nAnn, week of"),
-    }
-  })
+  // The week is Ann's alone, but counts for Anne's rate too.
+  raise = "{each("Ann,cok", "Anne,cook", "Ann,")},22,{each("2027-01-03", "2027-01-09")}"
+  files.rates = "Ann,cook,20,\n{raise}"
+  section = "\nWORTH A LOOK\n  rates line 3: no punch has this name and job\n"
+  expect files.run() == CommandResult {
+    exit_code: 1,
+    stdout: without.stdout.replace("\nAnn, week of", "{section}\nAnn, week of"),
+  }
 }
 
 test "a rate isn't in doubt if it has no date, begins in no listed week, or has a punch"
     with scenarios {
-  with_punches("Ann,line cook,2027-01-04 08:00,2027-01-04 18:00", () => {
-    write_file(
-      "rates",
-      """
-        employee,job,rate,from
-        Ann,line cook,20,
-        Ann,host,18,
-        ANN,Line  Cook,22,2027-01-08
-        Bo,cook,21,2027-01-02
-        Bo,cook,23,2027-01-10
-        """,
-    )
+  files = Files {
+    rules: Rules { overtime: `"daily_hours": 8` },
+    rates: """
+      Ann,line cook,20,
+      Ann,host,18,
+      ANN,Line  Cook,22,2027-01-08
+      Bo,cook,21,2027-01-02
+      Bo,cook,23,2027-01-10
+      """,
+    punches: "Ann,line cook,2027-01-04 08:00,2027-01-04 18:00",
+  }
 
-    result = run_command(arguments)
-    expect result.exit_code == 0 and not result.stdout.contains("WORTH A LOOK")
-  })
+  result = files.run()
+  expect result.exit_code == 0 and not result.stdout.contains("WORTH A LOOK")
 }
 
 test "doubtful rates and then bonuses follow the held weeks, and every bonus is paid"
     with scenarios {
-  with_punches("Ann,cook,2027-01-04 06:00,2027-01-04 20:00\nBo,cook,2027-01-05 08:00,", () => {
-    write_file(
-      "rules",
-      Rules { overtime: `"daily_hours": 8, "double_time_hours": 12, "multiplier": 2` }.file(),
-    )
-    write_file(
-      "rates",
-      """
-        employee,job,rate,from
-        Ann,cook,20,
-        Ann,cok,22,2027-01-03
-        Anne,cook,22,2027-01-16
-        Bo,cook,20,2027-01-04
-        Ann,,22,2027-01-05
-        """,
-    )
-    write_file(
-      "bonuses",
-      """
-        employee,date,amount,kind
-        Ann,2027-01-15,100,earned
-        ANN,2027-01-15,100.00,earned
-        Bo,2027-01-05,50,earned
-        Ann,2027-01-15,100,earned
-        """,
-    )
+  files = Files {
+    rules: Rules { overtime: `"daily_hours": 8, "double_time_hours": 12, "multiplier": 2` },
+    rates: """
+      Ann,cook,20,
+      Ann,cok,22,2027-01-03
+      Anne,cook,22,2027-01-16
+      Bo,cook,20,2027-01-04
+      Ann,,22,2027-01-05
+      """,
+    punches: "Ann,cook,2027-01-04 06:00,2027-01-04 20:00\nBo,cook,2027-01-05 08:00,",
+    bonuses: """
+      Ann,2027-01-15,100,earned
+      ANN,2027-01-15,100.00,earned
+      Bo,2027-01-05,50,earned
+      Ann,2027-01-15,100,earned
+      """,
+  }
 
-    expect run_command("{arguments} --bonuses bonuses").stdout.starts_with("""
-      2 people: 2 weeks priced, 1 held for review.
-      Gross pay is 700.00 from rounded punches, and 700.00 from actual ones.
-      No rounding losses persist across pay periods.
+  expect files.run().stdout.starts_with("""
+    2 people: 2 weeks priced, 1 held for review.
+    Gross pay is 700.00 from rounded punches, and 700.00 from actual ones.
+    No rounding losses persist across pay periods.
 
-      HELD FOR REVIEW
-        Bo, week of 2027-01-03
-          line 3, 2027-01-05 08:00: no clock-out
+    HELD FOR REVIEW
+      Bo, week of 2027-01-03
+        line 3, 2027-01-05 08:00: no clock-out
 
-      WORTH A LOOK
-        rates line 3: no punch has this name and job
-        rates line 4: no punch has this name and job
-        rates line 6: no punch has this name and job
-        bonuses line 2: earned in a week with no work, so it raises no overtime
-        bonuses line 3: repeats line 2
-        bonuses line 5: repeats line 2
+    WORTH A LOOK
+      rates line 3: no punch has this name and job
+      rates line 4: no punch has this name and job
+      rates line 6: no punch has this name and job
+      bonuses line 2: earned in a week with no work, so it raises no overtime
+      bonuses line 3: repeats line 2
+      bonuses line 5: repeats line 2
 
-      Ann, week of 2027-01-03
-      """)
-  })
+    Ann, week of 2027-01-03
+    """)
 }
 
 test "a doubtful bonus alone needs attention, and no other does" with scenarios {
-  with_punches("Ann,cook,2027-01-04 08:00,2027-01-04 18:00", () => {
-    bonuses = "employee,date,amount,kind\nAnn,2027-01-05,50,earned\n"
-      + "Ann,2027-01-05,50,discretionary\nAnn,2027-01-15,50,discretionary\n"
-    write_file("bonuses", bonuses)
-    result = run_command("{arguments} --bonuses bonuses")
-    expect result.exit_code == 0 and not result.stdout.contains("WORTH A LOOK")
+  var files = Files {
+    rules: Rules { overtime: `"daily_hours": 8` },
+    punches: "Ann,cook,2027-01-04 08:00,2027-01-04 18:00",
+  }
 
-    write_file("bonuses", bonuses + each("Ann,2027-01-15,50,earned", "Ann,2027-01-05,50,earned"))
-    expect run_command("{arguments} --bonuses bonuses").exit_code == 1
-  })
+  bonuses = "Ann,2027-01-05,50,earned\n"
+    + "Ann,2027-01-05,50,discretionary\nAnn,2027-01-15,50,discretionary\n"
+  files.bonuses = bonuses
+  result = files.run()
+  expect result.exit_code == 0 and not result.stdout.contains("WORTH A LOOK")
+
+  files.bonuses = bonuses + each("Ann,2027-01-15,50,earned", "Ann,2027-01-05,50,earned")
+  expect files.run().exit_code == 1
 }
 
 test "a name can't put control characters in the report" with scenarios {
-  with_punches("\"E\u{1b}[2J\nve\",\u{1b}x,2027-01-04 08:00,2027-01-04 09:00", () => {
-    result = run_command(arguments)
-    expect result.exit_code == 1 and not result.stdout.has(0x1b)
-  })
+  files = Files { punches: "\"E\u{1b}[2J\nve\",\u{1b}x,2027-01-04 08:00,2027-01-04 09:00" }
+  result = files.run()
+  expect result.exit_code == 1 and not result.stdout.has(0x1b)
 }
 
 test "bad input is refused with its file and line" with scenarios {
-  with_punches("Ann,cook,soon,", () => {
-    expect run_command(arguments) == CommandResult {
-      exit_code: 2,
-      stderr: "overtime-audit: punches: line 2: \"soon\" isn't a time such as 2027-01-04 08:53\n",
-    }
+  expect Files { punches: "Ann,cook,soon," }.run() == CommandResult {
+    exit_code: 2,
+    stderr: "overtime-audit: punches: line 2: \"soon\" isn't a time such as 2027-01-04 08:53\n",
+  }
+}
 
+test "a missing file, a file of another kind or a missing option is refused" with scenarios {
+  Files {}.on_machine(() => {
     expect run_command("--rules x --rates rates --punches punches")
       == CommandResult { exit_code: 2, stderr: "overtime-audit: x: no such file or folder\n" }
     expect run_command("--rules rates --rates rates --punches punches").exit_code == 2
@@ -521,16 +469,15 @@ test "bad input is refused with its file and line" with scenarios {
 }
 
 test "rules whose double time would pay less than overtime are refused" with scenarios {
-  with_punches("Ann,cook,2027-01-04 06:00,2027-01-04 20:00", () => {
-    write_file(
-      "rules",
-      Rules { overtime: `"daily_hours": 8, "double_time_hours": 12, "multiplier": 2.5` }.file(),
-    )
-    expect run_command(arguments) == CommandResult {
-      exit_code: 2,
-      stderr: "overtime-audit: rules: double_time_multiplier is less than multiplier\n",
-    }
-  })
+  files = Files {
+    rules: Rules { overtime: `"daily_hours": 8, "double_time_hours": 12, "multiplier": 2.5` },
+    punches: "Ann,cook,2027-01-04 06:00,2027-01-04 20:00",
+  }
+
+  expect files.run() == CommandResult {
+    exit_code: 2,
+    stderr: "overtime-audit: rules: double_time_multiplier is less than multiplier\n",
+  }
 }
 
 test "a month, day or hour with one digit goes with a T, an offset or 24:00" with scenarios {
@@ -540,79 +487,76 @@ test "a month, day or hour with one digit goes with a T, an offset or 24:00" wit
     Ann,cook,2027-01-07T8:00,2027-1-7T9:00-06:00
     Ann,cook,2027-1-8T20:00,2027-1-8T24:00
     """
-  with_punches(rows, () => {
-    result = run_command(arguments)
-    expect result.exit_code == 0
-    expect result.stdout.contains("Gross pay is 420.00 from rounded punches, and 420.00 from")
+  var files = Files { punches: rows }
+  result = files.run()
+  expect result.exit_code == 0
+  expect result.stdout.contains("Gross pay is 420.00 from rounded punches, and 420.00 from")
 
-    write_file("punches", "employee,job,in,out\nAnn,cook,2027-1-4T8:5,2027-1-4 16:00\n")
-    expect run_command(arguments) == CommandResult {
-      exit_code: 2,
-      stderr: "overtime-audit: punches: line 2: \"2027-1-4T8:5\" isn't a time such as "
-        + "2027-01-04 08:53\n",
-    }
-  })
+  files.punches = "Ann,cook,2027-1-4T8:5,2027-1-4 16:00"
+  expect files.run() == CommandResult {
+    exit_code: 2,
+    stderr: "overtime-audit: punches: line 2: \"2027-1-4T8:5\" isn't a time such as "
+      + "2027-01-04 08:53\n",
+  }
 }
 
 test "a time that has lost its last digit isn't priced" with scenarios {
-  with_punches("Ann,cook,2027-01-04 09:00,2027-01-04 17:5", () => {
-    expect run_command(arguments) == CommandResult {
-      exit_code: 2,
-      stderr: "overtime-audit: punches: line 2: \"2027-01-04 17:5\" isn't a time such as "
-        + "2027-01-04 08:53\n",
-    }
-  })
+  files = Files { punches: "Ann,cook,2027-01-04 09:00,2027-01-04 17:5" }
+  expect files.run() == CommandResult {
+    exit_code: 2,
+    stderr: "overtime-audit: punches: line 2: \"2027-01-04 17:5\" isn't a time such as "
+      + "2027-01-04 08:53\n",
+  }
 }
 
 test "adding the offset that the report asks for releases the week" with scenarios {
   row = "Ann,cook,2027-11-07 0:30,2027-11-07 1:30"
-  with_punches(row, () => {
-    expect run_command(arguments).stdout.contains("add its offset from UTC")
+  var files = Files { punches: row }
+  expect files.run().stdout.contains("add its offset from UTC")
 
-    write_file("punches", "employee,job,in,out\n{row}-06:00\n")
-    expect run_command(arguments).stdout.contains("Gross pay is 40.00 from rounded punches")
-  })
+  files.punches = "{row}-06:00"
+  expect files.run().stdout.contains("Gross pay is 40.00 from rounded punches")
 }
 
 test "a bad rate or bonus is refused with its own file" with scenarios {
-  with_punches("Ann,cook,2027-01-04 08:00,2027-01-04 09:00", () => {
-    write_file("bonuses", "employee,date,amount,kind\nAnne,2027-01-04,20,earned\n")
-    expect run_command("{arguments} --bonuses bonuses") == CommandResult {
-      exit_code: 2,
-      stderr: "overtime-audit: bonuses: line 2: Anne has no rates and no punches\n",
-    }
+  var files = Files {
+    punches: "Ann,cook,2027-01-04 08:00,2027-01-04 09:00",
+    bonuses: "Anne,2027-01-04,20,earned",
+  }
 
-    write_file("rates", "employee,job,rate\nAnn,cook,20\nAnn,cook,21\n")
-    expect run_command(arguments) == CommandResult {
-      exit_code: 2,
-      stderr: "overtime-audit: rates: line 3: this person already has a rate for this job and date\n",
-    }
-  })
+  expect files.run() == CommandResult {
+    exit_code: 2,
+    stderr: "overtime-audit: bonuses: line 2: Anne has no rates and no punches\n",
+  }
+
+  files.rates = "Ann,cook,20,\nAnn,cook,21,"
+  expect files.run() == CommandResult {
+    exit_code: 2,
+    stderr: "overtime-audit: rates: line 3: this person already has a rate for this job and date\n",
+  }
 }
 
 test "a second file of the same kind is refused, so that neither is left out" with scenarios {
-  with_punches("Ann,cook,2027-01-04 08:00,", () => {
-    write_file("bonuses", "employee,date,amount,kind\n")
-    kind = each("rules", "rates", "punches", "bonuses")
-    result = run_command("{arguments} --bonuses bonuses --{kind} {kind}")
-    expect result.exit_code == 2 and result.stdout == ""
-    expect result.stderr.contains("--{kind} was given twice")
-  })
+  files = Files { punches: "Ann,cook,2027-01-04 08:00,", bonuses: "" }
+  kind = each("rules", "rates", "punches", "bonuses")
+  result = files.run("--{kind} {kind}")
+  expect result.exit_code == 2 and result.stdout == ""
+  expect result.stderr.contains("--{kind} was given twice")
 }
 
 test "no report is printed if Python's answer is wrong" with scenarios {
-  with_punches("Ann,cook,2027-01-04 08:00,2027-01-04 09:00", () => {
-    Pricing.price_week.answer_next(Priced { blended_rate: 20, prices: [], gross: 20 })
-    expect run_command(arguments) == CommandResult {
-      exit_code: 3,
-      stderr: "overtime-audit: Ann: Python didn't give one price for each pay line\n",
-    }
-  })
+  files = Files { punches: "Ann,cook,2027-01-04 08:00,2027-01-04 09:00" }
+  Pricing.price_week.answer_next(Priced { blended_rate: 20, prices: [], gross: 20 })
+  expect files.run() == CommandResult {
+    exit_code: 3,
+    stderr: "overtime-audit: Ann: Python didn't give one price for each pay line\n",
+  }
 }
 
 test "a report that can't be delivered isn't a success" with scenarios {
-  with_punches("", () => {
-    process = start_command(arguments)
+  files = Files {}
+  files.on_machine(() => {
+    process = start_command(files.arguments())
     process.close_output()
     expect process.wait_for_exit(1m) == 3
   })

@@ -2,8 +2,6 @@
 import random
 import ./audit
 import ./payslip { Payslip }
-import ./policy { Policy }
-import ./records { Person, Staff }
 import ./timesheets { BonusRow, Case, Row, pick }
 import ./calendar
 
@@ -344,19 +342,11 @@ fn expect_same_pay(slip: Payslip, expected: Pay) {
   }
 }
 
-fn read_people(case: Case, rules: Policy) -> List<Person> {
-  var staff = Staff.new()
-  staff.read_rates(case.rates_file())
-  staff.read_punches(case.punches_file(), rules.calendar)
-  staff.read_bonuses(case.bonuses_file())
-  staff.into_people()
-}
-
 test "the audit agrees with a model that goes a minute at a time" (seed: u64) {
   set_time_limit(120s)
   case = Case.random(seed)
-  rules = case.rules().policy()
-  people = read_people(case, rules)
+  files = case.files()
+  (rules, people) = (files.rules.policy(), files.people())
   expect people.size == timesheets.names.size
   for index, person in people {
     (weeks, expected) = (audit.audit(person, rules), weeks_of(case, index))
@@ -407,8 +397,8 @@ test "no week that a shift was worked in gets a figure once it has lost a punch"
     if start == punch { row.end = none } else { row.start = none }
     case.rows = [row]
 
-    rules = case.rules().policy()
-    weeks = audit.audit(read_people(case, rules)[0], rules)
+    files = case.files()
+    weeks = audit.audit(files.people()[0], files.rules.policy())
     for number in max(week_at(case, start), 0)..=week_at(case, end - 1) {
       first_day = case.date(7 * number).day_number()
       expect weeks.any(week => week.start == first_day and week.outcome is :held(_))

@@ -2,11 +2,9 @@
 // changes the employer's records and works everything out again from the punches.
 import random
 import time { Date }
-import server/scenarios { CommandResult, run_command, write_file }
-import ./main
+import server/scenarios { CommandResult }
 import ./model { Week }
 import ./printed { money }
-import ./samples { Rules }
 import ./timesheets { Case, pick }
 
 // The first three are the people of a Case, and the last is a stranger.
@@ -72,11 +70,11 @@ fn random_rows(
   rows
 }
 
-fn payroll_file(rows: [PayrollRow]) -> Text {
+fn payroll_rows(rows: [PayrollRow]) -> Text {
   lines = rows.map(
     row => "{names[row.person]},{row.period.last_bytes(10)},{money(row.cents).replace(",", "")}\n"
   )
-  "employee,period_end,gross\n{lines.join("")}"
+  lines.join("")
 }
 
 fn block(case: Case, period: Str, wages: [Wages], rows: [PayrollRow], tolerance: Int) -> Text {
@@ -140,18 +138,12 @@ test "the payroll blocks agree with the model, and the rest of the report is unc
   periods = Set.of(rows.map(row => row.period)).keys().sorted()
   blocks = periods.map(period => block(case, period, wages, rows, tolerance)).join("")
 
-  scenarios.run(main.main, autostart: false, () => {
-    write_file("rules", Rules { ..case.rules(), payroll_tolerance: money(tolerance) }.file())
-    write_file("rates", case.rates_file())
-    write_file("punches", case.punches_file())
-    write_file("bonuses", case.bonuses_file())
-    write_file("payroll", payroll_file(rows))
-
-    arguments = "--rules rules --rates rates --punches punches --bonuses bonuses"
-    without = run_command(arguments)
-    expect run_command("{arguments} --payroll payroll") == CommandResult {
-      exit_code: if blocks.contains(": paid") { 1 } else { without.exit_code },
-      stdout: blocks + itemizing_only(periods, without.stdout, case),
-    }
-  })
+  var files = case.files()
+  files.rules.payroll_tolerance = money(tolerance)
+  without = files.run()
+  files.payroll = payroll_rows(rows)
+  expect files.run() == CommandResult {
+    exit_code: if blocks.contains(": paid") { 1 } else { without.exit_code },
+    stdout: blocks + itemizing_only(periods, without.stdout, case),
+  }
 }

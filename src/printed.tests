@@ -105,9 +105,15 @@ fn period_lines(name: Str, history: History) -> List<Text> {
   lines
 }
 
-// Returns whether the model has anything that needs attention. `since` is the day that --since
-// gave, if any.
-pub fn expect_report(report: Str, case: Case, since: Int? = none) -> Bool {
+// Runs the command on the case's files. `since` is the day to give --since, if any.
+pub fn expect_run(case: Case, since: Int? = none) {
+  result = case.files().run(if since is some(day) { "--since {case.date(day)}" } else { "" })
+  expect result.stderr == ""
+  expect result.exit_code == if expect_report(result.stdout, case, since) { 1 } else { 0 }
+}
+
+// Returns whether the model has anything that needs attention.
+fn expect_report(report: Str, case: Case, since: Int?) -> Bool {
   // This goes from the end, since the first paragraphs sum up the rest.
   var unread = paragraphs(report), priced = List<Week>()
   var held = List<Text>(), held_count = 0, persistent = List<(Int, Text)>()

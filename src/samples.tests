@@ -1,4 +1,7 @@
-// Inputs that several modules' tests share.
+// Sets up the tests' inputs. A test gives `Files` whatever differs from the usual, and then runs
+// the command on them or reads the people in them.
+import server/scenarios { CommandResult, run_command }
+import ./main
 import ./policy { Policy }
 import ./records { Person, Staff }
 
@@ -34,18 +37,86 @@ pub fn Rules.file(self) -> Text {
 
 pub fn Rules.policy(self) -> Policy { Policy.read(@file()) }
 
+// Everyone cooks at 20, and Ann hosts at 15.
+const usual_rates = """
+  Ann,cook,20,
+  Ann,host,15,
+  Bo,cook,20,
+  Cy,cook,20,
+  Dee,cook,20,
+  Ed,cook,20,
+  Flo,cook,20,
+  """
+
+// Each CSV file is given as its rows, of which the first is on line 2.
+pub data Files {
+  rules: Rules = Rules {},
+  rates: Text = usual_rates,
+  punches: Text = "",
+  bonuses: Text? = none,
+  payroll: Text? = none,
+  rates_header: Text = "employee,job,rate,from",
+  punches_header: Text = "employee,job,in,out",
+  bonuses_header: Text = "employee,date,amount,kind",
+  payroll_header: Text = "employee,period_end,gross",
+}
+
+// Returns each file's text, by the name of its option.
+fn Files.texts(self) -> List<(Str, Text)> {
+  var texts: List<(Str, Text)> = [
+    ("rules", @rules.file()),
+    ("rates", "{@rates_header}\n{@rates}"),
+    ("punches", "{@punches_header}\n{@punches}"),
+  ]
+
+  if @bonuses is some(rows) { texts.push(("bonuses", "{@bonuses_header}\n{rows}")) }
+  if @payroll is some(rows) { texts.push(("payroll", "{@payroll_header}\n{rows}")) }
+  texts
+}
+
+pub fn Files.arguments(self) -> Text { @texts().map(((name, _)) => "--{name} {name}").join(" ") }
+
+// Runs `scene` on a simulated machine that has the real main and these files.
+pub fn Files.on_machine(self, scene: fn()) {
+  scenarios.run(main.main, autostart: false, () => {
+    for (name, text) in @texts() { scenarios.write_file(name, text) }
+    scene()
+  })
+}
+
+// Runs the command on all of these files. The test needs `with scenarios`.
+pub fn Files.run(self, options: Str = "") -> CommandResult {
+  var result = CommandResult {}
+  @on_machine(() => { result = run_command("{@arguments()} {options}") })
+  result
+}
+
+// Reads the files in the same order as the command does.
+pub fn Files.people(self) -> List<Person> {
+  var staff = Staff.new()
+  workdays = @rules.policy().calendar
+  for (name, text) in @texts() {
+    match name {
+      "rates" => staff.read_rates(text)
+      "punches" => staff.read_punches(text, workdays)
+      "bonuses" => staff.read_bonuses(text)
+      "payroll" => staff.read_payroll(text, workdays)
+      else => {}
+    }
+  }
+
+  staff.into_people()
+}
+
 // Ann cooks at 20, or 22 from the 20th, and hosts at 15. Each of her rows is "job,in,out", with
 // times in January 2027 as in "04 08:00". The first is on line 2.
 pub fn ann(rows: [Str], bonuses: Str = "") -> Person {
-  var punches = "employee,job,in,out\n"
+  var punches = ""
   for row in rows {
     cells = row.split(',').map(cell => if cell.has(':') { "2027-01-{cell}" } else { "{cell}" })
     punches.add("Ann,{cells.join(",")}\n")
   }
 
-  var staff = Staff.new()
-  staff.read_rates("employee,job,rate,from\nAnn,cook,20,\nAnn,cook,22,2027-01-20\nAnn,host,15,")
-  staff.read_punches(punches, Rules {}.policy().calendar)
-  staff.read_bonuses("employee,date,amount,kind\n{bonuses}")
-  staff.into_people()[0]
+  rates = "Ann,cook,20,\nAnn,cook,22,2027-01-20\nAnn,host,15,"
+  Files { rates, punches, bonuses }.people()[0]
 }

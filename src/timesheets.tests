@@ -2,7 +2,7 @@
 // They're in Chicago, and begin a week before its clocks change.
 import random
 import time { Date }
-import ./samples { Rules }
+import ./samples { Files, Rules }
 
 pub const names: [Str; 3] = ["Ann", "Bo", "Cy"]
 pub const jobs: [Str; 3] = ["cook", "host", "driver"]
@@ -225,7 +225,11 @@ fn or_null(hours: Int?) -> Text {
   if hours is some(number) { "{number}" } else { "null" }
 }
 
-pub fn Case.rules(self) -> Rules {
+pub fn Case.files(self) -> Files {
+  Files { rules: @rules(), rates: @rate_rows(), punches: @punch_rows(), bonuses: @bonus_rows() }
+}
+
+fn Case.rules(self) -> Rules {
   Rules {
     week_start: "{@date(7 * @opening_week)}",
     pay_period: @pay_period,
@@ -244,8 +248,8 @@ pub fn Case.rules(self) -> Rules {
   }
 }
 
-pub fn Case.rates_file(self) -> Text {
-  var text = "employee,job,rate,from\n"
+fn Case.rate_rows(self) -> Text {
+  var text = ""
   for row in @rates {
     since = if row.since is some(day) { "{@date(day)}" } else { "" }
     text.add(
@@ -257,8 +261,8 @@ pub fn Case.rates_file(self) -> Text {
 }
 
 // A row's line is two more than its index.
-pub fn Case.punches_file(self) -> Text {
-  var text = "employee,job,in,out\n"
+fn Case.punch_rows(self) -> Text {
+  var text = ""
   for row in @rows {
     text.add("{names[row.person]},{row.job},{@timestamp(row.start)},{@timestamp(row.end)}\n")
   }
@@ -266,8 +270,8 @@ pub fn Case.punches_file(self) -> Text {
   text
 }
 
-pub fn Case.bonuses_file(self) -> Text {
-  var text = "employee,date,amount,kind\n"
+fn Case.bonus_rows(self) -> Text {
+  var text = ""
   for row in @bonuses {
     kind = if row.is_earned { "earned" } else { "discretionary" }
     text.add(
