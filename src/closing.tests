@@ -1,19 +1,6 @@
 // These tests run the real main with --since, on a simulated machine.
-import server/scenarios { CommandResult, run_command, write_file }
-import ./main
-import ./samples { Rules }
-
-fn with_punches(frequency: Str, rows: Str, scene: fn()) {
-  rules = Rules { pay_period: frequency }.file()
-  rates = "employee,job,rate,from\nAnn,cook,20,\nBo,cook,18,\nCy,cook,25,\n"
-  punches = "employee,job,in,out\n{rows}\n"
-  files: [(Str, [u8])] = [("rules", rules), ("rates", rates), ("punches", punches)]
-  scenarios.run(main.main, autostart: false, files: files, scene)
-}
-
-fn run_with(options: Str) -> CommandResult {
-  run_command("--rules rules --rates rates --punches punches {options}")
-}
+import server/scenarios { CommandResult }
+import ./samples { Files, Rules }
 
 test "a closed week is only counted and in the table, and its hold needs no attention"
     with scenarios {
@@ -22,31 +9,29 @@ test "a closed week is only counted and in the table, and its hold needs no atte
     Ann,cook,2027-01-16 08:00,2027-01-16 16:00
     Ann,cook,2027-01-17 08:00,2027-01-17 16:00
     """
-  with_punches("weekly", rows, () => {
-    expect run_with("--since 2027-01-17") == CommandResult {
-      stdout: """
-        1 person: 1 week priced, 0 held for review.
-        Gross pay is 160.00 from rounded punches, and 160.00 from actual ones.
-        Closed before 2027-01-17: 1 week priced, 1 held.
-        No rounding losses persist across pay periods.
+  expect Files { punches: rows }.run("--since 2027-01-17") == CommandResult {
+    stdout: """
+      1 person: 1 week priced, 0 held for review.
+      Gross pay is 160.00 from rounded punches, and 160.00 from actual ones.
+      Closed before 2027-01-17: 1 week priced, 1 held.
+      No rounding losses persist across pay periods.
 
-        Ann, week of 2027-01-17
-                         Rounded     Rate     Pay    Actual     Rate     Pay
-          Regular, cook     8:00  20.0000  160.00      8:00  20.0000  160.00
-          Gross             8:00           160.00      8:00           160.00
-          Blended rate            20.0000                    20.0000
-          Rounding made no difference.
+      Ann, week of 2027-01-17
+                       Rounded     Rate     Pay    Actual     Rate     Pay
+        Regular, cook     8:00  20.0000  160.00      8:00  20.0000  160.00
+        Gross             8:00           160.00      8:00           160.00
+        Blended rate            20.0000                    20.0000
+        Rounding made no difference.
 
-        Ann, by pay period
-                                    Rounded  Actual  Minutes lost  Pay lost
-          2027-01-03 to 2027-01-09     0.00    0.00             0      0.00  without 1 held week
-          2027-01-10 to 2027-01-16   160.00  160.00             0      0.00
-          2027-01-17 to 2027-01-23   160.00  160.00             0      0.00
-          Lost in 0 of 2 pay periods. Rounding made no difference.
+      Ann, by pay period
+                                  Rounded  Actual  Minutes lost  Pay lost
+        2027-01-03 to 2027-01-09     0.00    0.00             0      0.00  without 1 held week
+        2027-01-10 to 2027-01-16   160.00  160.00             0      0.00
+        2027-01-17 to 2027-01-23   160.00  160.00             0      0.00
+        Lost in 0 of 2 pay periods. Rounding made no difference.
 
-        """,
-    }
-  })
+      """,
+  }
 }
 
 test "losses in closed periods count toward a highlight" with scenarios {
@@ -55,34 +40,32 @@ test "losses in closed periods count toward a highlight" with scenarios {
     Ann,cook,2027-01-11 07:54,2027-01-11 16:00
     Ann,cook,2027-01-18 07:54,2027-01-18 16:00
     """
-  with_punches("weekly", rows, () => {
-    expect run_with("--since 2027-01-17") == CommandResult {
-      exit_code: 1,
-      stdout: """
-        1 person: 1 week priced, 0 held for review.
-        Gross pay is 160.00 from rounded punches, and 162.00 from actual ones.
-        Closed before 2027-01-17: 2 weeks priced, 0 held.
+  expect Files { punches: rows }.run("--since 2027-01-17") == CommandResult {
+    exit_code: 1,
+    stdout: """
+      1 person: 1 week priced, 0 held for review.
+      Gross pay is 160.00 from rounded punches, and 162.00 from actual ones.
+      Closed before 2027-01-17: 2 weeks priced, 0 held.
 
-        PERSISTENT ROUNDING LOSSES
-          Ann: Lost in 3 of 3 pay periods, 3 in a row. Rounding took 6.00.
+      PERSISTENT ROUNDING LOSSES
+        Ann: Lost in 3 of 3 pay periods, 3 in a row. Rounding took 6.00.
 
-        Ann, week of 2027-01-17
-                         Rounded     Rate     Pay    Actual     Rate     Pay
-          Regular, cook     8:00  20.0000  160.00      8:06  20.0000  162.00
-          Gross             8:00           160.00      8:06           162.00
-          Blended rate            20.0000                    20.0000
-          Rounding took 2.00.
+      Ann, week of 2027-01-17
+                       Rounded     Rate     Pay    Actual     Rate     Pay
+        Regular, cook     8:00  20.0000  160.00      8:06  20.0000  162.00
+        Gross             8:00           160.00      8:06           162.00
+        Blended rate            20.0000                    20.0000
+        Rounding took 2.00.
 
-        Ann, by pay period
-                                    Rounded  Actual  Minutes lost  Pay lost
-          2027-01-03 to 2027-01-09   160.00  162.00             6      2.00
-          2027-01-10 to 2027-01-16   160.00  162.00             6      2.00
-          2027-01-17 to 2027-01-23   160.00  162.00             6      2.00
-          PERSISTENT: Lost in 3 of 3 pay periods, 3 in a row. Rounding took 6.00.
+      Ann, by pay period
+                                  Rounded  Actual  Minutes lost  Pay lost
+        2027-01-03 to 2027-01-09   160.00  162.00             6      2.00
+        2027-01-10 to 2027-01-16   160.00  162.00             6      2.00
+        2027-01-17 to 2027-01-23   160.00  162.00             6      2.00
+        PERSISTENT: Lost in 3 of 3 pay periods, 3 in a row. Rounding took 6.00.
 
-        """,
-    }
-  })
+      """,
+  }
 }
 
 test "a rate or a bonus in a closed week isn't worth a look" with scenarios {
@@ -90,56 +73,50 @@ test "a rate or a bonus in a closed week isn't worth a look" with scenarios {
     Ann,cook,2027-01-04 08:00,2027-01-04 16:00
     Ann,cook,2027-01-11 08:00,2027-01-11 16:00
     """
-  with_punches("weekly", rows, () => {
-    write_file(
-      "rates",
-      """
-        employee,job,rate,from
-        Ann,cook,20,
-        Ann,cok,22,2027-01-05
-        Ann,cok,23,2027-01-12
-        """,
-    )
-    write_file(
-      "bonuses",
-      """
-        employee,date,amount,kind
-        Ann,2027-01-09,50,earned
-        Ann,2027-01-09,50,earned
-        Ann,2027-01-10,30,discretionary
-        Ann,2027-01-10,30,discretionary
-        """,
-    )
-    expect run_with("--bonuses bonuses --since 2027-01-10") == CommandResult {
-      exit_code: 1,
-      stdout: """
-        1 person: 1 week priced, 0 held for review.
-        Gross pay is 220.00 from rounded punches, and 220.00 from actual ones.
-        Closed before 2027-01-10: 1 week priced, 0 held.
-        No rounding losses persist across pay periods.
+  files = Files {
+    rates: """
+      Ann,cook,20,
+      Ann,cok,22,2027-01-05
+      Ann,cok,23,2027-01-12
+      """,
+    punches: rows,
+    bonuses: """
+      Ann,2027-01-09,50,earned
+      Ann,2027-01-09,50,earned
+      Ann,2027-01-10,30,discretionary
+      Ann,2027-01-10,30,discretionary
+      """,
+  }
 
-        WORTH A LOOK
-          rates line 4: no punch has this name and job
-          bonuses line 5: repeats line 4
+  expect files.run("--since 2027-01-10") == CommandResult {
+    exit_code: 1,
+    stdout: """
+      1 person: 1 week priced, 0 held for review.
+      Gross pay is 220.00 from rounded punches, and 220.00 from actual ones.
+      Closed before 2027-01-10: 1 week priced, 0 held.
+      No rounding losses persist across pay periods.
 
-        Ann, week of 2027-01-10
-                                Rounded     Rate     Pay    Actual     Rate     Pay
-          Regular, cook            8:00  20.0000  160.00      8:00  20.0000  160.00
-          Bonus, discretionary                     30.00                      30.00
-          Bonus, discretionary                     30.00                      30.00
-          Gross                    8:00           220.00      8:00           220.00
-          Blended rate                   20.0000                    20.0000
-          Rounding made no difference.
+      WORTH A LOOK
+        rates line 4: no punch has this name and job
+        bonuses line 5: repeats line 4
 
-        Ann, by pay period
-                                    Rounded  Actual  Minutes lost  Pay lost
-          2027-01-03 to 2027-01-09   260.00  260.00             0      0.00
-          2027-01-10 to 2027-01-16   220.00  220.00             0      0.00
-          Lost in 0 of 2 pay periods. Rounding made no difference.
+      Ann, week of 2027-01-10
+                              Rounded     Rate     Pay    Actual     Rate     Pay
+        Regular, cook            8:00  20.0000  160.00      8:00  20.0000  160.00
+        Bonus, discretionary                     30.00                      30.00
+        Bonus, discretionary                     30.00                      30.00
+        Gross                    8:00           220.00      8:00           220.00
+        Blended rate                   20.0000                    20.0000
+        Rounding made no difference.
 
-        """,
-    }
-  })
+      Ann, by pay period
+                                  Rounded  Actual  Minutes lost  Pay lost
+        2027-01-03 to 2027-01-09   260.00  260.00             0      0.00
+        2027-01-10 to 2027-01-16   220.00  220.00             0      0.00
+        Lost in 0 of 2 pay periods. Rounding made no difference.
+
+      """,
+  }
 }
 
 test "a week that the date cuts is open, with all its overtime" with scenarios {
@@ -152,44 +129,46 @@ test "a week that the date cuts is open, with all its overtime" with scenarios {
     Ann,cook,2027-02-04 08:00,2027-02-04 16:00
     Ann,cook,2027-02-05 08:00,2027-02-05 16:00
     """
-  with_punches("monthly", rows, () => {
-    expect run_with("--since 2027-02-01") == CommandResult {
-      stdout: """
-        1 person: 1 week priced, 0 held for review.
-        Gross pay is 1,040.00 from rounded punches, and 1,040.00 from actual ones.
-        Closed before 2027-02-01: 1 week priced, 0 held.
-        No rounding losses persist across pay periods.
+  files = Files { rules: Rules { pay_period: "monthly" }, punches: rows }
+  expect files.run("--since 2027-02-01") == CommandResult {
+    stdout: """
+      1 person: 1 week priced, 0 held for review.
+      Gross pay is 1,040.00 from rounded punches, and 1,040.00 from actual ones.
+      Closed before 2027-02-01: 1 week priced, 0 held.
+      No rounding losses persist across pay periods.
 
-        Ann, week of 2027-01-31
-                                 Rounded     Rate       Pay    Actual     Rate       Pay
-          Regular, cook            40:00  20.0000    800.00     40:00  20.0000    800.00
-          Weekly overtime, cook     8:00  30.0000    240.00      8:00  30.0000    240.00
-          Gross                    48:00           1,040.00     48:00           1,040.00
-          Blended rate                    20.0000                      20.0000
-          Rounding made no difference.
+      Ann, week of 2027-01-31
+                               Rounded     Rate       Pay    Actual     Rate       Pay
+        Regular, cook            40:00  20.0000    800.00     40:00  20.0000    800.00
+        Weekly overtime, cook     8:00  30.0000    240.00      8:00  30.0000    240.00
+        Gross                    48:00           1,040.00     48:00           1,040.00
+        Blended rate                    20.0000                      20.0000
+        Rounding made no difference.
 
-        Ann, by pay period
-                                     Rounded    Actual  Minutes lost  Pay lost
-          2027-01-01 to 2027-01-31    160.00    160.00             0      0.00
-          2027-02-01 to 2027-02-28  1,040.00  1,040.00             0      0.00
-          Lost in 0 of 2 pay periods. Rounding made no difference.
+      Ann, by pay period
+                                   Rounded    Actual  Minutes lost  Pay lost
+        2027-01-01 to 2027-01-31    160.00    160.00             0      0.00
+        2027-02-01 to 2027-02-28  1,040.00  1,040.00             0      0.00
+        Lost in 0 of 2 pay periods. Rounding made no difference.
 
-        """,
-    }
-  })
+      """,
+  }
 }
 
 test "a doubtful row before the date needs attention just if its week is open" with scenarios {
   rows = "Ann,cook,2027-01-29 08:00,2027-01-29 16:00\nAnn,cook,2027-02-01 08:00,2027-02-01 16:00"
-  with_punches("monthly", rows, () => {
-    (date, is_open) = each(("2027-01-30", false), ("2027-01-31", true))
-    write_file("rates", "employee,job,rate,from\nAnn,cook,20,\nAnn,cok,22,{date}\n")
-    write_file("bonuses", "employee,date,amount,kind\n" + "Ann,{date},50,earned\n".repeat(2))
-    result = run_with("--bonuses bonuses --since 2027-02-01")
-    expect result.exit_code == if is_open { 1 } else { 0 }
-    expect result.stdout.contains("rates line 3") == is_open
-    expect result.stdout.contains("bonuses line 3") == is_open
-  })
+  (date, is_open) = each(("2027-01-30", false), ("2027-01-31", true))
+  files = Files {
+    rules: Rules { pay_period: "monthly" },
+    rates: "Ann,cook,20,\nAnn,cok,22,{date}",
+    punches: rows,
+    bonuses: "Ann,{date},50,earned\n".repeat(2),
+  }
+
+  result = files.run("--since 2027-02-01")
+  expect result.exit_code == if is_open { 1 } else { 0 }
+  expect result.stdout.contains("rates line 3") == is_open
+  expect result.stdout.contains("bonuses line 3") == is_open
 }
 
 test "a closed week's last night still pays for, or holds, the open week" with scenarios {
@@ -198,150 +177,148 @@ test "a closed week's last night still pays for, or holds, the open week" with s
     Bo,cook,2027-01-09 22:00,
     Bo,cook,2027-01-11 08:00,2027-01-11 16:00
     """
-  with_punches("weekly", rows, () => {
-    result = run_with("--since 2027-01-10")
-    expect result.exit_code == 1
-    expect result.stdout.starts_with("""
-      2 people: 1 week priced, 1 held for review.
-      Gross pay is 120.00 from rounded punches, and 120.00 from actual ones.
-      Closed before 2027-01-10: 1 week priced, 1 held.
-      No rounding losses persist across pay periods.
+  result = Files { punches: rows }.run("--since 2027-01-10")
+  expect result.exit_code == 1
+  expect result.stdout.starts_with("""
+    2 people: 1 week priced, 1 held for review.
+    Gross pay is 120.00 from rounded punches, and 120.00 from actual ones.
+    Closed before 2027-01-10: 1 week priced, 1 held.
+    No rounding losses persist across pay periods.
 
-      HELD FOR REVIEW
-        Bo, week of 2027-01-10
-          line 3, 2027-01-09 22:00: no clock-out
+    HELD FOR REVIEW
+      Bo, week of 2027-01-10
+        line 3, 2027-01-09 22:00: no clock-out
 
-      """)
-  })
+    """)
 }
 
 test "an open week that a closed week's missing punch reaches is listed, with nothing of its own"
     with scenarios {
-  with_punches("weekly", "Ann,cook,2027-01-09 22:00,", () => {
-    expect run_with("--since 2027-01-10") == CommandResult {
-      exit_code: 1,
-      stdout: """
-        1 person: 0 weeks priced, 1 held for review.
-        Gross pay is 0.00 from rounded punches, and 0.00 from actual ones.
-        Closed before 2027-01-10: 0 weeks priced, 1 held.
-        No rounding losses persist across pay periods.
+  files = Files { punches: "Ann,cook,2027-01-09 22:00," }
+  expect files.run("--since 2027-01-10") == CommandResult {
+    exit_code: 1,
+    stdout: """
+      1 person: 0 weeks priced, 1 held for review.
+      Gross pay is 0.00 from rounded punches, and 0.00 from actual ones.
+      Closed before 2027-01-10: 0 weeks priced, 1 held.
+      No rounding losses persist across pay periods.
 
-        HELD FOR REVIEW
-          Ann, week of 2027-01-10
-            line 2, 2027-01-09 22:00: no clock-out
-
+      HELD FOR REVIEW
         Ann, week of 2027-01-10
-          HELD FOR REVIEW
           line 2, 2027-01-09 22:00: no clock-out
 
-        Ann, by pay period
-                                    Rounded  Actual  Minutes lost  Pay lost
-          2027-01-03 to 2027-01-09     0.00    0.00             0      0.00  without 1 held week
-          2027-01-10 to 2027-01-16     0.00    0.00             0      0.00  without 1 held week
-          No priced work to compare.
+      Ann, week of 2027-01-10
+        HELD FOR REVIEW
+        line 2, 2027-01-09 22:00: no clock-out
 
-        """,
-    }
-  })
+      Ann, by pay period
+                                  Rounded  Actual  Minutes lost  Pay lost
+        2027-01-03 to 2027-01-09     0.00    0.00             0      0.00  without 1 held week
+        2027-01-10 to 2027-01-16     0.00    0.00             0      0.00  without 1 held week
+        No priced work to compare.
+
+      """,
+  }
 }
 
 test "other weeks that are only within reach stay unlisted" with scenarios {
   // Bo's shift would have ended by midnight, and Cy's punch is in an open week.
   rows = "Ann,cook,2027-01-09 06:01,\nBo,cook,2027-01-09 06:00,\nCy,cook,2027-01-16 22:00,"
-  with_punches("weekly", rows, () => {
-    write_file("payroll", "employee,period_end,gross\nAnn,2027-01-16,100.00\n")
-    result = run_with("--payroll payroll --since 2027-01-10")
-    expect result.exit_code == 1
-    expect result.stdout.starts_with("""
-      PAYROLL, 2027-01-10 to 2027-01-16
-        Ann: paid 100.00, unchecked, with 1 held week
-        Cy: paid 0.00, unchecked, with 1 held week
-        Agreed: 0 of 2. Short 0.00, over 0.00.
+  result = Files { punches: rows, payroll: "Ann,2027-01-16,100.00" }.run("--since 2027-01-10")
+  expect result.exit_code == 1
+  expect result.stdout.starts_with("""
+    PAYROLL, 2027-01-10 to 2027-01-16
+      Ann: paid 100.00, unchecked, with 1 held week
+      Cy: paid 0.00, unchecked, with 1 held week
+      Agreed: 0 of 2. Short 0.00, over 0.00.
 
-      2 people: 0 weeks priced, 2 held for review.
-      Gross pay is 0.00 from rounded punches, and 0.00 from actual ones.
-      Closed before 2027-01-10: 0 weeks priced, 2 held.
-      No rounding losses persist across pay periods.
+    2 people: 0 weeks priced, 2 held for review.
+    Gross pay is 0.00 from rounded punches, and 0.00 from actual ones.
+    Closed before 2027-01-10: 0 weeks priced, 2 held.
+    No rounding losses persist across pay periods.
 
-      HELD FOR REVIEW
-        Ann, week of 2027-01-10
-          line 2, 2027-01-09 06:01: no clock-out
-        Cy, week of 2027-01-10
-          line 4, 2027-01-16 22:00: no clock-out
-
+    HELD FOR REVIEW
       Ann, week of 2027-01-10
+        line 2, 2027-01-09 06:01: no clock-out
+      Cy, week of 2027-01-10
+        line 4, 2027-01-16 22:00: no clock-out
 
-      """)
+    Ann, week of 2027-01-10
 
-    expect run_with("--since 2027-01-17").stdout.starts_with("""
-      1 person: 0 weeks priced, 1 held for review.
-      Gross pay is 0.00 from rounded punches, and 0.00 from actual ones.
-      Closed before 2027-01-17: 0 weeks priced, 3 held.
+    """)
 
-      """)
-  })
+  expect Files { punches: rows }.run("--since 2027-01-17").stdout.starts_with("""
+    1 person: 0 weeks priced, 1 held for review.
+    Gross pay is 0.00 from rounded punches, and 0.00 from actual ones.
+    Closed before 2027-01-17: 0 weeks priced, 3 held.
+
+    """)
 }
 
 test "a week that's listed for a closed punch has all its reasons, and counts for a doubtful rate"
     with scenarios {
-  with_punches("weekly", "Ann,cook,,2027-01-17 06:00\nAnn,cook,2027-01-09 22:00,", () => {
-    write_file("rates", "employee,job,rate,from\nAnn,cook,20,\nAnn,cok,22,2027-01-12\n")
-    expect run_with("--since 2027-01-10").stdout.contains("""
-      HELD FOR REVIEW
-        Ann, week of 2027-01-10
-          line 3, 2027-01-09 22:00: no clock-out
-          line 2, 2027-01-17 06:00: no clock-in
-        Ann, week of 2027-01-17
-          line 2, 2027-01-17 06:00: no clock-in
+  files = Files {
+    rates: "Ann,cook,20,\nAnn,cok,22,2027-01-12",
+    punches: "Ann,cook,,2027-01-17 06:00\nAnn,cook,2027-01-09 22:00,",
+  }
 
-      WORTH A LOOK
-        rates line 3: no punch has this name and job
+  expect files.run("--since 2027-01-10").stdout.contains("""
+    HELD FOR REVIEW
+      Ann, week of 2027-01-10
+        line 3, 2027-01-09 22:00: no clock-out
+        line 2, 2027-01-17 06:00: no clock-in
+      Ann, week of 2027-01-17
+        line 2, 2027-01-17 06:00: no clock-in
 
-      """)
-  })
+    WORTH A LOOK
+      rates line 3: no punch has this name and job
+
+    """)
 }
 
 test "a week is closed though its last workday runs on into the date" with scenarios {
-  with_punches("weekly", "Ann,cook,2027-01-10 04:00,2027-01-10 07:00", () => {
-    write_file("rules", Rules { day_start: "06:00" }.file())
-    expect run_with("--since 2027-01-10").stdout.starts_with("""
-      1 person: 1 week priced, 0 held for review.
-      Gross pay is 20.00 from rounded punches, and 20.00 from actual ones.
-      Closed before 2027-01-10: 1 week priced, 0 held.
+  files = Files {
+    rules: Rules { day_start: "06:00" },
+    punches: "Ann,cook,2027-01-10 04:00,2027-01-10 07:00",
+  }
 
-      """)
-  })
+  expect files.run("--since 2027-01-10").stdout.starts_with("""
+    1 person: 1 week priced, 0 held for review.
+    Gross pay is 20.00 from rounded punches, and 20.00 from actual ones.
+    Closed before 2027-01-10: 1 week priced, 0 held.
+
+    """)
 }
 
 test "a date before all the weeks only adds its line" with scenarios {
-  with_punches("monthly", "Ann,cook,2027-01-04 08:00,", () => {
-    date = each("1973-01-01", "2027-01-01")
-    line = "Closed before {date}: 0 weeks priced, 0 held.\n"
-    expect run_with("--since {date}") == CommandResult {
-      exit_code: 1,
-      stdout: run_with("").stdout.replace("actual ones.\n", "actual ones.\n{line}"),
-    }
-  })
+  files = Files { rules: Rules { pay_period: "monthly" }, punches: "Ann,cook,2027-01-04 08:00," }
+  date = each("1973-01-01", "2027-01-01")
+  line = "Closed before {date}: 0 weeks priced, 0 held.\n"
+  expect files.run("--since {date}") == CommandResult {
+    exit_code: 1,
+    stdout: files.run().stdout.replace("actual ones.\n", "actual ones.\n{line}"),
+  }
 }
 
 test "a date that doesn't start a pay period is refused" with scenarios {
   rows = "Ann,cook,2027-01-04 08:00,2027-01-04 16:00\nAnn,cook,2027-01-11 08:00,2027-01-11 16:00"
-  with_punches(each("biweekly", "semimonthly", "monthly"), rows, () => {
-    expect run_with("--since 2027-01-10") == CommandResult {
-      exit_code: 2,
-      stderr: "overtime-audit: --since 2027-01-10 isn't the first day of a pay period\n",
-    }
-  })
+  files = Files {
+    rules: Rules { pay_period: each("biweekly", "semimonthly", "monthly") },
+    punches: rows,
+  }
+
+  expect files.run("--since 2027-01-10") == CommandResult {
+    exit_code: 2,
+    stderr: "overtime-audit: --since 2027-01-10 isn't the first day of a pay period\n",
+  }
 }
 
 test "anything but one date in the years 1973 to 9998 is refused" with scenarios {
-  with_punches("monthly", "", () => {
-    date =
-      each("", "soon", "2027-13-01", "1972-12-01", "9999-01-01", "2027-01-01 --since 2027-02-01")
-    result = run_with("--since {date}")
-    expect result.exit_code == 2 and result.stdout == ""
-    expect result.stderr.cut('\n').0.contains("--since")
-  })
+  files = Files { rules: Rules { pay_period: "monthly" } }
+  date = each("", "soon", "2027-13-01", "1972-12-01", "9999-01-01", "2027-01-01 --since 2027-02-01")
+  result = files.run("--since {date}")
+  expect result.exit_code == 2 and result.stdout == ""
+  expect result.stderr.cut('\n').0.contains("--since")
 }
 
 test "someone who has left isn't counted and has no table, but their weeks are counted"
@@ -353,77 +330,73 @@ test "someone who has left isn't counted and has no table, but their weeks are c
     Ann,cook,2027-01-18 08:00,2027-01-18 16:00
     Cy,cook,2027-01-26 08:00,
     """
-  with_punches("biweekly", rows, () => {
-    expect run_with("--since 2027-01-17") == CommandResult {
-      exit_code: 1,
-      stdout: """
-        2 people: 1 week priced, 1 held for review.
-        Gross pay is 160.00 from rounded punches, and 160.00 from actual ones.
-        Closed before 2027-01-17: 2 weeks priced, 1 held.
-        No rounding losses persist across pay periods.
+  files = Files { rules: Rules { pay_period: "biweekly" }, punches: rows }
+  expect files.run("--since 2027-01-17") == CommandResult {
+    exit_code: 1,
+    stdout: """
+      2 people: 1 week priced, 1 held for review.
+      Gross pay is 160.00 from rounded punches, and 160.00 from actual ones.
+      Closed before 2027-01-17: 2 weeks priced, 1 held.
+      No rounding losses persist across pay periods.
 
-        HELD FOR REVIEW
-          Cy, week of 2027-01-24
-            line 6, 2027-01-26 08:00: no clock-out
-
-        Ann, week of 2027-01-17
-                         Rounded     Rate     Pay    Actual     Rate     Pay
-          Regular, cook     8:00  20.0000  160.00      8:00  20.0000  160.00
-          Gross             8:00           160.00      8:00           160.00
-          Blended rate            20.0000                    20.0000
-          Rounding made no difference.
-
-        Ann, by pay period
-                                    Rounded  Actual  Minutes lost  Pay lost
-          2027-01-03 to 2027-01-16   160.00  160.00             0      0.00
-          2027-01-17 to 2027-01-30   160.00  160.00             0      0.00
-          Lost in 0 of 2 pay periods. Rounding made no difference.
-
+      HELD FOR REVIEW
         Cy, week of 2027-01-24
-          HELD FOR REVIEW
           line 6, 2027-01-26 08:00: no clock-out
 
-        Cy, by pay period
-                                    Rounded  Actual  Minutes lost  Pay lost
-          2027-01-17 to 2027-01-30     0.00    0.00             0      0.00  without 1 held week
-          No priced work to compare.
+      Ann, week of 2027-01-17
+                       Rounded     Rate     Pay    Actual     Rate     Pay
+        Regular, cook     8:00  20.0000  160.00      8:00  20.0000  160.00
+        Gross             8:00           160.00      8:00           160.00
+        Blended rate            20.0000                    20.0000
+        Rounding made no difference.
 
-        """,
-    }
-  })
+      Ann, by pay period
+                                  Rounded  Actual  Minutes lost  Pay lost
+        2027-01-03 to 2027-01-16   160.00  160.00             0      0.00
+        2027-01-17 to 2027-01-30   160.00  160.00             0      0.00
+        Lost in 0 of 2 pay periods. Rounding made no difference.
+
+      Cy, week of 2027-01-24
+        HELD FOR REVIEW
+        line 6, 2027-01-26 08:00: no clock-out
+
+      Cy, by pay period
+                                  Rounded  Actual  Minutes lost  Pay lost
+        2027-01-17 to 2027-01-30     0.00    0.00             0      0.00  without 1 held week
+        No priced work to compare.
+
+      """,
+  }
 }
 
 test "someone who has left is still highlighted for persistent losses" with scenarios {
   rows = ["04", "11", "18"].map(day => "Ann,cook,2027-01-{day} 07:54,2027-01-{day} 16:00")
-  with_punches("weekly", rows.join("\n"), () => {
-    expect run_with("--since 2027-01-24") == CommandResult {
-      exit_code: 1,
-      stdout: """
-        0 people: 0 weeks priced, 0 held for review.
-        Gross pay is 0.00 from rounded punches, and 0.00 from actual ones.
-        Closed before 2027-01-24: 3 weeks priced, 0 held.
+  expect Files { punches: rows.join("\n") }.run("--since 2027-01-24") == CommandResult {
+    exit_code: 1,
+    stdout: """
+      0 people: 0 weeks priced, 0 held for review.
+      Gross pay is 0.00 from rounded punches, and 0.00 from actual ones.
+      Closed before 2027-01-24: 3 weeks priced, 0 held.
 
-        PERSISTENT ROUNDING LOSSES
-          Ann: Lost in 3 of 3 pay periods, 3 in a row. Rounding took 6.00.
+      PERSISTENT ROUNDING LOSSES
+        Ann: Lost in 3 of 3 pay periods, 3 in a row. Rounding took 6.00.
 
-        """,
-    }
-  })
+      """,
+  }
 }
 
 test "a date after all the weeks leaves only their counts, with commas" with scenarios {
   rows = List.filled_by(1000, person => "P{person},cook,2027-01-04 08:00,")
-  with_punches("monthly", rows.join("\n"), () => {
-    expect run_with("--since 9998-12-01") == CommandResult {
-      stdout: """
-        0 people: 0 weeks priced, 0 held for review.
-        Gross pay is 0.00 from rounded punches, and 0.00 from actual ones.
-        Closed before 9998-12-01: 0 weeks priced, 1,000 held.
-        No rounding losses persist across pay periods.
+  files = Files { rules: Rules { pay_period: "monthly" }, punches: rows.join("\n") }
+  expect files.run("--since 9998-12-01") == CommandResult {
+    stdout: """
+      0 people: 0 weeks priced, 0 held for review.
+      Gross pay is 0.00 from rounded punches, and 0.00 from actual ones.
+      Closed before 9998-12-01: 0 weeks priced, 1,000 held.
+      No rounding losses persist across pay periods.
 
-        """,
-    }
-  })
+      """,
+  }
 }
 
 test "with a payroll file, all open weeks are counted, and the checked ones itemized"
@@ -433,67 +406,60 @@ test "with a payroll file, all open weeks are counted, and the checked ones item
     Ann,cook,2027-01-11 08:00,2027-01-11 16:00
     Ann,cook,2027-01-18 08:00,2027-01-18 16:00
     """
-  with_punches("weekly", rows, () => {
-    write_file("payroll", "employee,period_end,gross\nAnn,2027-01-23,170.00\n")
-    expect run_with("--payroll payroll --since 2027-01-10") == CommandResult {
-      exit_code: 1,
-      stdout: """
-        PAYROLL, 2027-01-17 to 2027-01-23
-          Ann: paid 170.00, due 160.00, over 10.00
-          Agreed: 0 of 1. Short 0.00, over 10.00.
+  files = Files { punches: rows, payroll: "Ann,2027-01-23,170.00" }
+  expect files.run("--since 2027-01-10") == CommandResult {
+    exit_code: 1,
+    stdout: """
+      PAYROLL, 2027-01-17 to 2027-01-23
+        Ann: paid 170.00, due 160.00, over 10.00
+        Agreed: 0 of 1. Short 0.00, over 10.00.
 
-        1 person: 2 weeks priced, 0 held for review.
-        Gross pay is 320.00 from rounded punches, and 320.00 from actual ones.
-        Closed before 2027-01-10: 0 weeks priced, 1 held.
-        No rounding losses persist across pay periods.
+      1 person: 2 weeks priced, 0 held for review.
+      Gross pay is 320.00 from rounded punches, and 320.00 from actual ones.
+      Closed before 2027-01-10: 0 weeks priced, 1 held.
+      No rounding losses persist across pay periods.
 
-        Ann, week of 2027-01-17
-                         Rounded     Rate     Pay    Actual     Rate     Pay
-          Regular, cook     8:00  20.0000  160.00      8:00  20.0000  160.00
-          Gross             8:00           160.00      8:00           160.00
-          Blended rate            20.0000                    20.0000
-          Rounding made no difference.
+      Ann, week of 2027-01-17
+                       Rounded     Rate     Pay    Actual     Rate     Pay
+        Regular, cook     8:00  20.0000  160.00      8:00  20.0000  160.00
+        Gross             8:00           160.00      8:00           160.00
+        Blended rate            20.0000                    20.0000
+        Rounding made no difference.
 
-        Ann, by pay period
-                                    Rounded  Actual  Minutes lost  Pay lost
-          2027-01-03 to 2027-01-09     0.00    0.00             0      0.00  without 1 held week
-          2027-01-10 to 2027-01-16   160.00  160.00             0      0.00
-          2027-01-17 to 2027-01-23   160.00  160.00             0      0.00
-          Lost in 0 of 2 pay periods. Rounding made no difference.
+      Ann, by pay period
+                                  Rounded  Actual  Minutes lost  Pay lost
+        2027-01-03 to 2027-01-09     0.00    0.00             0      0.00  without 1 held week
+        2027-01-10 to 2027-01-16   160.00  160.00             0      0.00
+        2027-01-17 to 2027-01-23   160.00  160.00             0      0.00
+        Lost in 0 of 2 pay periods. Rounding made no difference.
 
-        """,
-    }
-  })
+      """,
+  }
 }
 
 test "a payroll file that names a closed period is refused, whoever and whatever it pays"
     with scenarios {
   rows = "Ann,cook,2027-01-04 08:00,2027-01-04 16:00\nAnn,cook,2027-01-11 08:00,2027-01-11 16:00"
-  with_punches("weekly", rows, () => {
-    closed = each("Ann,2027-01-09,160.00", "Dot,2027-01-09,0")
-    write_file("payroll", "employee,period_end,gross\n{closed}\nAnn,2027-01-16,160.00\n")
-    expect run_with("--payroll payroll --since 2027-01-10") == CommandResult {
-      exit_code: 2,
-      stderr: "overtime-audit: --since 2027-01-10 closes 2027-01-03 to 2027-01-09, "
-        + "which the payroll file names\n",
-    }
-  })
+  closed = each("Ann,2027-01-09,160.00", "Dot,2027-01-09,0")
+  files = Files { punches: rows, payroll: "{closed}\nAnn,2027-01-16,160.00" }
+  expect files.run("--since 2027-01-10") == CommandResult {
+    exit_code: 2,
+    stderr: "overtime-audit: --since 2027-01-10 closes 2027-01-03 to 2027-01-09, "
+      + "which the payroll file names\n",
+  }
 }
 
 test "the payroll check still sees a closed week's punch reach into its period" with scenarios {
   rows = "Ann,cook,2027-01-09 22:00,\nBo,cook,2027-01-04 08:00,2027-01-04 16:00"
-  with_punches("weekly", rows, () => {
-    write_file("payroll", "employee,period_end,gross\nBo,2027-01-16,144.00\n")
-    result = run_with("--payroll payroll --since 2027-01-10")
-    expect result.exit_code == 1
-    expect result.stdout.starts_with("""
-      PAYROLL, 2027-01-10 to 2027-01-16
-        Ann: paid 0.00, unchecked, with 1 held week
-        Bo: paid 144.00, unchecked, with no punches or bonuses
-        Agreed: 0 of 2. Short 0.00, over 0.00.
+  result = Files { punches: rows, payroll: "Bo,2027-01-16,144.00" }.run("--since 2027-01-10")
+  expect result.exit_code == 1
+  expect result.stdout.starts_with("""
+    PAYROLL, 2027-01-10 to 2027-01-16
+      Ann: paid 0.00, unchecked, with 1 held week
+      Bo: paid 144.00, unchecked, with no punches or bonuses
+      Agreed: 0 of 2. Short 0.00, over 0.00.
 
-      1 person: 0 weeks priced, 1 held for review.
+    1 person: 0 weeks priced, 1 held for review.
 
-      """)
-  })
+    """)
 }
