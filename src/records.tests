@@ -1,36 +1,19 @@
 import random
 import time { Date }
 import ./audit
-import ./samples { Rules }
+import ./samples { Files, Rules }
 import ./timesheets { pick }
-
-fn read_staff(rates: Str, punches: Str, bonuses: Str) -> Staff {
-  var staff = Staff.new()
-  staff.read_rates("employee,job,rate,from\n{rates}")
-  staff.read_punches("employee,job,in,out\n{punches}", Rules {}.policy().calendar)
-  staff.read_bonuses("employee,date,amount,kind\n{bonuses}")
-  staff
-}
-
-fn read_people(rates: Str, punches: Str = "", bonuses: Str = "") -> List<Person> {
-  read_staff(rates, punches, bonuses).into_people()
-}
-
-fn complaint(rates: Str, punches: Str = "", bonuses: Str = "") -> Text {
-  _ = read_people(rates, punches, bonuses) catch e { return "{e}" }
-  "accepted"
-}
 
 fn utc(text: Str) -> Minute {
   calendar.minute_of(time.parse("{text}:00Z") else panic("that's a time"))
 }
 
 test "rows are gathered by person, whatever their case and spaces" {
-  [ann, bo] = read_people(
-    "Bo,cook,20,\nAnn,cook,21.5,\n",
-    " ANN , Cook ,2027-01-04 08:00, \n,,,\nann,cook,,2027-01-05 17:00\n",
-    "bo,2027-01-04,50,earned\n",
-  ) else panic("there are two people")
+  [ann, bo] = Files {
+    rates: "Bo,cook,20,\nAnn,cook,21.5,\n",
+    punches: " ANN , Cook ,2027-01-04 08:00, \n,,,\nann,cook,,2027-01-05 17:00\n",
+    bonuses: "bo,2027-01-04,50,earned\n",
+  }.people() else panic("there are two people")
 
   expect ann.name == "Ann"
     and ann.entries == [
@@ -88,9 +71,7 @@ test "names and jobs match and sort just as they read, in every file" (seed: u64
     payroll.add("{respell(edit rng, name)},2027-01-09,{number}\n")
   }
 
-  var staff = read_staff(rates, punches, bonuses)
-  staff.read_payroll("employee,period_end,gross\n{payroll}", Rules {}.policy().calendar)
-  people = staff.into_people()
+  people = Files { rates, punches, bonuses, payroll }.people()
   expect people.size == names.split(',').count()
   for number, person in people {
     expect person.rates.size == jobs.size and person.bonuses.size == 1
@@ -110,13 +91,15 @@ test "every letter in Unicode matches its own capital and small forms" {
 }
 
 test "a name with nothing to see is empty" {
-  expect complaint("\"{each(gaps)}{each(unseen)}\",cook,20,") == "line 2: employee is empty"
+  expect Files { rates: "\"{each(gaps)}{each(unseen)}\",cook,20," }.complaint()
+    == "line 2: employee is empty"
 }
 
 test "the latest rate that has begun is in force, whatever the order of the rows" {
-  ann = read_people(
-    "Ann,cook,22,2027-02-01\nAnn,cook,20,\nAnn,cook,21,2027-01-01\nAnn,host,9,2027-02-01"
-  )[0]
+  ann = Files {
+    rates: "Ann,cook,22,2027-02-01\nAnn,cook,20,\nAnn,cook,21,2027-01-01\nAnn,host,9,2027-02-01",
+  }.people()[0]
+
   february = Date { year: 2027, month: 2, day: 1 }.day_number()
   expect ann.rate_on("cook", february - 32) == 1
   expect ann.rate_on("cook", february - 1) == 2
@@ -125,15 +108,10 @@ test "the latest rate that has begun is in force, whatever the order of the rows
 }
 
 test "the job and from columns may be left out, and no others" {
+  expect Files { punches_header: "employee,in" }.people() fails InvalidRow { line: 1, .. }
   var staff = Staff.new()
-  staff.read_rates("Employee, Rate\nAnn,20")
-  expect staff.read_punches("employee,in\n", Rules {}.policy().calendar) fails InvalidRow {
-    line: 1,
-    ..,
-  }
-
   expect staff.read_rates("") fails InvalidRow { line: 1, .. }
-  expect staff.into_people()[0].rates
+  expect Files { rates_header: "Employee, Rate", rates: "Ann,20" }.people()[0].rates
     == [JobRate { line: 2, job: "", job_key: "", rate: 20, since: none }]
 }
 
@@ -205,45 +183,35 @@ test "a time that the clocks skip or repeat is unclear without its offset" {
 }
 
 test "a row that can't be understood is refused, with its line" {
-  expect complaint("Ann,cook,20,\nann,Cook,21,").starts_with("line 3: this person already has")
-  expect complaint(" ,cook,20,") == "line 2: employee is empty"
-  expect complaint("", "Ann,cook,,") == "line 2: in and out are both empty"
-  expect complaint("", "Ann,cook,0027-01-04 08:00,").contains("1973 to 9998")
-  expect complaint("Ann,cook,20,", "", "Anne,2027-01-04,5,earned").contains("Anne has no rates")
+  expect Files { rates: "Ann,cook,20,\nann,Cook,21," }.complaint()
+    .starts_with("line 3: this person already has")
+  expect Files { rates: " ,cook,20," }.complaint() == "line 2: employee is empty"
+  expect Files { punches: "Ann,cook,," }.complaint() == "line 2: in and out are both empty"
+  expect Files { punches: "Ann,cook,0027-01-04 08:00," }.complaint().contains("1973 to 9998")
+  expect Files { bonuses: "Anne,2027-01-04,5,earned" }.complaint().contains("Anne has no rates")
 }
 
 test "a time needs a real date and a time of day" {
   text = each("2027-01-04", "2027-02-30 08:00", "8:00", "2027-01-04 05:00 PM")
-  expect complaint("", "Ann,cook,{text},").contains("isn't a time")
+  expect Files { punches: "Ann,cook,{text}," }.complaint().contains("isn't a time")
 }
 
 test "a rate has to be in range" {
   rate = each("0", "-5", "1000001")
-  expect complaint("Ann,cook,{rate},").contains("above 0")
+  expect Files { rates: "Ann,cook,{rate}," }.complaint().contains("above 0")
 }
 
 test "a bonus is whole cents, and isn't negative" {
   amount = each("5.005", "-5")
-  expect complaint("Ann,cook,20,", "", "Ann,2027-01-04,{amount},earned").contains("amount")
-}
-
-// Ann has a rate, and nobody else is known.
-fn read_payees(rows: Str) -> List<Person> {
-  var staff = Staff.new()
-  staff.read_rates("employee,rate\nAnn,20")
-  staff.read_payroll("Employee, Period_End ,gross\n{rows}", Rules {}.policy().calendar)
-  staff.into_people()
-}
-
-fn payroll_complaint(rows: Str) -> Text {
-  _ = read_payees(rows) catch e { return "{e}" }
-  "accepted"
+  expect Files { bonuses: "Ann,2027-01-04,{amount},earned" }.complaint().contains("amount")
 }
 
 test "payroll's rows are gathered by person, and a stranger is spelled as in their first" {
-  people = read_payees(
-    "ANN,2027-01-09,100000000\nal,2027-01-16, -25.5 \n,,\nAL,2027-01-09,-100000000.00\n"
-  )
+  people = Files {
+    payroll_header: "Employee, Period_End ,gross",
+    payroll: "ANN,2027-01-09,100000000\nal,2027-01-16, -25.5 \n,,\nAL,2027-01-09,-100000000.00\n",
+  }.people()
+
   rows = people.flat_map(person => {
     person.payments.map(payment => "{person.name} {payment.period.first} {payment.gross}")
   })
@@ -253,19 +221,23 @@ test "payroll's rows are gathered by person, and a stranger is spelled as in the
 }
 
 test "a gross is whole cents, and in range" {
-  message = payroll_complaint("Ann,2027-01-09,{each("5.005", "100000000.01", "-100000000.01", "")}")
+  message = Files {
+    payroll: "Ann,2027-01-09,{each("5.005", "100000000.01", "-100000000.01", "")}",
+  }.complaint()
+
   expect message.contains("gross") and message.contains("line 2")
 }
 
 test "a period_end has to be a pay period's last day" {
   date = each("2027-01-08", "2027-01-10", "2027-02-30", "9999-12-31", "")
-  message = payroll_complaint("Ann,2027-01-09,5\nAnn,{date},5")
+  message = Files { payroll: "Ann,2027-01-09,5\nAnn,{date},5" }.complaint()
   expect message.contains("period_end") and message.contains("line 3")
 }
 
 test "a payroll file needs a row, and a row needs a name" {
-  expect payroll_complaint(each("", ",,\n")) == "line 1: there are no rows below the header"
-  expect payroll_complaint(" ,2027-01-09,5") == "line 2: employee is empty"
+  expect Files { payroll: each("", ",,\n") }.complaint()
+    == "line 1: there are no rows below the header"
+  expect Files { payroll: " ,2027-01-09,5" }.complaint() == "line 2: employee is empty"
 }
 
 // Changes one byte of a valid file, or cuts the file off there.

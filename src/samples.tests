@@ -108,6 +108,12 @@ pub fn Files.people(self) -> List<Person> {
   staff.into_people()
 }
 
+// Says why the files can't be read.
+pub fn Files.complaint(self) -> Text {
+  _ = @people() catch e { return "{e}" }
+  "accepted"
+}
+
 // Ann cooks at 20, or 22 from the 20th, and hosts at 15. Each of her rows is "job,in,out", with
 // times in January 2027 as in "04 08:00". The first is on line 2.
 pub fn ann(rows: [Str], bonuses: Str = "") -> Person {
