@@ -273,89 +273,6 @@ test "chance is judged by weeks and not periods, and passes over a held week" wi
     .ends_with("\n  PERSISTENT: Lost in 3 of 4 pay periods, 3 in a row. Rounding took 7.00.\n")
 }
 
-test "a name with a no-break space is the same person, with one day's limit" with scenarios {
-  rows = "Ann Lee,cook,2027-01-04 08:00,2027-01-04 16:00\n"
-    + "Ann\u{a0}Lee,host,2027-01-04 17:00,2027-01-04 21:00"
-  files = Files {
-    rules: Rules { overtime: `"daily_hours": 8` },
-    rates: "Ann Lee,cook,20,\nAnn\u{a0}Lee,host,20,",
-    punches: rows,
-  }
-
-  expect files.run().stdout.starts_with("""
-    1 person: 1 week priced, 0 held for review.
-    Gross pay is 280.00 from rounded punches, and 280.00 from actual ones.
-
-    """)
-}
-
-test "a name in Turkish capitals or with another apostrophe has one day's limit" with scenarios {
-  (name, respelled) =
-    each(("Ayşe Yılmaz", "AYŞE YILMAZ"), ("İpek", "IPEK"), ("Pat O'Neil", "Pat O’Neil"))
-  rows = "{name},cook,2027-01-04 08:00,2027-01-04 14:00\n"
-    + "{respelled},host,2027-01-04 14:00,2027-01-04 20:00"
-  files = Files {
-    rules: Rules { overtime: `"daily_hours": 8` },
-    rates: "{name},cook,20,\n{respelled},host,20,",
-    punches: rows,
-  }
-
-  result = files.run()
-  expect result.exit_code == 0
-  expect result.stdout.starts_with("""
-    1 person: 1 week priced, 0 held for review.
-    Gross pay is 280.00 from rounded punches, and 280.00 from actual ones.
-    No rounding losses persist across pay periods.
-
-    {name}, week of 2027-01-03
-
-    """)
-}
-
-test "raises and payroll rows find such a name and job, and other accents still count"
-    with scenarios {
-  rows = ["ipek demir,chef’s aide", "Zoe,cook", "Zoë,cook"].map(
-    who => "{who},2027-01-04 08:00,2027-01-04 16:00"
-  )
-  files = Files {
-    rates: """
-      İpek Demir,chef's aide,20,
-      İPEK DEMİR,CHEF‘S AİDE,25,2027-01-01
-      Zoe,cook,20,
-      Zoë,cook,20,
-      """,
-    punches: rows.join("\n"),
-    payroll: """
-      IPEK DEMIR,2027-01-09,200.00
-      ZOE,2027-01-09,160.00
-      ZOË,2027-01-09,160.00
-      """,
-  }
-
-  result = files.run()
-  expect result.exit_code == 0
-  expect result.stdout.starts_with("""
-    PAYROLL, 2027-01-03 to 2027-01-09
-      Agreed: 3 of 3. Short 0.00, over 0.00.
-
-    3 people: 3 weeks priced, 0 held for review.
-    Gross pay is 520.00 from rounded punches, and 520.00 from actual ones.
-    No rounding losses persist across pay periods.
-
-    İpek Demir, week of 2027-01-03
-
-    """)
-}
-
-test "a raise counts though its row has an extra space in the job" with scenarios {
-  files = Files {
-    rates: "Ann,line cook,20,\nAnn,line  cook,25,2027-01-01",
-    punches: "Ann,line cook,2027-01-04 08:00,2027-01-04 09:00",
-  }
-
-  expect files.run().stdout.contains("Gross pay is 25.00 from rounded punches")
-}
-
 test "a misspelled raise is pointed out, and changes no pay" with scenarios {
   var files = Files { punches: "Ann,cook,2027-01-04 08:00,2027-01-04 09:00" }
   without = files.run()

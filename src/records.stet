@@ -1,8 +1,8 @@
 // Reads the rates, punches, bonuses and payroll from CSV, and gathers them by person.
 import csv
-import unicode
 import zone
 import ./calendar { Calendar, Day, Minute, Period, WorkDate }
+import ./names { match_key }
 import ./payslip { Bonus, BonusKind }
 import ./pricing { Money, Rate }
 
@@ -171,34 +171,6 @@ pub fn Person.unused_rates(self) -> List<JobRate> {
 }
 
 fn JobRate.start(self) -> Day { @since else Int.min_value() }
-
-// Drops case, and what a reader can't see: the kind and number of spaces, and invisible characters.
-fn match_key(name: Str) -> Text {
-  var visible = ""
-  for char in name.chars {
-    if not unicode.is_default_ignorable(char) { visible.push_char(char) }
-  }
-
-  key = unicode.name_key(unicode.words(visible).join(" "))
-  if key.is_ascii() { key } else { with_plain_i_and_apostrophe(key) }
-}
-
-// Turkish pairs I with ı and İ with i, so all four have to match. By now İ is an i with a combining
-// dot, which may come after another accent.
-fn with_plain_i_and_apostrophe(key: Str) -> Text {
-  var plain = "", is_on_i = false
-  for char in unicode.nfd(key).chars {
-    if unicode.category(char) != :nonspacing_mark { is_on_i = char is 'i' | 'ı' }
-    match char {
-      '\u{307}' if is_on_i => {}
-      'ı' => plain.push('i')
-      '‘' | '’' => plain.push('\'')
-      else => plain.push_char(char)
-    }
-  }
-
-  unicode.nfc(plain)
-}
 
 fn key_of(name: Str, line: Size) -> Text {
   key = match_key(name)

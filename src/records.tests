@@ -1,8 +1,6 @@
-import random
 import time { Date }
 import ./audit
 import ./samples { Files, Rules }
-import ./timesheets { pick }
 
 fn utc(text: Str) -> Minute {
   calendar.minute_of(time.parse("{text}:00Z") else panic("that's a time"))
@@ -21,78 +19,6 @@ test "rows are gathered by person, whatever their case and spaces" {
       Entry { line: 4, job: "cook", punches: :only_out(Reading { at: utc("2027-01-05T23:00") }) },
     ]
   expect bo.bonuses[0].bonus == Bonus { kind: :earned, amount: 50 }
-}
-
-const gaps: [Str; 7] = [" ", "\t", "\n", "\u{a0}", "\u{2009}", "\u{202f}", "\u{3000}"]
-const unseen: [Str; 6] = ["\u{ad}", "\u{200b}", "\u{200d}", "\u{200e}", "\u{2060}", "\u{feff}"]
-
-// Returns the ways to write a small letter or an apostrophe.
-fn spellings(char: Char) -> List<Text> {
-  capital = unicode.upper("{char}")
-  match char {
-    'i' => ["i", "I", "İ", "ı", "I\u{307}", "i\u{307}"]
-    'í' => ["í", "Í", "İ\u{301}", "ı\u{301}"]
-    'ị' => ["ị", "Ị", "İ\u{323}", "ı\u{323}"]
-    '\'' => ["'", "‘", "’"]
-    else => ["{char}", capital, unicode.nfd(capital)]
-  }
-}
-
-// Returns a CSV cell that a person would read as the same words.
-fn respell(edit rng: random.Rng, words: Str) -> Text {
-  var cell = ""
-  for char in " {words} ".chars {
-    if char == ' ' {
-      for _ in 0..=rng.below(2) { cell.add(gaps[rng.below(gaps.size)]) }
-    } else {
-      cell.add(pick(edit rng, spellings(char)))
-    }
-
-    if rng.below(8) == 0 { cell.add(unseen[rng.below(unseen.size)]) }
-  }
-
-  "\"{cell}\""
-}
-
-// These are in order, and no two are the same person.
-const names =
-  "ilia,ilja,jo ann lee,jo anne lee,joann lee,lia,lía,lịa,o'neil,oneil,ziba,zoe,zoë,żiba"
-
-test "names and jobs match and sort just as they read, in every file" (seed: u64) {
-  jobs: [Str; 4] = ["line cook", "line cook 2", "chef's aide", "chefs aide"]
-  var rng = random.new(seed), rates = "", punches = "", bonuses = "", payroll = ""
-  for number, name in names.split(',').list() {
-    for at, job in jobs {
-      rates.add("{respell(edit rng, name)},{respell(edit rng, job)},{20 + at},\n")
-      punches.add("{respell(edit rng, name)},{respell(edit rng, job)},2027-01-04 08:00,\n")
-    }
-
-    bonuses.add("{respell(edit rng, name)},2027-01-04,5,earned\n")
-    payroll.add("{respell(edit rng, name)},2027-01-09,{number}\n")
-  }
-
-  people = Files { rates, punches, bonuses, payroll }.people()
-  expect people.size == names.split(',').count()
-  for number, person in people {
-    expect person.rates.size == jobs.size and person.bonuses.size == 1
-    expect person.entries.map(entry => person.rate_on(entry.job, 0)) == [0, 1, 2, 3]
-    expect person.payments.map(payment => payment.gross.units) == [100 * number]
-  }
-}
-
-test "every letter in Unicode matches its own capital and small forms" {
-  for code in 0..0x20000 {  // No later character has a case.
-    char = Char.of(u32(code)) else continue
-    if not unicode.is_letter(char) or unicode.category(char) == :other_letter { continue }
-    for other in [unicode.upper("{char}"), unicode.lower("{char}")] {
-      expect match_key(other) == match_key("{char}")
-    }
-  }
-}
-
-test "a name with nothing to see is empty" {
-  expect Files { rates: "\"{each(gaps)}{each(unseen)}\",cook,20," }.complaint()
-    == "line 2: employee is empty"
 }
 
 test "the latest rate that has begun is in force, whatever the order of the rows" {
