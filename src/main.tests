@@ -397,44 +397,6 @@ test "rules whose double time would pay less than overtime are refused" with sce
   }
 }
 
-test "a month, day or hour with one digit goes with a T, an offset or 24:00" with scenarios {
-  rows = """
-    Ann,cook,2027-1-4 16:00,2027-1-4 24:00
-    Ann,cook,2027-1-6T08:00,2027-1-6T16:00
-    Ann,cook,2027-01-07T8:00,2027-1-7T9:00-06:00
-    Ann,cook,2027-1-8T20:00,2027-1-8T24:00
-    """
-  var files = Files { punches: rows }
-  result = files.run()
-  expect result.exit_code == 0
-  expect result.stdout.contains("Gross pay is 420.00 from rounded punches, and 420.00 from")
-
-  files.punches = "Ann,cook,2027-1-4T8:5,2027-1-4 16:00"
-  expect files.run() == CommandResult {
-    exit_code: 2,
-    stderr: "overtime-audit: punches: line 2: \"2027-1-4T8:5\" isn't a time such as "
-      + "2027-01-04 08:53\n",
-  }
-}
-
-test "a time that has lost its last digit isn't priced" with scenarios {
-  files = Files { punches: "Ann,cook,2027-01-04 09:00,2027-01-04 17:5" }
-  expect files.run() == CommandResult {
-    exit_code: 2,
-    stderr: "overtime-audit: punches: line 2: \"2027-01-04 17:5\" isn't a time such as "
-      + "2027-01-04 08:53\n",
-  }
-}
-
-test "adding the offset that the report asks for releases the week" with scenarios {
-  row = "Ann,cook,2027-11-07 0:30,2027-11-07 1:30"
-  var files = Files { punches: row }
-  expect files.run().stdout.contains("add its offset from UTC")
-
-  files.punches = "{row}-06:00"
-  expect files.run().stdout.contains("Gross pay is 40.00 from rounded punches")
-}
-
 test "a bad rate or bonus is refused with its own file" with scenarios {
   var files = Files {
     punches: "Ann,cook,2027-01-04 08:00,2027-01-04 09:00",

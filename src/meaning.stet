@@ -5,7 +5,8 @@ import ./calendar { Calendar, Day, Span }
 import ./overtime { Category, DayLimits, capped, within_limits }
 import ./payslip { Bonus, Payslip, Position }
 import ./policy { Policy }
-import ./records { Entry, Person, Reading }
+import ./records { Entry, Person }
+import ./times { Reading }
 
 // From the clock-in to the clock-out, if the row has both and they're in that order.
 pub spec fn span_of(entry: Entry) -> Span? {

@@ -1,10 +1,10 @@
 // Reads the rates, punches, bonuses and payroll from CSV, and gathers them by person.
 import csv
-import zone
-import ./calendar { Calendar, Day, Minute, Period, WorkDate }
+import ./calendar { Calendar, Day, Period, WorkDate }
 import ./names { match_key }
 import ./payslip { Bonus, BonusKind }
 import ./pricing { Money, Rate }
+import ./times { Reading }
 
 // With these limits, thousands of years of pay still fit in a Money.
 type HourlyRate = Rate where 0 < it <= 1_000_000, "must be above 0 and at most 1,000,000"
@@ -22,12 +22,6 @@ pub type JobRate {
   pub since: Day?,
 }
   claim @job_key == match_key(@job)
-
-// `is_clear` is false for a time that the clocks skipped or showed twice, so `at` is only a guess.
-// If they showed it twice, `at` is the first, and the second came `repeated_after` minutes later.
-pub data Reading { at: Minute, is_clear: Bool = true, repeated_after: u16 = 0 }
-
-pub fn Reading.latest(self) -> Minute { @at + @repeated_after }
 
 pub type Punches = both(Reading, Reading) | only_in(Reading) | only_out(Reading)
 
@@ -178,49 +172,10 @@ fn key_of(name: Str, line: Size) -> Text {
   key
 }
 
-// Seconds are dropped, so a punch counts as the minute that the clock showed.
 fn reading(text: Str, workdays: Calendar, line: Size) -> Reading {
-  parsed = parse_time(text)
-    else fail InvalidRow { line, message: "\"{text}\" isn't a time such as 2027-01-04 08:53" }
-  if not calendar.is_supported(parsed.local_time().date) {
-    fail InvalidRow { line, message: "\"{text}\" isn't in the years 1973 to 9998" }
+  Reading.parse(text, workdays) catch problem {
+    fail InvalidRow { line, message: "\"{text}\" {problem.message}" }
   }
-
-  match parsed.moment_in(workdays.zone) {
-    :unique(moment) => Reading { at: calendar.minute_of(moment) }
-    :skipped(_, moment) => Reading { at: calendar.minute_of(moment), is_clear: false }
-    :ambiguous(first, second) => Reading {
-      at: calendar.minute_of(first),
-      is_clear: false,
-      repeated_after: u16(calendar.minute_of(second) - calendar.minute_of(first)),
-    }
-  }
-}
-
-// A spreadsheet may drop the zero before a month, a day or an hour. The rest has to be ISO 8601,
-// since minutes with one digit have lost the other.
-fn parse_time(text: Str) -> zone.ParsedTime? {
-  // ISO 8601 would take a bare date as midnight.
-  (date_and_hour, some(rest)) = text.cut(':') else return none
-  if zone.parse_iso8601(text) is some(parsed) { return parsed }
-  if zone.parse_iso8601(with_zeros(text)) is some(parsed) { return parsed }
-
-  // This takes any spacing before the hour.
-  start = (try zone.parse("%Y-%m-%d %H", date_and_hour)).local_time()
-  zone.parse_iso8601("{start.date} {start.time.hour.zero_pad(2)}:{rest}")
-}
-
-const separators = ascii_set(" Tt")
-
-// Puts a zero before a month, a day or an hour that has one digit.
-fn with_zeros(text: Str) -> Text {
-  at = text.find_in(separators) else return text
-  (date, time) = (text[..at], text[at + 1..])
-
-  // The last digit of a date such as 2027-W01-1 is a weekday.
-  parts = date.split('-').map(part => if date.has('W') { "{part}" } else { part.pad_start(2, '0') })
-  zero = if time.bytes.find_where(byte => not byte.is_digit()) == 1 { "0" } else { "" }
-  "{parts.join("-")}{Char(text[at])}{zero}{time}"
 }
 
 // Passes each row that isn't blank to `handle`, with its line number.

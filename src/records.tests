@@ -1,10 +1,6 @@
 import time { Date }
 import ./audit
-import ./samples { Files, Rules }
-
-fn utc(text: Str) -> Minute {
-  calendar.minute_of(time.parse("{text}:00Z") else panic("that's a time"))
-}
+import ./samples { Files, Rules, utc }
 
 test "rows are gathered by person, whatever their case and spaces" {
   [ann, bo] = Files {
@@ -41,73 +37,6 @@ test "the job and from columns may be left out, and no others" {
     == [JobRate { line: 2, job: "", job_key: "", rate: 20, since: none }]
 }
 
-test "a time can be written in several ways" {
-  text =
-    each("2027-01-04 8:53", "2027-01-04T08:53:59", "2027-01-04 14:53Z", "2027-01-04 08:53-06:00")
-  expect reading(text, Rules {}.policy().calendar, 2) == Reading { at: utc("2027-01-04T14:53") }
-}
-
-test "each way to write the hour goes with each ending" {
-  start = each("2027-01-04 08", "2027-01-04T08", "2027-01-04 8", "2027-1-4 08", "2027-1-4  8")
-  text = "{start}:53{each("", ":00", ":59", ":59.999")}{each("", "-06:00", " -06:00", "-0600")}"
-  expect reading(text, Rules {}.policy().calendar, 2) == Reading { at: utc("2027-01-04T14:53") }
-}
-
-fn try_reading(text: Str, workdays: Calendar) -> Reading? {
-  reading(text, workdays, 2) catch _ { return none }
-}
-
-// Each date comes with its zeros, and then without some.
-const short_dates: [(Str, Str); 10] = [
-  ("2027-01-04", "2027-01-04"),
-  ("2027-01-04", "2027-1-04"),
-  ("2027-01-04", "2027-01-4"),
-  ("2027-01-04", "2027-1-4"),
-  ("2027-01-31", "2027-1-31"),
-  ("2027-11-07", "2027-11-7"),
-  ("2027-02-29", "2027-2-29"),
-  ("2027-W01-1", "2027-W01-1"),
-  ("2027-004", "2027-004"),
-  ("20270104", "20270104"),
-]
-
-test "in every form, a month, day or hour means the same with one digit as with two" {
-  (date, short_date) = each(short_dates)
-  workdays = Rules {}.policy().calendar
-  for separator in [" ", "T", "t", "  ", "\t", "\u{a0}"] {
-    for hour in [0, 1, 8, 10, 24, 25] {
-      for minutes in ["", ":00", ":53", ":5", ":53:07", ":00:00.000"] {
-        for offset in ["", "Z", "-06:00", " -0600", "-6", "+01:00[Europe/Paris]"] {
-          padded = try_reading("{date}{separator}{hour.zero_pad(2)}{minutes}{offset}", workdays)
-          expect try_reading("{short_date}{separator}{hour}{minutes}{offset}", workdays) == padded
-          if minutes == ":5" or offset == "-6" { expect padded is none }
-        }
-      }
-    }
-  }
-}
-
-test "a local time that's cut short is refused, or is still the same minute" {
-  workdays = Rules {}.policy().calendar
-  for minute in 0..1440 {
-    whole = "2027-01-04 {minute / 60}:{(minute % 60).zero_pad(2)}:30"
-    for size in 0..whole.size {
-      found = reading(whole[..size], workdays, 2) catch _ { continue }
-      expect found.at == utc("2027-01-04T06:00") + minute
-    }
-  }
-}
-
-test "a time that the clocks skip or repeat is unclear without its offset" {
-  expect not reading(
-    each("2027-03-14 02:30", "2027-11-07 01:30"),
-    Rules {}.policy().calendar,
-    2,
-  ).is_clear
-  expect reading("2027-11-07 01:30-06:00", Rules {}.policy().calendar, 2)
-    == Reading { at: utc("2027-11-07T07:30") }
-}
-
 test "a row that can't be understood is refused, with its line" {
   expect Files { rates: "Ann,cook,20,\nann,Cook,21," }.complaint()
     .starts_with("line 3: this person already has")
@@ -115,11 +44,6 @@ test "a row that can't be understood is refused, with its line" {
   expect Files { punches: "Ann,cook,," }.complaint() == "line 2: in and out are both empty"
   expect Files { punches: "Ann,cook,0027-01-04 08:00," }.complaint().contains("1973 to 9998")
   expect Files { bonuses: "Anne,2027-01-04,5,earned" }.complaint().contains("Anne has no rates")
-}
-
-test "a time needs a real date and a time of day" {
-  text = each("2027-01-04", "2027-02-30 08:00", "8:00", "2027-01-04 05:00 PM")
-  expect Files { punches: "Ann,cook,{text}," }.complaint().contains("isn't a time")
 }
 
 test "a rate has to be in range" {

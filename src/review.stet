@@ -8,8 +8,9 @@ import ./meaning {
 }
 import ./payslip { Position }
 import ./policy { Policy }
-import ./records { Entry, Person, Punches, Reading }
+import ./records { Entry, Person, Punches }
 import ./rounding { Punch, Shift, are_in_order }
+import ./times { Reading }
 
 pub type Fault =
   | no_clock_out

@@ -1,4 +1,3 @@
-import ./records { Reading }
 import ./samples { Rules, ann }
 
 fn faults(rows: [Str], rules: Policy = Rules {}.policy()) -> List<(Size, Fault)> {

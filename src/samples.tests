@@ -1,6 +1,8 @@
 // Sets up the tests' inputs. A test gives `Files` whatever differs from the usual, and then runs
 // the command on them or reads the people in them.
+import time
 import server/scenarios { CommandResult, run_command }
+import ./calendar { Minute }
 import ./main
 import ./policy { Policy }
 import ./records { Person, Staff }
@@ -125,4 +127,9 @@ pub fn ann(rows: [Str], bonuses: Str = "") -> Person {
 
   rates = "Ann,cook,20,\nAnn,cook,22,2027-01-20\nAnn,host,15,"
   Files { rates, punches, bonuses }.people()[0]
+}
+
+// `text` is as in "2027-01-04T14:53".
+pub fn utc(text: Str) -> Minute {
+  calendar.minute_of(time.parse("{text}:00Z") else panic("that's a time"))
 }
