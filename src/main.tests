@@ -83,104 +83,6 @@ test "a job has a line for each rate in the week of a raise" with scenarios {
     """)
 }
 
-test "one person's missing punch holds nobody else's week" with scenarios {
-  files = Files {
-    rates: "Ann,cook,20,\nBo,cook,18,",
-    punches: "Ann,cook,2027-01-04 08:00,\nBo,cook,2027-01-04 08:00,2027-01-04 09:00",
-  }
-
-  result = files.run()
-  expect result.exit_code == 1
-  expect result.stdout.starts_with("""
-    2 people: 1 week priced, 1 held for review.
-    Gross pay is 18.00 from rounded punches, and 18.00 from actual ones.
-    No rounding losses persist across pay periods.
-
-    HELD FOR REVIEW
-      Ann, week of 2027-01-03
-        line 2, 2027-01-04 08:00: no clock-out
-
-    Ann, week of 2027-01-03
-      HELD FOR REVIEW
-      line 2, 2027-01-04 08:00: no clock-out
-
-    Ann, by pay period
-                                Rounded  Actual  Minutes lost  Pay lost
-      2027-01-03 to 2027-01-09     0.00    0.00             0      0.00  without 1 held week
-      No priced work to compare.
-
-    Bo, week of 2027-01-03
-    """)
-}
-
-test "a missing punch leaves no short figure in the next week" with scenarios {
-  var rows = "Ann,cook,2027-01-09 22:00,\n"
-  for day in 11..=15 {
-    rows.add("Ann,cook,2027-01-{day} 08:00,2027-01-{day} 16:00\n")
-  }
-
-  // Bo's shift would have ended by midnight, and Cy has nothing in the next week.
-  rows.add("Bo,cook,2027-01-09 06:00,\nBo,cook,2027-01-11 08:00,2027-01-11 16:00\n")
-  rows.add("Cy,cook,2027-01-09 22:00,")
-  result = Files { rates: "Ann,cook,20,\nBo,cook,18,", punches: rows }.run()
-  expect result.exit_code == 1
-  expect result.stdout.starts_with("""
-    3 people: 1 week priced, 4 held for review.
-    Gross pay is 144.00 from rounded punches, and 144.00 from actual ones.
-    No rounding losses persist across pay periods.
-
-    HELD FOR REVIEW
-      Ann, week of 2027-01-03
-        line 2, 2027-01-09 22:00: no clock-out
-      Ann, week of 2027-01-10
-        line 2, 2027-01-09 22:00: no clock-out
-      Bo, week of 2027-01-03
-        line 8, 2027-01-09 06:00: no clock-out
-      Cy, week of 2027-01-03
-        line 10, 2027-01-09 22:00: no clock-out
-
-    """)
-}
-
-test "each week in a missing punch's reach lists its row, in order of time" with scenarios {
-  rows = "Ann,cook,2027-01-04 08:00,2027-01-04 16:00\nAnn,cook,,2027-01-10 06:00\n"
-    + "Bo,cook,2027-01-12 08:00,\nBo,cook,2027-01-09 06:01,"
-  expect Files { punches: rows }.run().stdout.contains("""
-    HELD FOR REVIEW
-      Ann, week of 2027-01-03
-        line 3, 2027-01-10 06:00: no clock-in
-      Ann, week of 2027-01-10
-        line 3, 2027-01-10 06:00: no clock-in
-      Bo, week of 2027-01-03
-        line 5, 2027-01-09 06:01: no clock-out
-      Bo, week of 2027-01-10
-        line 5, 2027-01-09 06:01: no clock-out
-        line 4, 2027-01-12 08:00: no clock-out
-
-    """)
-}
-
-test "a missing punch holds a week that its shift could have run right across" with scenarios {
-  // The clocks go forward on the 14th, so that week is shorter than the longest shift.
-  lone = each("2027-03-13 23:30,", ",2027-03-21 00:30")
-  files = Files {
-    rules: Rules { longest_shift_hours: 168 },
-    punches: "Ann,cook,{lone}\nAnn,cook,2027-03-17 08:00,2027-03-17 09:00",
-  }
-
-  expect files.run().stdout.starts_with("1 person: 0 weeks priced, 2 held")
-}
-
-test "a lone punch that the clocks showed twice reaches as far as either time" with scenarios {
-  // Weeks start on Monday, which is 23:30 after the first 01:30, and 22:30 after the second.
-  files = Files {
-    rules: Rules { week_start: "2027-01-04", longest_shift_hours: 23 },
-    punches: "Ann,cook,2027-11-07 01:30,\nAnn,cook,2027-11-09 08:00,2027-11-09 09:00",
-  }
-
-  expect files.run().stdout.starts_with("1 person: 0 weeks priced, 2 held")
-}
-
 test "persistent losses are at the top, the largest first" with scenarios {
   var rows = ""
   for day in ["04", "11", "18"] {

@@ -2,6 +2,7 @@
 // the command on them or reads the people in them.
 import time
 import server/scenarios { CommandResult, run_command }
+import ./audit
 import ./calendar { Minute }
 import ./main
 import ./policy { Policy }
@@ -132,4 +133,18 @@ pub fn ann(rows: [Str], bonuses: Str = "") -> Person {
 // `text` is as in "2027-01-04T14:53".
 pub fn utc(text: Str) -> Minute {
   calendar.minute_of(time.parse("{text}:00Z") else panic("that's a time"))
+}
+
+// Describes each of Ann's weeks by its day of the month, and its rounded and actual pay.
+pub fn ann_weeks(rows: [Str], overtime_rules: Str = "", bonuses: Str = "") -> Text {
+  described = audit.audit(ann(rows, bonuses), Rules { overtime: overtime_rules }.policy())
+    .map(week => {
+      day = calendar.date_of(week.start).day
+      match week.outcome {
+        :held(_) => "{day}: held"
+        :priced(pay) => "{day}: {pay.rounded.gross} {pay.actual.gross}"
+      }
+    })
+
+  described.join(", ")
 }
