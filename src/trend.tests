@@ -1,10 +1,12 @@
 import random
+import time { Date }
+import server/scenarios
 import ./audit { Comparison }
 import ./calendar { Frequency }
 import ./overtime { Portion }
 import ./payslip { Bonus, Payslip, Position }
 import ./pricing
-import ./samples { Rules, ann }
+import ./samples { Files, Rules, ann }
 import ./timesheets { pick }
 
 fn trend_of(rows: [Str], rules: Policy, bonuses: Str = "") -> Trend {
@@ -147,4 +149,96 @@ test "whoever is highlighted still is after one more week's loss, of any size" (
     was_persistent = is_persistent
     start += 7 * pick(edit rng, [1, 1, 1, 2])
   }
+}
+
+test "persistent losses are at the top, the largest first" with scenarios {
+  var rows = ""
+  for day in ["04", "11", "18"] {
+    rows.add("Ann,cook,2027-01-{day} 07:59,2027-01-{day} 09:00\n")
+    rows.add("Bo,cook,2027-01-{day} 07:55,2027-01-{day} 09:00\n")
+  }
+
+  result = Files { rates: "Ann,cook,20,\nBo,cook,18,", punches: rows }.run()
+  expect result.exit_code == 1
+  expect result.stdout.starts_with("""
+    2 people: 6 weeks priced, 0 held for review.
+    Gross pay is 114.00 from rounded punches, and 119.49 from actual ones.
+
+    PERSISTENT ROUNDING LOSSES
+      Bo: Lost in 3 of 3 pay periods, 3 in a row. Rounding took 4.50.
+      Ann: Lost in 3 of 3 pay periods, 3 in a row. Rounding took 0.99.
+
+    """)
+}
+
+// Ann cooks on each Monday from 2027-01-04, until 16:00. At 30 an hour, a minute is worth 0.50.
+fn mondays(clock_ins: [Str]) -> Files {
+  var rows = "", monday = Date { year: 2027, month: 1, day: 4 }
+  for clock_in in clock_ins {
+    rows.add("Ann,cook,{monday} {clock_in},{monday} 16:00\n")
+    monday = Date.from_day_number(monday.day_number() + 7)
+  }
+
+  Files { rates: "Ann,cook,30,", punches: rows }
+}
+
+test "losses that could be chance are remarked on, and need no attention" with scenarios {
+  result = mondays(["08:04", "07:54", "07:54", "07:54"]).run()
+  expect result.exit_code == 0 and result.stdout.contains("No rounding losses persist")
+  expect result.stdout.ends_with(
+    "\n  Lost in 3 of 4 pay periods, 3 in a row. Rounding took 7.00. This could be chance.\n"
+  )
+}
+
+test "after a gain, four final losses of 3.00 just qualify" with scenarios {
+  result = mondays(["08:07", "07:54", "07:54", "07:54", "07:54"]).run()
+  expect result.exit_code == 1
+  expect result.stdout.ends_with(
+    "\n  PERSISTENT: Lost in 4 of 5 pay periods, 4 in a row. Rounding took 8.50.\n"
+  )
+}
+
+test "after a gain, three final losses of 3.00 and one of 3.50 don't" with scenarios {
+  result = mondays(["08:07", "07:54", "07:54", "07:54", "07:53"]).run()
+  expect result.exit_code == 0
+  expect result.stdout.ends_with("4 in a row. Rounding took 9.00. This could be chance.\n")
+}
+
+test "someone who never gained is highlighted, however uneven their losses" with scenarios {
+  files = mondays(["07:59", "08:00", "07:58", "07:53"])
+  expect files.run().stdout
+    .ends_with("\n  PERSISTENT: Lost in 3 of 4 pay periods, 2 in a row. Rounding took 5.00.\n")
+}
+
+test "a much larger loss in the last week doesn't take away a highlight" with scenarios {
+  // She gains 0.33 in the first week, and loses 1.50 in each of the next 12.
+  var rows = ""
+  for week in 0..13 {
+    monday = Date.from_day_number(Date { year: 2027, month: 1, day: 4 }.day_number() + 7 * week)
+    rows.add("Ann,cook,{monday} 08:00,{monday} {if week == 0 { "15:59" } else { "16:03" }}\n")
+  }
+
+  for day in 5..=9 {
+    rows.add("Ann,cook,2027-04-0{day} 08:00,2027-04-0{day} 16:07\n")
+  }
+
+  files = Files { rules: Rules { overtime: `"daily_hours": 8` }, punches: rows }
+  result = files.run(each("", "--since 2027-04-04"))
+  expect result.exit_code == 1
+  expect result.stdout.ends_with(
+    "\n  PERSISTENT: Lost in 13 of 14 pay periods, 13 in a row. Rounding took 35.17.\n"
+  )
+}
+
+test "losses that a later week's gain follows could still be chance" with scenarios {
+  result = mondays(["07:57", "07:57", "07:57", "07:57", "08:07", "07:57"]).run()
+  expect result.exit_code == 0
+  expect result.stdout.ends_with("4 in a row. Rounding took 4.00. This could be chance.\n")
+}
+
+test "chance is judged by weeks and not periods, and passes over a held week" with scenarios {
+  var files = mondays(["08:07", "08:07", "07:54", "07:55", "17:00", "07:54", "07:55", "07:54"])
+  files.rules.pay_period = "biweekly"
+  expect files.run().stdout
+    .ends_with("\n  PERSISTENT: Lost in 3 of 4 pay periods, 3 in a row. Rounding took 7.00.\n")
 }
