@@ -1,4 +1,5 @@
-import ./samples { Rules }
+import server/scenarios { CommandResult }
+import ./samples { Files, Rules }
 
 fn with_overtime(settings: Str) -> Policy { Rules { overtime: settings }.policy() }
 
@@ -69,4 +70,16 @@ test "the payroll tolerance is whole cents from 0 to 100, and 0 unless it's give
 test "any other payroll tolerance is refused" {
   amount = each("-0.01", "100.01", "0.005", "null")
   expect complaint(Rules { payroll_tolerance: amount }).contains("payroll_tolerance")
+}
+
+test "rules whose double time would pay less than overtime are refused" with scenarios {
+  files = Files {
+    rules: Rules { overtime: `"daily_hours": 8, "double_time_hours": 12, "multiplier": 2.5` },
+    punches: "Ann,cook,2027-01-04 06:00,2027-01-04 20:00",
+  }
+
+  expect files.run() == CommandResult {
+    exit_code: 2,
+    stderr: "overtime-audit: rules: double_time_multiplier is less than multiplier\n",
+  }
 }

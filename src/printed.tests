@@ -1,6 +1,8 @@
 // Reads a printed report, and compares it with what the model says that it should hold.
+import random
+import server/scenarios
 import ./model { History, Pay, Week }
-import ./timesheets { Case, names }
+import ./timesheets { Case, names, pick }
 
 pub fn money(cents: Int) -> Text {
   sign = if cents < 0 { "-" } else { "" }
@@ -106,7 +108,7 @@ fn period_lines(name: Str, history: History) -> List<Text> {
 }
 
 // Runs the command on the case's files. `since` is the day to give --since, if any.
-pub fn expect_run(case: Case, since: Int? = none) {
+fn expect_run(case: Case, since: Int? = none) {
   result = case.files().run(if since is some(day) { "--since {case.date(day)}" } else { "" })
   expect result.stderr == ""
   expect result.exit_code == if expect_report(result.stdout, case, since) { 1 } else { 0 }
@@ -175,4 +177,32 @@ fn expect_report(report: Str, case: Case, since: Int?) -> Bool {
 
   expect unread == [totals]
   held_count > 0 or not persistent.is_empty() or not doubts.is_empty()
+}
+
+test "the printed report agrees with the model" (seed: u64) with scenarios {
+  set_time_limit(120s)
+  case = Case.random(seed)
+  expect_run(case)
+
+  // One person's weeks end near day 19, and the others' near day 90.
+  var rng = random.new(seed)
+  for day in [rng.below(35) - 7, 28 + rng.below(100)] {
+    expect_run(case, model.period_start(case, day))
+  }
+}
+
+// The other cases' weeks are too full for many of them to be only within a punch's reach.
+test "the report on a few faulty rows agrees with the model, whatever is closed" (seed: u64)
+    with scenarios {
+  set_time_limit(120s)
+  var rng = random.new(seed), case = Case { ..Case.random(seed), rows: [], bonuses: [] }
+  case.pay_period = pick(edit rng, ["weekly", "weekly", case.pay_period])
+  case.longest_shift_hours = pick(edit rng, [18, 168])
+  for person in 0..names.size {
+    for _ in 0..=rng.below(2) { case.add_row_between_weeks(edit rng, person) }
+  }
+
+  for since in Set.of(List.filled_by(5, week => model.period_start(case, 7 * (week + 1)))) {
+    expect_run(case, since)
+  }
 }

@@ -1,4 +1,5 @@
 import time { Date }
+import server/scenarios { CommandResult }
 import ./audit
 import ./samples { Files, Rules, utc }
 
@@ -105,5 +106,30 @@ test "damaged punches are audited or refused" (position: u16, new_byte: u8?) {
   staff.read_punches(input.utf8_lossy(), Rules {}.policy().calendar) catch _ { return }
   for person in staff.into_people() {
     expect audit.audit(person, Rules {}.policy()).is_empty() == person.entries.is_empty()
+  }
+}
+
+test "bad input is refused with its file and line" with scenarios {
+  expect Files { punches: "Ann,cook,soon," }.run() == CommandResult {
+    exit_code: 2,
+    stderr: "overtime-audit: punches: line 2: \"soon\" isn't a time such as 2027-01-04 08:53\n",
+  }
+}
+
+test "a bad rate or bonus is refused with its own file" with scenarios {
+  var files = Files {
+    punches: "Ann,cook,2027-01-04 08:00,2027-01-04 09:00",
+    bonuses: "Anne,2027-01-04,20,earned",
+  }
+
+  expect files.run() == CommandResult {
+    exit_code: 2,
+    stderr: "overtime-audit: bonuses: line 2: Anne has no rates and no punches\n",
+  }
+
+  files.rates = "Ann,cook,20,\nAnn,cook,21,"
+  expect files.run() == CommandResult {
+    exit_code: 2,
+    stderr: "overtime-audit: rates: line 3: this person already has a rate for this job and date\n",
   }
 }
