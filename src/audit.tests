@@ -1,4 +1,5 @@
-import ./samples { Rules, ann, ann_weeks }
+import server/scenarios { CommandResult }
+import ./samples { Files, Rules, ann, ann_weeks }
 
 const california = `"daily_hours": 8, "double_time_hours": 12, "seventh_day_hours": 8`
 
@@ -82,4 +83,91 @@ test "punches that rounding doesn't move give the same payslip twice" {
   :priced(pay) =
     audit(person, Rules { overtime: california }.policy())[0].outcome else panic("it's sound")
   expect pay.rounded.wages == pay.actual.wages and pay.loss() == 0
+}
+
+test "a week with a raise, a bonus and a seventh day has every category" with scenarios {
+  files = Files {
+    rules: Rules { overtime: california },
+    rates: "Ann,cook,20,\nAnn,cook,22,2027-01-08\nAnn,host,16,",
+    punches: """
+      Ann,cook,2027-01-03 08:00,2027-01-03 15:00
+      Ann,cook,2027-01-04 08:00,2027-01-04 15:00
+      Ann,cook,2027-01-05 08:00,2027-01-05 15:00
+      Ann,cook,2027-01-06 08:00,2027-01-06 15:00
+      Ann,cook,2027-01-07 08:00,2027-01-07 15:00
+      Ann,cook,2027-01-08 08:00,2027-01-08 15:00
+      Ann,host,2027-01-09 08:00,2027-01-09 18:06
+      """,
+    bonuses: "Ann,2027-01-06,52.00,earned",
+  }
+
+  expect files.run() == CommandResult {
+    stdout: """
+      1 person: 1 week priced, 0 held for review.
+      Gross pay is 1,209.50 from rounded punches, and 1,213.09 from actual ones.
+      No rounding losses persist across pay periods.
+
+      Ann, week of 2027-01-03
+                               Rounded     Rate       Pay    Actual     Rate       Pay
+        Regular, cook            35:00  20.0000    700.00     35:00  20.0000    700.00
+        Regular, cook             5:00  22.0000    110.00      5:00  22.0000    110.00
+        Daily overtime, host      8:00  26.2500    210.00      8:00  26.2457    209.97
+        Weekly overtime, cook     2:00  32.2500     64.50      2:00  32.2457     64.49
+        Double time, host         2:00  36.5000     73.00      2:06  36.4914     76.63
+        Bonus, earned                               52.00                        52.00
+        Gross                    52:00           1,209.50     52:06           1,213.09
+        Blended rate                    20.5000                      20.4914
+        Rounding took 3.59.
+
+      Ann, by pay period
+                                   Rounded    Actual  Minutes lost  Pay lost
+        2027-01-03 to 2027-01-09  1,209.50  1,213.09             6      3.59
+        Lost in 1 of 1 pay period. Rounding took 3.59.
+
+      """,
+  }
+}
+
+test "a night is cut where the workday starts, and there may be no weekly limit" with scenarios {
+  files = Files {
+    rules: Rules { overtime: `"weekly_hours": null, "daily_hours": 10`, day_start: "06:00" },
+    punches: """
+      Ann,cook,2027-01-04 08:00,2027-01-04 18:00
+      Ann,cook,2027-01-05 08:00,2027-01-05 18:00
+      Ann,cook,2027-01-06 08:00,2027-01-06 18:00
+      Ann,cook,2027-01-07 08:00,2027-01-07 18:00
+      Ann,cook,2027-01-08 08:00,2027-01-08 18:00
+      Ann,cook,2027-01-09 19:00,2027-01-10 08:00
+      """,
+  }
+
+  expect files.run() == CommandResult {
+    stdout: """
+      1 person: 2 weeks priced, 0 held for review.
+      Gross pay is 1,270.00 from rounded punches, and 1,270.00 from actual ones.
+      No rounding losses persist across pay periods.
+
+      Ann, week of 2027-01-03
+                              Rounded     Rate       Pay    Actual     Rate       Pay
+        Regular, cook           60:00  20.0000  1,200.00     60:00  20.0000  1,200.00
+        Daily overtime, cook     1:00  30.0000     30.00      1:00  30.0000     30.00
+        Gross                   61:00           1,230.00     61:00           1,230.00
+        Blended rate                   20.0000                      20.0000
+        Rounding made no difference.
+
+      Ann, week of 2027-01-10
+                       Rounded     Rate    Pay    Actual     Rate    Pay
+        Regular, cook     2:00  20.0000  40.00      2:00  20.0000  40.00
+        Gross             2:00           40.00      2:00           40.00
+        Blended rate            20.0000                   20.0000
+        Rounding made no difference.
+
+      Ann, by pay period
+                                   Rounded    Actual  Minutes lost  Pay lost
+        2027-01-03 to 2027-01-09  1,230.00  1,230.00             0      0.00
+        2027-01-10 to 2027-01-16     40.00     40.00             0      0.00
+        Lost in 0 of 2 pay periods. Rounding made no difference.
+
+      """,
+  }
 }

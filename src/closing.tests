@@ -313,6 +313,13 @@ test "a date that doesn't start a pay period is refused" with scenarios {
   }
 }
 
+test "a bad date is refused before a bad row, and a bad row before a closed payroll period"
+    with scenarios {
+  files = Files { punches: "Ann,cook,soon,", payroll: "Ann,2027-01-09,160.00" }
+  expect files.run("--since 2027-01-11").stderr.contains("isn't the first day of a pay period")
+  expect files.run("--since 2027-01-10").stderr.contains("isn't a time")
+}
+
 test "anything but one date in the years 1973 to 9998 is refused" with scenarios {
   files = Files { rules: Rules { pay_period: "monthly" } }
   date = each("", "soon", "2027-13-01", "1972-12-01", "9999-01-01", "2027-01-01 --since 2027-02-01")
@@ -462,4 +469,47 @@ test "the payroll check still sees a closed week's punch reach into its period" 
     1 person: 0 weeks priced, 1 held for review.
 
     """)
+}
+
+test "someone who has left is highlighted, but is in no payroll block" with scenarios {
+  files = Files {
+    punches: """
+      Ann,cook,2027-01-04 07:54,2027-01-04 16:00
+      Ann,cook,2027-01-11 07:54,2027-01-11 16:00
+      Ann,cook,2027-01-18 07:54,2027-01-18 16:00
+      Bo,cook,2027-01-25 08:00,2027-01-25 16:00
+      """,
+    payroll: "Bo,2027-01-30,160.00\nBo,2027-02-06,0.00",
+  }
+
+  expect files.run("--since 2027-01-24") == CommandResult {
+    exit_code: 1,
+    stdout: """
+      PAYROLL, 2027-01-24 to 2027-01-30
+        Agreed: 1 of 1. Short 0.00, over 0.00.
+
+      PAYROLL, 2027-01-31 to 2027-02-06
+        Agreed: 0 of 0. Short 0.00, over 0.00.
+
+      1 person: 1 week priced, 0 held for review.
+      Gross pay is 160.00 from rounded punches, and 160.00 from actual ones.
+      Closed before 2027-01-24: 3 weeks priced, 0 held.
+
+      PERSISTENT ROUNDING LOSSES
+        Ann: Lost in 3 of 3 pay periods, 3 in a row. Rounding took 6.00.
+
+      Bo, week of 2027-01-24
+                       Rounded     Rate     Pay    Actual     Rate     Pay
+        Regular, cook     8:00  20.0000  160.00      8:00  20.0000  160.00
+        Gross             8:00           160.00      8:00           160.00
+        Blended rate            20.0000                    20.0000
+        Rounding made no difference.
+
+      Bo, by pay period
+                                  Rounded  Actual  Minutes lost  Pay lost
+        2027-01-24 to 2027-01-30   160.00  160.00             0      0.00
+        Lost in 0 of 1 pay period. Rounding made no difference.
+
+      """,
+  }
 }

@@ -1,5 +1,5 @@
 import random
-import server/scenarios
+import server/scenarios { CommandResult }
 import ./samples { Files, Rules }
 import ./timesheets { pick }
 
@@ -156,4 +156,16 @@ test "a raise counts though its row has an extra space in the job" with scenario
   }
 
   expect files.run().stdout.contains("Gross pay is 25.00 from rounded punches")
+}
+
+test "two rates for one date are refused, however the name and job are spelled" with scenarios {
+  files = Files {
+    rates: "İpek,chef's aide,20,2027-01-01\nIPEK,CHEF’S  AIDE,21,2027-01-01",
+    punches: "İpek,chef's aide,2027-01-04 08:00,2027-01-04 16:00",
+  }
+
+  expect files.run() == CommandResult {
+    exit_code: 2,
+    stderr: "overtime-audit: rates: line 3: this person already has a rate for this job and date\n",
+  }
 }

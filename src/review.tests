@@ -1,4 +1,4 @@
-import server/scenarios
+import server/scenarios { CommandResult }
 import ./samples { Files, Rules, ann, ann_weeks }
 
 fn faults(rows: [Str], rules: Policy = Rules {}.policy()) -> List<(Size, Fault)> {
@@ -204,4 +204,90 @@ test "a lone punch that the clocks showed twice reaches as far as either time" w
   }
 
   expect files.run().stdout.starts_with("1 person: 0 weeks priced, 2 held")
+}
+
+test "each fault gives its own reason, and a shift of just the longest length is priced"
+    with scenarios {
+  files = Files {
+    rules: Rules { longest_shift_hours: 12 },
+    rates: "Ann,cook,20,\nBo,cook,20,\nCy,cook,20,\nDee,cook,20,2027-01-06\nEd,cook,20,",
+    punches: """
+      Ann,cook,2027-01-05 08:00,2027-01-05 12:01
+      Ann,cook,2027-01-05 12:00,2027-01-05 16:00
+      Bo,cook,2027-01-05 16:00,2027-01-05 08:00
+      Cy,cook,2027-01-05 08:00,2027-01-05 20:01
+      Dee,cook,2027-01-05 08:00,2027-01-05 16:00
+      Ed,cook,2027-01-05 08:00,2027-01-05 20:00
+      """,
+  }
+
+  expect files.run() == CommandResult {
+    exit_code: 1,
+    stdout: """
+      5 people: 1 week priced, 4 held for review.
+      Gross pay is 240.00 from rounded punches, and 240.00 from actual ones.
+      No rounding losses persist across pay periods.
+
+      HELD FOR REVIEW
+        Ann, week of 2027-01-03
+          line 2, 2027-01-05 08:00: overlaps line 3
+          line 3, 2027-01-05 12:00: overlaps line 2
+        Bo, week of 2027-01-03
+          line 4, 2027-01-05 16:00: the clock-out isn't after the clock-in
+        Cy, week of 2027-01-03
+          line 5, 2027-01-05 08:00: longer than longest_shift_hours, so a punch may be missing
+        Dee, week of 2027-01-03
+          line 6, 2027-01-05 08:00: no rate for cook on that day
+
+      Ann, week of 2027-01-03
+        HELD FOR REVIEW
+        line 2, 2027-01-05 08:00: overlaps line 3
+        line 3, 2027-01-05 12:00: overlaps line 2
+
+      Ann, by pay period
+                                  Rounded  Actual  Minutes lost  Pay lost
+        2027-01-03 to 2027-01-09     0.00    0.00             0      0.00  without 1 held week
+        No priced work to compare.
+
+      Bo, week of 2027-01-03
+        HELD FOR REVIEW
+        line 4, 2027-01-05 16:00: the clock-out isn't after the clock-in
+
+      Bo, by pay period
+                                  Rounded  Actual  Minutes lost  Pay lost
+        2027-01-03 to 2027-01-09     0.00    0.00             0      0.00  without 1 held week
+        No priced work to compare.
+
+      Cy, week of 2027-01-03
+        HELD FOR REVIEW
+        line 5, 2027-01-05 08:00: longer than longest_shift_hours, so a punch may be missing
+
+      Cy, by pay period
+                                  Rounded  Actual  Minutes lost  Pay lost
+        2027-01-03 to 2027-01-09     0.00    0.00             0      0.00  without 1 held week
+        No priced work to compare.
+
+      Dee, week of 2027-01-03
+        HELD FOR REVIEW
+        line 6, 2027-01-05 08:00: no rate for cook on that day
+
+      Dee, by pay period
+                                  Rounded  Actual  Minutes lost  Pay lost
+        2027-01-03 to 2027-01-09     0.00    0.00             0      0.00  without 1 held week
+        No priced work to compare.
+
+      Ed, week of 2027-01-03
+                       Rounded     Rate     Pay    Actual     Rate     Pay
+        Regular, cook    12:00  20.0000  240.00     12:00  20.0000  240.00
+        Gross            12:00           240.00     12:00           240.00
+        Blended rate            20.0000                    20.0000
+        Rounding made no difference.
+
+      Ed, by pay period
+                                  Rounded  Actual  Minutes lost  Pay lost
+        2027-01-03 to 2027-01-09   240.00  240.00             0      0.00
+        Lost in 0 of 1 pay period. Rounding made no difference.
+
+      """,
+  }
 }

@@ -123,3 +123,117 @@ test "adding the offset that the report asks for releases the week" with scenari
   files.punches = "{row}-06:00"
   expect files.run().stdout.contains("Gross pay is 40.00 from rounded punches")
 }
+
+test "a night when the clocks change has its real minutes, or is held if a time is unclear"
+    with scenarios {
+  files = Files {
+    punches: """
+      Ann,cook,2027-03-14 00:00,2027-03-14 08:00
+      Ann,cook,2027-11-07 00:00,2027-11-07 08:00
+      Bo,cook,2027-11-07 00:30,2027-11-07 01:30
+      Cy,cook,2027-11-07 00:30,2027-11-07 01:30-06:00
+      Dee,cook,2027-03-14 00:30,2027-03-14 02:30
+      """,
+  }
+
+  expect files.run() == CommandResult {
+    exit_code: 1,
+    stdout: """
+      4 people: 3 weeks priced, 2 held for review.
+      Gross pay is 360.00 from rounded punches, and 360.00 from actual ones.
+      No rounding losses persist across pay periods.
+
+      HELD FOR REVIEW
+        Bo, week of 2027-11-07
+          line 4, 2027-11-07 00:30: the clocks skipped or repeated a time here, so add its offset from UTC
+        Dee, week of 2027-03-14
+          line 6, 2027-03-14 00:30: the clocks skipped or repeated a time here, so add its offset from UTC
+
+      Ann, week of 2027-03-14
+                       Rounded     Rate     Pay    Actual     Rate     Pay
+        Regular, cook     7:00  20.0000  140.00      7:00  20.0000  140.00
+        Gross             7:00           140.00      7:00           140.00
+        Blended rate            20.0000                    20.0000
+        Rounding made no difference.
+
+      Ann, week of 2027-11-07
+                       Rounded     Rate     Pay    Actual     Rate     Pay
+        Regular, cook     9:00  20.0000  180.00      9:00  20.0000  180.00
+        Gross             9:00           180.00      9:00           180.00
+        Blended rate            20.0000                    20.0000
+        Rounding made no difference.
+
+      Ann, by pay period
+                                  Rounded  Actual  Minutes lost  Pay lost
+        2027-03-14 to 2027-03-20   140.00  140.00             0      0.00
+        2027-11-07 to 2027-11-13   180.00  180.00             0      0.00
+        Lost in 0 of 2 pay periods. Rounding made no difference.
+
+      Bo, week of 2027-11-07
+        HELD FOR REVIEW
+        line 4, 2027-11-07 00:30: the clocks skipped or repeated a time here, so add its offset from UTC
+
+      Bo, by pay period
+                                  Rounded  Actual  Minutes lost  Pay lost
+        2027-11-07 to 2027-11-13     0.00    0.00             0      0.00  without 1 held week
+        No priced work to compare.
+
+      Cy, week of 2027-11-07
+                       Rounded     Rate    Pay    Actual     Rate    Pay
+        Regular, cook     2:00  20.0000  40.00      2:00  20.0000  40.00
+        Gross             2:00           40.00      2:00           40.00
+        Blended rate            20.0000                   20.0000
+        Rounding made no difference.
+
+      Cy, by pay period
+                                  Rounded  Actual  Minutes lost  Pay lost
+        2027-11-07 to 2027-11-13    40.00   40.00             0      0.00
+        Lost in 0 of 1 pay period. Rounding made no difference.
+
+      Dee, week of 2027-03-14
+        HELD FOR REVIEW
+        line 6, 2027-03-14 00:30: the clocks skipped or repeated a time here, so add its offset from UTC
+
+      Dee, by pay period
+                                  Rounded  Actual  Minutes lost  Pay lost
+        2027-03-14 to 2027-03-20     0.00    0.00             0      0.00  without 1 held week
+        No priced work to compare.
+
+      """,
+  }
+}
+
+test "a spreadsheet's file may mix the forms of time" with scenarios {
+  files = Files {
+    punches_header: "\u{feff}Employee, Job ,In,Out,Note\r",
+    punches: """
+      Ann,cook,2027-W01-1T8:00,2027-004 9:00,"on time, again"\r
+      Ann,cook,2027-1-5 8:00,2027-1-5  10:00,"on time, again"\r
+      Ann,cook,2027-01-06T14:00Z,2027-1-6 11:00 -0600,"on time, again"\r
+      Ann,cook,2027-1-7 7:53:59,2027-01-07t12:00:00.000,"on time, again"\r
+      ,,,,\r
+
+      """,
+  }
+
+  expect files.run() == CommandResult {
+    stdout: """
+      1 person: 1 week priced, 0 held for review.
+      Gross pay is 200.00 from rounded punches, and 202.33 from actual ones.
+      No rounding losses persist across pay periods.
+
+      Ann, week of 2027-01-03
+                       Rounded     Rate     Pay    Actual     Rate     Pay
+        Regular, cook    10:00  20.0000  200.00     10:07  20.0000  202.33
+        Gross            10:00           200.00     10:07           202.33
+        Blended rate            20.0000                    20.0000
+        Rounding took 2.33.
+
+      Ann, by pay period
+                                  Rounded  Actual  Minutes lost  Pay lost
+        2027-01-03 to 2027-01-09   200.00  202.33             7      2.33
+        Lost in 1 of 1 pay period. Rounding took 2.33.
+
+      """,
+  }
+}
