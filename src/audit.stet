@@ -40,7 +40,7 @@ spec fn span_minutes(
   workdays: Calendar,
 ) -> Int {
   (some(shift), some(span)) = (reviewed.shifts.get(at), spans.get(at)) else return 0
-  if is_wanted(reviewed.positions.get(shift.position), wanted) {
+  if is_wanted(reviewed.positions.get(shift.position_index), wanted) {
     workdays.minutes_on(span, day)
   } else {
     0
@@ -342,7 +342,7 @@ fn timecard(reviewed: Reviewed, clock: Rounding, workdays: Calendar) -> Timecard
         == range_list(0, at).sum(each => span_minutes(reviewed, spans, each, day, wanted, workdays))
     }
 
-    add_stints(edit card, span, reviewed.shifts[at].position, workdays)
+    add_stints(edit card, span, reviewed.shifts[at].position_index, workdays)
   }
 
   prove if clock.minutes == 1 and are_in_order(reviewed.shifts) {
@@ -368,11 +368,11 @@ fn timecard(reviewed: Reviewed, clock: Rounding, workdays: Calendar) -> Timecard
   card
 }
 
-fn add_stints(edit card: Timecard, span: Span, position: Size, workdays: Calendar) {
+fn add_stints(edit card: Timecard, span: Span, position_index: Size, workdays: Calendar) {
   claim every day: Day, positions: List<Position>, wanted: Position? {
     time_on(card, day, positions, wanted)
       == time_on(old card, day, positions, wanted)
-        + if is_wanted(positions.get(position), wanted) {
+        + if is_wanted(positions.get(position_index), wanted) {
           workdays.minutes_on(span, day)
         } else {
           0
@@ -384,14 +384,14 @@ fn add_stints(edit card: Timecard, span: Span, position: Size, workdays: Calenda
     invariant every day: Day, positions: List<Position>, wanted: Position? {
       time_on(card, day, positions, wanted)
         == time_on(old card, day, positions, wanted)
-          + if is_wanted(positions.get(position), wanted) {
+          + if is_wanted(positions.get(position_index), wanted) {
             pieces[..done].sum(each => if each.day == day { each.minutes } else { 0 })
           } else {
             0
           }
     }
 
-    card.get_or_insert(piece.day, []).push(Stint { position, minutes: piece.minutes })
+    card.get_or_insert(piece.day, []).push(Stint { position_index, minutes: piece.minutes })
   }
 }
 

@@ -39,7 +39,7 @@ fn rate_of(case: Case, row: Row) -> Int? {
 }
 
 // Whether the row can't be taken as one whole shift, whatever the other rows are.
-fn is_doubtful(case: Case, row: Row) -> Bool {
+fn is_incomplete(case: Case, row: Row) -> Bool {
   (some(start), some(end)) = (row.start, row.end) else return true
   case.is_unclear(start)
     or case.is_unclear(end)
@@ -54,7 +54,7 @@ fn share_a_minute(a: Row, b: Row) -> Bool {
 
 // Every row that spans any time shares a minute with itself.
 fn is_faulty(case: Case, row: Row) -> Bool {
-  is_doubtful(case, row)
+  is_incomplete(case, row)
     or rate_of(case, row) is none
     or case.rows.count(other => share_a_minute(row, other)) > 1
 }
@@ -66,7 +66,7 @@ fn reaches(case: Case, row: Row, minutes: Int, week: Int) -> Bool {
 }
 
 fn holds(case: Case, row: Row, week: Int) -> Bool {
-  reaches(case, row, if is_doubtful(case, row) { case.longest_shift_hours * 60 } else { 1 }, week)
+  reaches(case, row, if is_incomplete(case, row) { case.longest_shift_hours * 60 } else { 1 }, week)
 }
 
 fn round(minute: Int, step: Int, direction: Str) -> Int {

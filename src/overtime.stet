@@ -12,21 +12,26 @@ pub table Category | title: Str {
 // How long someone may work in a day before each category begins. None means that it never does.
 pub data DayLimits { overtime: Minutes? = none, double_time: Minutes? = none }
 
-// Unbroken work within one workday. `position` is the caller's number for a job at one rate.
-pub data Stint { position: Size, minutes: Minutes }
+// Unbroken work within one workday. The index is into the caller's list of positions, each of which
+// is a job at one rate.
+pub data Stint { position_index: Size, minutes: Minutes }
 
 // The stints are in the order in which they were worked.
 pub data Workday { stints: List<Stint>, limits: DayLimits }
 
 // Minutes of one position that are all in one category.
-pub data Portion { category: Category, position: Size, minutes: Minutes }
+pub data Portion { category: Category, position_index: Size, minutes: Minutes }
 
 pub spec fn minutes_in(portions: [Portion], category: Category) -> Int {
   portions.sum(portion => if portion.category == category { portion.minutes } else { 0 })
 }
 
-pub spec fn minutes_at(portions: [Portion], position: Int) -> Int {
-  portions.sum(portion => if portion.position == position { portion.minutes } else { 0 })
+pub spec fn minutes_at(portions: [Portion], position_index: Int) -> Int {
+  portions.sum(portion => if portion.position_index == position_index {
+    portion.minutes
+  } else {
+    0
+  })
 }
 
 pub spec fn worked(stints: [Stint]) -> Int {
@@ -35,8 +40,8 @@ pub spec fn worked(stints: [Stint]) -> Int {
   stints.sum(stint => stint.minutes)
 }
 
-pub spec fn worked_at(stints: [Stint], position: Int) -> Int {
-  stints.sum(stint => if stint.position == position { stint.minutes } else { 0 })
+pub spec fn worked_at(stints: [Stint], position_index: Int) -> Int {
+  stints.sum(stint => if stint.position_index == position_index { stint.minutes } else { 0 })
 }
 
 pub spec fn capped(minutes: Int, limit: Minutes?) -> Int {
@@ -58,8 +63,8 @@ pub spec fn doubled(stints: [Stint], limits: DayLimits) -> Int {
 
 pub fn classify(days: [Workday], weekly_limit: Minutes?) -> List<Portion> {
   // **Each minute once.** Every position's portions add up to the time that was worked in it.
-  claim every position: Size {
-    minutes_at(result, position) == days.sum(day => worked_at(day.stints, position))
+  claim every position_index: Size {
+    minutes_at(result, position_index) == days.sum(day => worked_at(day.stints, position_index))
   }
 
   claim result.sum(portion => portion.minutes) == days.sum(day => worked(day.stints))
@@ -79,8 +84,9 @@ pub fn classify(days: [Workday], weekly_limit: Minutes?) -> List<Portion> {
 
   var portions = List<Portion>(), regular_so_far: Minutes = 0
   for at, today in days {
-    invariant every position: Size {
-      minutes_at(portions, position) == days[..at].sum(day => worked_at(day.stints, position))
+    invariant every position_index: Size {
+      minutes_at(portions, position_index)
+        == days[..at].sum(day => worked_at(day.stints, position_index))
     }
 
     invariant regular_so_far == minutes_in(portions, :regular)
@@ -111,9 +117,9 @@ fn add_day(edit portions: List<Portion>, day: Workday, regular_left: Minutes?) -
 
   claim portions.sum(portion => portion.minutes)
     == (old portions).sum(portion => portion.minutes) + worked(day.stints)
-  claim every position: Size {
-    minutes_at(portions, position)
-      == minutes_at(old portions, position) + worked_at(day.stints, position)
+  claim every position_index: Size {
+    minutes_at(portions, position_index)
+      == minutes_at(old portions, position_index) + worked_at(day.stints, position_index)
   }
 
   var worked_today: Minutes = 0, regular_today: Minutes = 0
@@ -133,10 +139,10 @@ fn add_day(edit portions: List<Portion>, day: Workday, regular_left: Minutes?) -
     before_overtime = fitting(day.limits.overtime, worked_today, before_double_time)
     regular = fitting(regular_left, regular_today, before_overtime)
 
-    add(edit portions, :regular, stint.position, regular)
-    add(edit portions, :weekly_overtime, stint.position, before_overtime - regular)
-    add(edit portions, :daily_overtime, stint.position, before_double_time - before_overtime)
-    add(edit portions, :double_time, stint.position, stint.minutes - before_double_time)
+    add(edit portions, :regular, stint.position_index, regular)
+    add(edit portions, :weekly_overtime, stint.position_index, before_overtime - regular)
+    add(edit portions, :daily_overtime, stint.position_index, before_double_time - before_overtime)
+    add(edit portions, :double_time, stint.position_index, stint.minutes - before_double_time)
 
     worked_today += stint.minutes
     regular_today += regular
@@ -152,7 +158,7 @@ fn fitting(limit: Minutes?, used: Minutes, minutes: Minutes) -> Minutes {
 }
 
 // Keeps one portion for each category and position, and none that's empty.
-fn add(edit portions: List<Portion>, category: Category, position: Size, minutes: Minutes) {
+fn add(edit portions: List<Portion>, category: Category, position_index: Size, minutes: Minutes) {
   claim every other: Category {
     minutes_in(portions, other)
       == minutes_in(old portions, other) + if other == category { minutes } else { 0 }
@@ -162,15 +168,16 @@ fn add(edit portions: List<Portion>, category: Category, position: Size, minutes
     == (old portions).sum(portion => portion.minutes) + minutes
   claim every other: Size {
     minutes_at(portions, other)
-      == minutes_at(old portions, other) + if other == position { minutes } else { 0 }
+      == minutes_at(old portions, other) + if other == position_index { minutes } else { 0 }
   }
 
   if minutes == 0 { return }
 
-  found = portions.find_where(each => each.category == category and each.position == position)
+  found =
+    portions.find_where(each => each.category == category and each.position_index == position_index)
   if found is some(at) {
     portions[at].minutes += minutes
   } else {
-    portions.push(Portion { category, position, minutes })
+    portions.push(Portion { category, position_index, minutes })
   }
 }

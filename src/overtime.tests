@@ -4,7 +4,8 @@ const california = DayLimits { overtime: 8 * 60, double_time: 12 * 60 }
 // Classifies days of one job in a 40-hour week, and returns the hours of regular time, daily
 // overtime, weekly overtime and double time.
 fn hours_by_category(hours: [Size], limits: DayLimits) -> List<Int> {
-  days = hours.map(each => Workday { stints: [Stint { position: 0, minutes: each * 60 }], limits })
+  days =
+    hours.map(each => Workday { stints: [Stint { position_index: 0, minutes: each * 60 }], limits })
   portions = classify(days, 40 * 60)
   Category.all.map(category => {
     portions.filter(portion => portion.category == category).sum(portion => portion.minutes) / 60
@@ -24,10 +25,13 @@ test "daily overtime doesn't count toward the weekly limit" {
 }
 
 test "overtime falls on the job that was being done" {
-  stints: List<Stint> = [Stint { position: 0, minutes: 420 }, Stint { position: 1, minutes: 61 }]
+  stints: List<Stint> = [
+    Stint { position_index: 0, minutes: 420 },
+    Stint { position_index: 1, minutes: 61 },
+  ]
   expect classify([Workday { stints, limits: california }], none) == [
-    Portion { category: :regular, position: 0, minutes: 420 },
-    Portion { category: :regular, position: 1, minutes: 60 },
-    Portion { category: :daily_overtime, position: 1, minutes: 1 },
+    Portion { category: :regular, position_index: 0, minutes: 420 },
+    Portion { category: :regular, position_index: 1, minutes: 60 },
+    Portion { category: :daily_overtime, position_index: 1, minutes: 1 },
   ]
 }

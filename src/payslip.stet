@@ -78,7 +78,7 @@ spec fn is_work_for(
   multipliers: Multipliers,
 ) -> Bool {
   work.minutes == portion.minutes
-    and positions.get(portion.position)?.rate == work.rate
+    and positions.get(portion.position_index)?.rate == work.rate
     and match portion.category {
       :regular => work.multiplier == 1
       :daily_overtime | :weekly_overtime => work.multiplier == multipliers.overtime
@@ -90,7 +90,7 @@ spec fn cents_of(bonuses: [Bonus], kind: BonusKind) -> Int {
   bonuses.sum(bonus => if bonus.kind == kind { bonus.amount.units } else { 0 })
 }
 
-// Each portion's position is an index into `positions`.
+// Each portion's `position_index` is into `positions`.
 pub fn Payslip.price(
   portions: [Portion],
   positions: [Position],
@@ -106,7 +106,7 @@ pub fn Payslip.price(
     every at in 0..portions.size {
       result.wages[at].minutes == portions[at].minutes
         and result.wages[at].category == portions[at].category
-        and positions.get(portions[at].position) == result.wages[at].position
+        and positions.get(portions[at].position_index) == result.wages[at].position
     }
   }
 
@@ -122,7 +122,7 @@ pub fn Payslip.price(
 
   work = portions.map(portion => Work {
     minutes: portion.minutes,
-    rate: positions[portion.position].rate,
+    rate: positions[portion.position_index].rate,
     multiplier: multipliers.of(portion.category),
   })
 
@@ -138,7 +138,7 @@ pub fn Payslip.price(
 
   wages = List.filled_by(portions.size, at => WageLine {
     category: portions[at].category,
-    position: positions[portions[at].position],
+    position: positions[portions[at].position_index],
     minutes: portions[at].minutes,
     hourly: priced.prices[at].hourly,
     amount: priced.prices[at].amount,
@@ -165,7 +165,7 @@ pub fn Payslip.reprice(self, bonuses: [Bonus], multipliers: Multipliers) -> Pays
   }
 
   portions = List.filled_by(@wages.size, at => {
-    Portion { category: @wages[at].category, position: at, minutes: @wages[at].minutes }
+    Portion { category: @wages[at].category, position_index: at, minutes: @wages[at].minutes }
   })
 
   Payslip.price(portions, @wages.map(line => line.position), bonuses, multipliers)

@@ -4,7 +4,7 @@ import ./pricing { Price, Priced }
 fn payslip(work: [(Category, Minutes, Rate)], bonuses: [Bonus] = []) -> Payslip {
   positions = work.map(item => Position { job: "cook", rate: item.2 })
   portions = List.filled_by(work.size, at => {
-    Portion { category: work[at].0, position: at, minutes: work[at].1 }
+    Portion { category: work[at].0, position_index: at, minutes: work[at].1 }
   })
 
   Payslip.price(portions, positions, bonuses, Multipliers { overtime: 1.5, double_time: 2 })

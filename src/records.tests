@@ -92,13 +92,13 @@ test "a payroll file needs a row, and a row needs a name" {
 }
 
 // Changes one byte of a valid file, or cuts the file off there.
-test "damaged punches are audited or refused" (position: u16, new_byte: u8?) {
+test "damaged punches are audited or refused" (offset: u16, new_byte: u8?) {
   var input = concat([
     "employee,job,in,out\n\"Ann\",cook,2027-03-13 22:00,2027-03-14T06:00:30-05:00\n",
     "Ann,cook,2027-03-14 8:00,2027-03-14 09:00\n",
   ])
 
-  index = Int(position) % input.size
+  index = Int(offset) % input.size
   if new_byte is some(byte) { input[index] = byte } else { input.truncate(index) }
 
   var staff = Staff.new()

@@ -33,7 +33,7 @@ pub data Problem {
 
 pub fn Problem.holds(self, week: Day) -> Bool { @held.has(week) or @reachable.has(week) }
 
-// Each shift's position is an index into `positions`.
+// Each shift's `position_index` is into `positions`.
 pub data Reviewed { shifts: List<Shift>, positions: List<Position>, problems: List<Problem> }
 
 // A row whose clock-out is after its clock-in. `row` is its index among the person's entries.
@@ -53,7 +53,11 @@ pub spec fn shift_minutes(
   workdays: Calendar,
 ) -> Int {
   span = Span { start: shift.clock_in.at, end: shift.clock_out.at }
-  if is_wanted(positions.get(shift.position), wanted) { workdays.minutes_on(span, day) } else { 0 }
+  if is_wanted(positions.get(shift.position_index), wanted) {
+    workdays.minutes_on(span, day)
+  } else {
+    0
+  }
 }
 
 pub fn review(person: Person, rules: Policy) -> Reviewed {
@@ -139,7 +143,8 @@ pub fn review(person: Person, rules: Policy) -> Reviewed {
         == range_list(0, person.entries.size).count(row => row_reaches(person, row, week, rules))
     }
 
-    invariant are_distinct(positions) and every shift in shifts { shift.position < positions.size }
+    invariant are_distinct(positions)
+      and every shift in shifts { shift.position_index < positions.size }
     invariant every day: Int, wanted: Position? {
       shifts.sum(shift => shift_minutes(shift, positions, day, wanted, rules.calendar))
         == pairs[..at].sum(each => sound_minutes(person, each.row, day, wanted, rules))
@@ -150,7 +155,7 @@ pub fn review(person: Person, rules: Policy) -> Reviewed {
     }
 
     proof overlap_by_row(pairs, spans, person.entries, at, overlaps[at])
-    match judge(pair, overlaps[at].map(other => pairs[other].row), person, rules) {
+    match soundness_of(pair, overlaps[at].map(other => pairs[other].row), person, rules) {
       :faulty(problem) => problems.push(problem)
       :sound(position) =>
         add_shift(edit shifts, edit positions, pair.span, position, rules.calendar)
@@ -193,10 +198,10 @@ pub fn review(person: Person, rules: Policy) -> Reviewed {
   Reviewed { shifts, positions, problems }
 }
 
-type Verdict = sound(Position) | faulty(Problem)
+type Soundness = sound(Position) | faulty(Problem)
 
 // `overlapped` is another row that shares a minute with this one.
-fn judge(pair: Pair, overlapped: Size?, person: Person, rules: Policy) -> Verdict {
+fn soundness_of(pair: Pair, overlapped: Size?, person: Person, rules: Policy) -> Soundness {
   proved require pair.row < person.entries.size and span_of(person.entries[pair.row]) == pair.span
   proved require (overlapped is not none) == overlaps_another(person.entries, pair.row)
 
@@ -221,7 +226,7 @@ fn judge(pair: Pair, overlapped: Size?, person: Person, rules: Policy) -> Verdic
   }
 
   entry = person.entries[pair.row]
-  if doubt_about(entry.punches, rules.longest_shift) is some(fault) {
+  if fault_in_punches(entry.punches, rules.longest_shift) is some(fault) {
     return :faulty(punch_problem(entry, fault, rules))
   }
 
@@ -249,7 +254,7 @@ fn pair_up(punches: Punches) -> Pairing {
 
 // Says why two punches that are in order can't be taken as a shift. Many clocks pair a forgotten
 // punch's partner with the next day's, so a very long shift is taken as a missing punch too.
-fn doubt_about(punches: Punches, longest_shift: Size) -> Fault? {
+fn fault_in_punches(punches: Punches, longest_shift: Size) -> Fault? {
   match punches {
     :both(start, end) if not (start.is_clear and end.is_clear) => :unclear_time
     :both(start, end) if end.at - start.at > longest_shift => :too_long
@@ -346,9 +351,9 @@ fn add_shift(
 ) {
   proved require span.start < span.end
   proved require are_distinct(positions)
-    and every shift in shifts { shift.position < positions.size }
+    and every shift in shifts { shift.position_index < positions.size }
 
-  claim are_distinct(positions) and every shift in shifts { shift.position < positions.size }
+  claim are_distinct(positions) and every shift in shifts { shift.position_index < positions.size }
   claim shifts.last() is some(last)
     and shifts == old shifts + [last]
     and last.clock_in.at == span.start
@@ -362,7 +367,7 @@ fn add_shift(
   shifts.push(Shift {
     clock_in: punch_at(span.start, workdays),
     clock_out: punch_at(span.end, workdays),
-    position: index_of(position, edit positions),
+    position_index: index_of(position, edit positions),
   })
 }
 

@@ -22,7 +22,7 @@ expect faults(["cook,04 06:00,05 00:00"]) == []
 expect faults(["cook,04 06:00,05 00:01"]) == [(2, :too_long)]
 expect faults(["chef,04 08:00,04 09:00"]) == [(2, :no_rate("chef"))]
 
-expect doubt_about(:both(Reading { at: 0 }, Reading { at: 60, is_clear: false }), 600)
+expect fault_in_punches(:both(Reading { at: 0 }, Reading { at: 60, is_clear: false }), 600)
   == :unclear_time
 
 expect pair_up(:both(Reading { at: 60 }, Reading { at: 0, is_clear: false }))
@@ -76,7 +76,7 @@ test "a problem holds the weeks that its punches are in" {
 
 test "a shift has the rate of the workday on which it began" {
   reviewed = review(ann(["cook,20 22:00,21 06:00", "cook,19 22:00,20 06:00"]), Rules {}.policy())
-  expect reviewed.shifts.map(shift => reviewed.positions[shift.position].rate) == [20, 22]
+  expect reviewed.shifts.map(shift => reviewed.positions[shift.position_index].rate) == [20, 22]
 }
 
 test "a missing punch holds its own week, with its bonus, and no other" {

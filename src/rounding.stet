@@ -12,7 +12,7 @@ pub const exact = Rounding { minutes: 1 }
 // Rounding goes by the clock on the wall, which in some zones isn't whole hours from UTC.
 pub data Punch { at: Minute, past_hour: Int } where 0 <= past_hour < 60
 
-pub data Shift { clock_in: Punch, clock_out: Punch, position: Size }
+pub data Shift { clock_in: Punch, clock_out: Punch, position_index: Size }
 
 // A punch that's exactly halfway goes to the later time, whether it's in or out.
 fn Punch.rounded(self, step: Step, direction: Direction) -> Minute {

@@ -6,7 +6,7 @@ fn Rounding.of(self, times: [(Int, Int)]) -> Text {
   shifts = times.map(((start, end)) => Shift {
     clock_in: Punch { at: start, past_hour: start % 60 },
     clock_out: Punch { at: end, past_hour: end % 60 },
-    position: 0,
+    position_index: 0,
   })
 
   @spans(shifts).map(span => "{span.start}-{span.end}").join(" ")

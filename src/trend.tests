@@ -120,7 +120,7 @@ test "a week's gain doesn't count as one if its pay period lost" {
 // An hour's pay, and this much more.
 fn slip_with(extra: Money, rules: Policy) -> Payslip {
   Payslip.price(
-    [Portion { category: :regular, position: 0, minutes: 60 }],
+    [Portion { category: :regular, position_index: 0, minutes: 60 }],
     [Position { job: "cook", rate: 20 }],
     [Bonus { kind: :discretionary, amount: extra }],
     rules.multipliers,

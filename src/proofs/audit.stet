@@ -3,7 +3,7 @@
 part of audit
 
 spec fn time_in(stints: [Stint], positions: [Position], wanted: Position?) -> Int {
-  stints.sum(stint => if is_wanted(positions.get(stint.position), wanted) {
+  stints.sum(stint => if is_wanted(positions.get(stint.position_index), wanted) {
     stint.minutes
   } else {
     0
@@ -27,7 +27,7 @@ spec fn is_timecard_of(
 }
 
 spec fn portions_time(portions: [Portion], positions: [Position], wanted: Position?) -> Int {
-  portions.sum(portion => if is_wanted(positions.get(portion.position), wanted) {
+  portions.sum(portion => if is_wanted(positions.get(portion.position_index), wanted) {
     portion.minutes
   } else {
     0
@@ -43,7 +43,7 @@ proof fn lines_match(
   require wages.size == portions.size
   require every at in 0..portions.size {
     wages[at].minutes == portions[at].minutes
-      and positions.get(portions[at].position) == wages[at].position
+      and positions.get(portions[at].position_index) == wages[at].position
   }
 
   claim wages.sum(line => if is_wanted(line.position, wanted) { line.minutes } else { 0 })
