@@ -1,4 +1,6 @@
-// Follows one person's losses to rounding across pay periods.
+// Follows one person's losses to rounding across pay periods. They're highlighted if two things
+// hold, which NOTES.md gives under "Persistent losses": they keep losing, and chance is ruled out.
+// Each spec function whose name ends in `_spec` says what the function of that name has to return.
 import ./audit { Week }
 import ./calendar { Period }
 import ./policy { PeriodCount, Policy }
@@ -69,32 +71,33 @@ spec fn is_losing_run(losses: [Int], start: Int, end: Int) -> Bool {
   0 <= start <= end <= losses.size and every at in start..end { losses[at] > 0 }
 }
 
-// The first half of the rule in NOTES.md.
-spec fn is_losing_pattern(losses: [Int], periods: Int) -> Bool {
+// They're behind overall, and lost in enough periods, either running or twice as often as they
+// gained.
+spec fn keeps_losing_spec(losses: [Int], periods: Int) -> Bool {
   (losing, gaining) = (losses.count(loss => loss > 0), losses.count(loss => loss < 0))
   has_run = any start in 0..=losses.size { is_losing_run(losses, start, start + periods) }
   losses.sum() > 0 and (has_run or losing >= periods and losing >= 2 * gaining)
 }
 
-// The losses add up to at least twice the square root of the sum of their squares.
-spec fn is_beyond_chance(weeks: [Week]) -> Bool {
-  total = weeks.sum(cents_lost)
-  total > 0 and total * total >= 4 * weeks.sum(week => cents_lost(week) * cents_lost(week))
+// They gained in no period, or some stretch of weeks is beyond chance and no later week gained.
+spec fn rules_out_chance_spec(losses: [Int], weeks: [Week]) -> Bool {
+  (every loss in losses { loss >= 0 }) or any end in 0..=weeks.size {
+    ends_beyond_chance_spec(weeks[..end])
+      and every later in end..weeks.size { cents_lost(weeks[later]) >= 0 }
+  }
 }
 
-// Some stretch that stops just before `end` is beyond chance, and no week from there on gained.
-spec fn has_stretch_until(end: Int, weeks: [Week]) -> Bool {
+// Some stretch that takes in the last of these weeks is beyond chance.
+spec fn ends_beyond_chance_spec(weeks: [Week]) -> Bool {
   opaque
 
-  0 <= end <= weeks.size
-    and (every later in end..weeks.size { cents_lost(weeks[later]) >= 0 })
-    and any start in 0..end { is_beyond_chance(weeks[..end][start..]) }
+  any start in 0..weeks.size { is_beyond_chance(weeks[start..]) }
 }
 
-// The second half of the rule.
-spec fn rules_out_chance(losses: [Int], weeks: [Week]) -> Bool {
-  (every loss in losses { loss >= 0 })
-    or any end in 0..=weeks.size { has_stretch_until(end, weeks) }
+// The losses add up to at least twice the square root of the sum of their squares.
+spec fn is_beyond_chance(stretch: [Week]) -> Bool {
+  total = stretch.sum(cents_lost)
+  total > 0 and total * total >= 4 * stretch.sum(week => cents_lost(week) * cents_lost(week))
 }
 
 // **Losing more takes away no highlight.** A later week's loss either adds to the last judged
@@ -106,23 +109,25 @@ pub proof fn one_more_loss(
   week: Week,
   periods: PeriodCount,
 ) {
-  require is_losing_pattern(losses, periods) and rules_out_chance(losses, weeks)
+  require keeps_losing_spec(losses, periods) and rules_out_chance_spec(losses, weeks)
   require cents_lost(week) > 0
   require later_losses == losses + [cents_lost(week)]
     or losses.last() is some(last)
       and later_losses == losses[..losses.size - 1] + [last + cents_lost(week)]
 
-  claim is_losing_pattern(later_losses, periods)
-  claim rules_out_chance(later_losses, weeks + [week])
+  claim keeps_losing_spec(later_losses, periods)
+  claim rules_out_chance_spec(later_losses, weeks + [week])
 }
 
 pub fn Trend.of(weeks: [Week], rules: Policy) -> Trend {
   // **The losses come from the weeks' pay,** and are judged by the employer's number of periods.
   claim are_totals_of(result.totals, weeks)
   claim (result.is_persistent or result.could_be_chance)
-    == is_losing_pattern(judged_cents(result.totals), rules.persistent_periods)
-  claim if result.is_persistent { rules_out_chance(judged_cents(result.totals), weeks) }
-  claim if result.could_be_chance { not rules_out_chance(judged_cents(result.totals), weeks) }
+    == keeps_losing_spec(judged_cents(result.totals), rules.persistent_periods)
+  claim if result.is_persistent { rules_out_chance_spec(judged_cents(result.totals), weeks) }
+  claim if result.could_be_chance {
+    not rules_out_chance_spec(judged_cents(result.totals), weeks)
+  }
 
   // **Nobody is missed** who lost in enough pay periods and gained in none.
   claim if result.totals.count(total => total.actual > total.rounded) >= rules.persistent_periods
@@ -139,12 +144,11 @@ pub fn Trend.of(weeks: [Week], rules: Policy) -> Trend {
   losses =
     totals.filter(total => total.minutes_worked > 0 or total.loss() != 0).map(total => total.loss())
   prove in_cents(losses) == judged_cents(totals)
-  prove losses.all(loss => loss >= 0) == every loss in judged_cents(totals) { loss >= 0 }
   prove losses.count(loss => loss > 0) == totals.count(total => total.actual > total.rounded)
   prove losses.sum(loss => loss.units) == weeks.sum(cents_lost)
   prove losses.count(loss => loss < 0) == totals.count(total => total.actual < total.rounded)
-  has_pattern = keeps_losing(losses, rules.persistent_periods)
-  is_persistent = has_pattern and (losses.all(loss => loss >= 0) or has_telling_stretch(weeks))
+  is_losing = keeps_losing(losses, rules.persistent_periods)
+  is_persistent = is_losing and rules_out_chance(losses, weeks)
   Trend {
     totals,
     compared: losses.size,
@@ -152,25 +156,24 @@ pub fn Trend.of(weeks: [Week], rules: Policy) -> Trend {
     longest_run: longest_run(losses),
     net_loss: losses.sum(),
     is_persistent,
-    could_be_chance: has_pattern and not is_persistent,
+    could_be_chance: is_losing and not is_persistent,
   }
 }
 
 // The stretch may end in any week back to the last gain, since one large loss adds so much to the
 // squares that it can make a steady run look like chance.
-fn has_telling_stretch(weeks: [Week]) -> Bool {
-  claim result == any end in 0..=weeks.size { has_stretch_until(end, weeks) }
+fn rules_out_chance(losses: [Money], weeks: [Week]) -> Bool {
+  claim result == rules_out_chance_spec(in_cents(losses), weeks)
+
+  prove losses.all(loss => loss >= 0) == every loss in in_cents(losses) { loss >= 0 }
+  if losses.all(loss => loss >= 0) { return true }
 
   for at, week in reverse weeks {
     // No week so far gained, or ends a stretch that's beyond chance.
     invariant every later in at..weeks.size { cents_lost(weeks[later]) >= 0 }
-    invariant every end in at + 1..=weeks.size { not has_stretch_until(end, weeks) }
+    invariant every end in at + 1..=weeks.size { not ends_beyond_chance_spec(weeks[..end]) }
 
-    if ends_beyond_chance(weeks[..at + 1]) {
-      prove has_stretch_until(at + 1, weeks)
-      return true
-    }
-
+    if ends_beyond_chance(weeks[..at + 1]) { return true }
     if week.outcome is :priced(pay) and pay.loss() < 0 { break }
   }
 
@@ -180,7 +183,7 @@ fn has_telling_stretch(weeks: [Week]) -> Bool {
 // Every starting week is tried, so that months of fair rounding can't hide a recent change. Both
 // sides are squared to keep the comparison exact.
 fn ends_beyond_chance(weeks: [Week]) -> Bool {
-  claim result == any start in 0..weeks.size { is_beyond_chance(weeks[start..]) }
+  claim result == ends_beyond_chance_spec(weeks)
 
   var total: i128 = 0, squares: i128 = 0
   for at, week in reverse weeks {
@@ -247,7 +250,10 @@ spec fn in_cents(losses: [Money]) -> [Int] { losses.map(loss => loss.units) }
 
 // A run isn't the only sign, or an occasional gain of a cent would hide a steady loss.
 fn keeps_losing(losses: [Money], periods: PeriodCount) -> Bool {
-  claim result == is_losing_pattern(in_cents(losses), periods)
+  claim result == keeps_losing_spec(in_cents(losses), periods)
+
+  // The next three follow from that, but only while the spec function is right. They don't use it,
+  // so they'd catch a slip that was made both there and here.
 
   // It holds for anyone who is behind overall, and lost in enough periods running.
   claim every start: Int, end: Int {
