@@ -2,7 +2,8 @@
 part proofs/audit
 
 import time { Date }
-import ./calendar { Calendar, Day, Period, Span, ends_before }
+import ./calendar { Calendar, Day, Period, Span }
+import ./closing { show_open_holds }
 import ./meaning {
   bonuses_in, by_day, could_reach, has_fault_in, holds_week, is_payslip_for, is_wanted,
   is_within_reach, limits_on, minutes_as, minutes_paid, minutes_worked, reaches_ahead, reaches_back,
@@ -109,17 +110,8 @@ pub spec fn show_all_holds(weeks: [Week], person: Person, rules: Policy) -> Bool
   }
 }
 
-// It takes no closed week to tell that an open one is held.
-pub spec fn show_open_holds(weeks: [Week], since: Date) -> Bool {
-  every start: Day {
-    if start + 7 > since.day_number() and weeks.any(week => shows_hold(week, start)) {
-      weeks.any(week => week.start + 7 > since.day_number() and shows_hold(week, start))
-    }
-  }
-}
-
 // Returns, in order, every week in which the person has a punch or a bonus, and every open one that
-// a faulty row reaches from a closed one. A week is closed if it ends before `since`.
+// a faulty row reaches from a closed one. That is all that `since` changes here.
 pub fn audit(person: Person, rules: Policy, since: Date? = none) -> List<Week> {
   // No week comes twice, and each has its own pay period.
   claim if succeeds {
@@ -182,7 +174,7 @@ pub fn audit(person: Person, rules: Policy, since: Date? = none) -> List<Week> {
 
   // The held weeks tell of every week in a missing punch's reach, even one that isn't listed.
   claim if succeeds { show_all_holds(result, person, rules) }
-  claim if succeeds and since is some(date) { show_open_holds(result, date) }
+  claim if succeeds { show_open_holds(result, since) }
 
   // **No figure rests on a missing punch.**
   claim if succeeds {
@@ -224,7 +216,7 @@ pub fn audit(person: Person, rules: Policy, since: Date? = none) -> List<Week> {
   reviewed = review.review(person, rules)
   rounded = timecard(reviewed, rules.rounding, rules.calendar)
   actual = timecard(reviewed, rounding.exact, rules.calendar)
-  reached = reached_from_closed(reviewed.problems, since)
+  reached = closing.reached_from_closed(reviewed.problems, since)
   var days = rounded.keys() + actual.keys() + person.bonuses.map(dated => dated.day)
   days.extend(reached)
   starts = weeks_to_list(days, reviewed.problems, rules.calendar)
@@ -296,7 +288,7 @@ pub fn audit(person: Person, rules: Policy, since: Date? = none) -> List<Week> {
   prove every start in reached { rules.calendar.starts_week(start) }
   prove every start in reached { days.has(start) }
   prove every start in reached { starts.has(start) }
-  proof open_holds_are_shown(weeks, reviewed.problems, reached, since)
+  proof closing.open_holds_are_shown(weeks, reviewed.problems, reached, since)
   proof holds_are_shown(weeks, reviewed.problems)
   weeks
 }
@@ -393,19 +385,6 @@ fn add_stints(edit card: Timecard, span: Span, position_index: Size, workdays: C
 
     card.get_or_insert(piece.day, []).push(Stint { position_index, minutes: piece.minutes })
   }
-}
-
-// Returns the open weeks that are reached by rows with a punch in a closed week. The report leaves
-// that week out, so these may be the only place to show the row.
-fn reached_from_closed(problems: [Problem], since: Date?) -> List<Day> {
-  claim has_reach_of_closed(result, problems, since)
-  claim every start in result { problems.any(problem => problem.reachable.has(start)) }
-
-  date = since else return []
-  problems
-    .filter(problem => problem.held.any(week => ends_before(week, date)))
-    .flat_map(problem => problem.reachable)
-    .filter(week => not ends_before(week, date))
 }
 
 // Returns the weeks that these days are in and those that the problems hold, in order.

@@ -30,9 +30,6 @@ pub fn minute_of(moment: Moment) -> Minute { moment.ms().floor_div(60_000) }
 
 pub fn date_of(day: Day) -> Date { Date.from_day_number(day) }
 
-// Whether the week's last workday is before the date.
-pub fn ends_before(week: Day, date: Date) -> Bool { week + 6 < date.day_number() }
-
 pub fn Calendar.clock_at(self, minute: Minute) -> LocalTime {
   @zone.to_local(Moment.from_seconds(minute * 60))
 }

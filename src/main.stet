@@ -6,8 +6,8 @@ import cli
 import io
 import system
 import ./audit
-import ./calendar { Day, WorkDate }
-import ./closing { Closed }
+import ./calendar { Day, Period, WorkDate }
+import ./closing { ClosedWeeks }
 import ./doubts { DoubtfulRow }
 import ./payroll { Check }
 import ./payslip { PricingError }
@@ -63,45 +63,44 @@ fn unfinished(person: Person, error: PricingError) -> Failure {
   :unfinished("{person.name}: {error}")
 }
 
-fn examine(people: [Person], rules: Policy, since: WorkDate?) -> Report {
+fn examine(people: [Person], rules: Policy, take checked: Set<Period>, since: WorkDate?) -> Report {
   var everyone = List<Findings>(), listed = Set<Day>(), doubtful_bonuses = List<DoubtfulRow>()
-  var checks = List<Check>(), closed = since.map(date => Closed { since: date })
-  checked = payroll.checked_periods(people)
-  if since is some(date) and checked.keys().first_where(each => each.last < date) is some(period) {
-    fail Failure.bad_input(
-      "--since {date} closes {period.first} to {period.last}, which the payroll file names"
-    )
-  }
-
+  var checks = List<Check>(), closed = ClosedWeeks {}
   for person in people {
-    var weeks = audit.audit(person, rules, since) catch e { fail unfinished(person, e) }
-    checks.append(payroll.check(person, weeks, checked, rules) catch e {
+    all_weeks = audit.audit(person, rules, since) catch e { fail unfinished(person, e) }
+
+    // These two need the closed weeks as well: the payroll check for the reach of their missing
+    // punches, and the trend for its history.
+    checks.append(payroll.check(person, all_weeks, checked, rules) catch e {
       fail unfinished(person, e)
     })
 
-    if weeks.is_empty() { continue }
+    if all_weeks.is_empty() { continue }
+    trend = Trend.of(all_weeks, rules)
 
-    // A trend needs its history. All that follows it goes by the open weeks.
-    trend = Trend.of(weeks, rules)
-    if edit closed is some(earlier) { earlier.take_from(edit weeks) }
-    listed.extend(weeks.map(week => week.start))
-    doubtful_bonuses.append(doubts.in_bonuses(person, weeks, rules.calendar))
-    everyone.push(Findings { name: person.name, weeks, trend })
+    open_weeks = closed.set_aside(all_weeks, since)
+    listed.extend(open_weeks.map(week => week.start))
+    doubtful_bonuses.append(doubts.in_bonuses(person, open_weeks, rules.calendar))
+    everyone.push(Findings { name: person.name, weeks: open_weeks, trend })
   }
 
   doubtful_rates = people.flat_map(person => doubts.in_rates(person, listed, rules.calendar))
-  Report { everyone, closed, doubtful_rates, doubtful_bonuses, checked, checks }
+  Report { everyone, since, closed, doubtful_rates, doubtful_bonuses, checked, checks }
 }
 
 // Returns whether anything needs attention. Nothing is printed until everyone has been audited, so
 // a failure can't leave a report that looks whole.
 fn run(options: Options) -> Bool {
   rules = read_policy(options.rules)
-  if options.since is some(date) and not rules.calendar.starts_period(date) {
-    fail Failure.bad_input("--since {date} isn't the first day of a pay period")
+  closing.check_starts_period(options.since, rules.calendar) catch e {
+    fail Failure.bad_input(e.message)
   }
 
-  found = examine(read_people(options, rules), rules, options.since)
+  people = read_people(options, rules)
+  checked = payroll.checked_periods(people)
+  closing.check_leaves_open(options.since, checked) catch e { fail Failure.bad_input(e.message) }
+
+  found = examine(people, rules, checked, options.since)
   io.write_stdout(found.render(rules)) catch e {
     fail Failure.unfinished("the report is incomplete: {e}")
   }

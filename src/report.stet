@@ -1,9 +1,10 @@
 // Lays out the audit as text: first what needs attention, and then everyone's wages.
 import printf
+import time { Date }
 import unicode
 import ./audit { Comparison, Week }
 import ./calendar { Calendar, Period, date_of }
-import ./closing { Closed }
+import ./closing { ClosedWeeks }
 import ./doubts { Doubt, DoubtfulRow }
 import ./overtime { Category }
 import ./payroll { Check }
@@ -25,7 +26,8 @@ fn Findings.needs_attention(self) -> Bool {
 
 pub data Report {
   everyone: List<Findings>,
-  closed: Closed?,  // none without --since
+  since: Date?,
+  closed: ClosedWeeks,
   doubtful_rates: List<DoubtfulRow>,
   doubtful_bonuses: List<DoubtfulRow>,
   checked: Set<Period>,  // empty just if there's no payroll file
@@ -123,9 +125,9 @@ fn totals(everyone: [Findings]) -> Text {
 }
 
 fn Report.closed_weeks(self) -> Text {
-  closed = @closed else return ""
-  priced = closed.priced.with_noun("week", "weeks")
-  "Closed before {closed.since}: {priced} priced, {closed.held.with_commas()} held.\n"
+  since = @since else return ""
+  priced = @closed.priced.with_noun("week", "weeks")
+  "Closed before {since}: {priced} priced, {@closed.held.with_commas()} held.\n"
 }
 
 // The largest loss comes first.

@@ -90,55 +90,23 @@ spec fn has_its_problems(outcome: Outcome, start: Day, problems: [Problem]) -> B
   }
 }
 
+// Each problem has a week of its own, all such weeks are listed, and each listed week has just the
+// problems that hold it.
+pub spec fn list_all_problems(weeks: [Week], problems: [Problem]) -> Bool {
+  (every problem in problems { not problem.held.is_empty() })
+    and (every problem in problems {
+      every start in problem.held { weeks.any(week => week.start == start) }
+    })
+    and every week in weeks { has_its_problems(week.outcome, week.start, problems) }
+}
+
 // Each problem is listed under a week of its own, and takes its reach there with it.
 proof fn holds_are_shown(weeks: [Week], problems: [Problem]) {
-  require every week in weeks { has_its_problems(week.outcome, week.start, problems) }
-  require every problem in problems { not problem.held.is_empty() }
-  require every problem in problems {
-    every start in problem.held { weeks.any(week => week.start == start) }
-  }
+  require list_all_problems(weeks, problems)
 
   claim every start: Day {
     weeks.any(week => shows_hold(week, start))
       == (problems.any(problem => problem.held.has(start))
         or problems.any(problem => problem.reachable.has(start)))
-  }
-}
-
-spec fn has_reach_of_closed(starts: [Day], problems: [Problem], since: Date?) -> Bool {
-  date = since else return true
-  every problem in problems {
-    if problem.held.any(week => week + 7 <= date.day_number()) {
-      every start in problem.reachable { start + 7 <= date.day_number() or starts.has(start) }
-    }
-  }
-}
-
-// A problem is listed under an open week of its own, or else under each open one that it reaches.
-proof fn open_holds_are_shown(weeks: [Week], problems: [Problem], reached: [Day], since: Date?) {
-  require every week in weeks { has_its_problems(week.outcome, week.start, problems) }
-  require every problem in problems { not problem.held.is_empty() }
-  require every problem in problems {
-    every start in problem.held { weeks.any(week => week.start == start) }
-  }
-
-  require has_reach_of_closed(reached, problems, since)
-  require every start in reached { weeks.any(week => week.start == start) }
-
-  claim if since is some(date) { show_open_holds(weeks, date) }
-
-  date = since else return
-  prove every start: Day {
-    if start + 7 > date.day_number() and weeks.any(week => shows_hold(week, start)) {
-      weeks.any(week => week.start + 7 > date.day_number() and shows_hold(week, start))
-    }
-  } by {
-    if not weeks.any(week => week.start == start) {
-      prove problems.any(problem => problem.reachable.has(start))
-      if problems.first_where(problem => problem.reachable.has(start)) is some(problem) {
-        prove problem.held[0] + 7 > date.day_number()
-        prove weeks.any(week => week.start == problem.held[0] and shows_hold(week, start))
-      }
-    }
   }
 }
