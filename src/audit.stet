@@ -1,5 +1,5 @@
 // Works out each of a person's weeks twice, from rounded punches and from actual ones.
-part proofs/audit
+part claims/audit, proofs/audit
 
 import time { Date }
 import ./calendar { Calendar, Day, Period, Span }
@@ -32,186 +32,32 @@ pub fn Comparison.loss(self) -> Money { @actual.gross - @rounded.gross }
 // Each workday's stints, in the order in which they were worked.
 type Timecard = Map<Day, List<Stint>>
 
-spec fn span_minutes(
-  reviewed: Reviewed,
-  spans: [Span],
-  at: Int,
-  day: Int,
-  wanted: Position?,
-  workdays: Calendar,
-) -> Int {
-  (some(shift), some(span)) = (reviewed.shifts.get(at), spans.get(at)) else return 0
-  if is_wanted(reviewed.positions.get(shift.position_index), wanted) {
-    workdays.minutes_on(span, day)
-  } else {
-    0
-  }
-}
-
-// The time on a workday that lies between the shifts' punches, once the clock has rounded them.
-spec fn minutes_clocked(
-  reviewed: Reviewed,
-  clock: Rounding,
-  day: Int,
-  wanted: Position?,
-  workdays: Calendar,
-) -> Int {
-  opaque
-
-  spans = clock.spans(reviewed.shifts)
-  range_list(0, reviewed.shifts.size)
-    .sum(at => span_minutes(reviewed, spans, at, day, wanted, workdays))
-}
-
-// The two payslips have the same rules and bonuses. One has the time between the rows' own punches,
-// and the other the time between rounded ones.
-spec fn is_priced_from(
-  pay: Comparison,
-  week: Day,
-  person: Person,
-  reviewed: Reviewed,
-  rules: Policy,
-) -> Bool {
-  opaque
-
-  (clock, workdays) = (rules.rounding, rules.calendar)
-  is_payslip_for(
-    pay.actual,
-    week,
-    rules,
-    (day, wanted) => minutes_worked(person, day, wanted, rules),
-  )
-    and is_payslip_for(
-      pay.rounded,
-      week,
-      rules,
-      (day, wanted) => minutes_clocked(reviewed, clock, day, wanted, workdays),
-    )
-    and pay.actual.bonuses == bonuses_in(week, person)
-    and pay.rounded.bonuses == bonuses_in(week, person)
-}
-
-// The week is listed as held, and has no figure anywhere in the list.
-spec fn is_held(weeks: [Week], start: Day) -> Bool {
-  weeks.any(week => week.start == start)
-    and every week in weeks { week.start != start or week.outcome is :held(_) }
-}
-
-// This listed week is held, and either it starts on that day or one of its rows reaches that week.
-pub spec fn shows_hold(week: Week, start: Day) -> Bool {
-  week.outcome is :held(problems)
-    and (week.start == start or problems.any(problem => problem.reachable.has(start)))
-}
-
-pub spec fn show_all_holds(weeks: [Week], person: Person, rules: Policy) -> Bool {
-  every start: Day {
-    weeks.any(week => shows_hold(week, start))
-      == (has_fault_in(person, start, rules) or is_within_reach(person, start, rules))
-  }
-}
-
 // Returns, in order, every week in which the person has a punch or a bonus, and every open one that
 // a faulty row reaches from a closed one. That is all that `since` changes here.
 pub fn audit(person: Person, rules: Policy, since: Date? = none) -> List<Week> {
-  // No week comes twice, and each has its own pay period.
+  // claims/audit.stet defines these terms.
+  claim if succeeds { are_calendar_weeks(result, rules.calendar) }
   claim if succeeds {
-    (every at in 1..result.size { result[at - 1].start < result[at].start })
-      and every week in result { week.period == rules.calendar.period_of(week.start) }
+    list_all_work(result, person, rules) and list_all_bonuses(result, person)
   }
 
-  claim if succeeds {
-    every week in result { rules.calendar.starts_week(week.start) }
-  }
-
-  // **Each minute once.** A priced week pays for just the time that was worked in it.
+  // **Each minute once,** and **no unpaid overtime,** at the employer's multipliers.
   claim if succeeds and review.review(person, rules) returns reviewed {
-    every week in result {
-      if week.outcome is :priced(pay) { is_priced_from(pay, week.start, person, reviewed, rules) }
-    }
+    are_priced_from(result, person, reviewed, rules)
   }
 
-  // No week with any work or any bonus is left out.
-  claim if succeeds {
-    every start: Day, day: Day {
-      if rules.calendar.starts_week(start)
-          and start <= day < start + 7
-          and minutes_worked(person, day, none, rules) > 0 {
-        result.any(week => week.start == start)
-      }
-    }
-  }
-
-  claim if succeeds {
-    every dated in person.bonuses { result.any(week => week.start <= dated.day < week.start + 7) }
-  }
-
-  // **No unpaid overtime.** Whichever punches are used, regular time stays within the weekly limit.
-  claim if succeeds and rules.weekly_limit is some(most) {
-    every week in result {
-      if week.outcome is :priced(pay) {
-        max(minutes_as(pay.rounded, :regular), minutes_as(pay.actual, :regular)) <= most
-      }
-    }
-  }
-
-  // Every payslip, rounded or actual, is priced with the employer's multipliers.
+  claim if succeeds { keep_weekly_limit(result, rules) }
   claim before Payslip.price(_, _, _, multipliers) { multipliers == rules.multipliers }
 
-  // **Held for review.** A week with one of this person's faulty rows in it is listed and held.
+  // **Held for review.**
+  claim if succeeds { hold_just_the_faulty(result, person, rules) }
   claim if succeeds {
-    every start: Day {
-      if has_fault_in(person, start, rules) { is_held(result, start) }
-    }
+    show_all_holds(result, person, rules) and show_open_holds(result, since)
   }
 
-  // Any other week that's listed is held just when a missing punch could have reached it.
-  claim if succeeds {
-    every week in result {
-      (week.outcome is :held(_))
-        == (has_fault_in(person, week.start, rules) or is_within_reach(person, week.start, rules))
-    }
-  }
-
-  // The held weeks tell of every week in a missing punch's reach, even one that isn't listed.
-  claim if succeeds { show_all_holds(result, person, rules) }
-  claim if succeeds { show_open_holds(result, since) }
-
-  // **No figure rests on a missing punch.**
-  claim if succeeds {
-    every entry in person.entries {
-      match entry.punches {
-        :only_in(punch) => is_held(result, rules.calendar.week_at(punch.at))
-        :only_out(punch) => is_held(result, rules.calendar.week_of_clock_out(punch.at))
-        :both(_, _) => true
-      }
-    }
-  }
-
-  // Nor does one for any week in which the longest shift with that punch would have had a minute.
-  claim if succeeds {
-    every entry in person.entries {
-      every week in result {
-        if week.outcome is :priced(_) {
-          match entry.punches {
-            :only_in(punch) => not reaches_ahead(punch, week.start, rules)
-            :only_out(punch) => not reaches_back(punch, week.start, rules)
-            :both(_, _) => true
-          }
-        }
-      }
-    }
-  }
-
-  // **No figure rests on an overlap,** whichever of the two rows it is, and whatever else is wrong.
-  claim if succeeds {
-    every row, entry in person.entries {
-      every other_row, other in person.entries {
-        if row != other_row and rows_overlap(entry, other) and span_of(entry) is some(span) {
-          is_held(result, rules.calendar.week_at(span.start))
-        }
-      }
-    }
-  }
+  // **No figure rests on a missing punch or an overlap.**
+  claim if succeeds { hold_lone_punches(result, person, rules) }
+  claim if succeeds { hold_overlaps(result, person, rules) }
 
   reviewed = review.review(person, rules)
   rounded = timecard(reviewed, rules.rounding, rules.calendar)
@@ -223,73 +69,19 @@ pub fn audit(person: Person, rules: Policy, since: Date? = none) -> List<Week> {
 
   var weeks = List<Week>()
   for done, start in starts {
-    invariant weeks.size == done
-    invariant every at in 0..done {
-      weeks[at].start == starts[at]
-        and weeks[at].period == rules.calendar.period_of(starts[at])
-        and (weeks[at].outcome is :held(_))
-          == reviewed.problems.any(problem => problem.holds(starts[at]))
-    }
-
-    invariant every week in weeks {
-      if week.outcome is :priced(pay) { is_priced_from(pay, week.start, person, reviewed, rules) }
-    }
-
-    invariant every week in weeks {
-      has_its_problems(week.outcome, week.start, reviewed.problems)
-    }
+    invariant are_weeks_for(weeks, starts[..done], reviewed.problems, rules.calendar)
+    invariant are_priced_from(weeks, person, reviewed, rules)
 
     outcome = outcome_of(start, rounded, actual, person, reviewed, rules)
     weeks.push(Week { start, period: rules.calendar.period_of(start), outcome })
   }
 
-  prove every start: Day {
-    if reviewed.problems.any(problem => problem.held.has(start)) { is_held(weeks, start) }
-  }
-
-  prove every start: Day {
-    if has_fault_in(person, start, rules) { is_held(weeks, start) }
-  }
-
-  prove every week in weeks {
-    (week.outcome is :held(_))
-      == (has_fault_in(person, week.start, rules) or is_within_reach(person, week.start, rules))
-  }
-
-  prove every row, entry in person.entries {
-    every week in weeks {
-      if could_reach(entry, week.start, rules) { week.outcome is :held(_) }
-    }
-  } by {
-    prove row_reaches(person, row, week.start, rules)
-  }
-
-  prove every start: Day, day: Day {
-    if rules.calendar.starts_week(start)
-        and start <= day < start + 7
-        and minutes_worked(person, day, none, rules) > 0 {
-      weeks.any(week => week.start == start)
-    }
-  } by {
-    if not has_fault_in(person, start, rules) {
-      prove time_on(actual, day, reviewed.positions, none) > 0
-      prove days.has(day)
-      prove starts.has(start)
-    }
-  }
-
-  prove every row in 0..person.entries.size {
-    every start: Day {
-      if holds_week(person, row, start, rules) { is_held(weeks, start) }
-    }
-  }
-
-  prove every start in reached { is_within_reach(person, start, rules) }
-  prove every start in reached { rules.calendar.starts_week(start) }
-  prove every start in reached { days.has(start) }
-  prove every start in reached { starts.has(start) }
-  proof closing.open_holds_are_shown(weeks, reviewed.problems, reached, since)
+  // The lemmas on holds all start from this. Each lemma's comment names the claims that it serves.
+  prove list_all_problems(weeks, reviewed.problems)
+  proof work_is_listed(weeks, actual, person, reviewed, rules)
+  proof faults_are_held(weeks, reviewed.problems, person, rules)
   proof holds_are_shown(weeks, reviewed.problems)
+  proof closing.open_holds_are_shown(weeks, reviewed.problems, reached, since)
   weeks
 }
 

@@ -100,7 +100,82 @@ pub spec fn list_all_problems(weeks: [Week], problems: [Problem]) -> Bool {
     and every week in weeks { has_its_problems(week.outcome, week.start, problems) }
 }
 
-// Each problem is listed under a week of its own, and takes its reach there with it.
+// There's a week for each of the starts, in order, with its own period and problems.
+spec fn are_weeks_for(
+  weeks: [Week],
+  starts: [Day],
+  problems: [Problem],
+  workdays: Calendar,
+) -> Bool {
+  weeks.size == starts.size
+    and (every at in 0..weeks.size { weeks[at].start == starts[at] })
+    and every week in weeks {
+      week.period == workdays.period_of(week.start)
+        and has_its_problems(week.outcome, week.start, problems)
+    }
+}
+
+// For `list_all_work`. A week with work is listed for its faulty row, or else for its timecard.
+proof fn work_is_listed(
+  weeks: [Week],
+  actual: Timecard,
+  person: Person,
+  reviewed: Reviewed,
+  rules: Policy,
+) {
+  require every start: Day {
+    if has_fault_in(person, start, rules) { weeks.any(week => week.start == start) }
+  }
+
+  require every start: Day, day: Day {
+    if rules.calendar.starts_week(start)
+        and start <= day < start + 7
+        and not has_fault_in(person, start, rules) {
+      time_on(actual, day, reviewed.positions, none) == minutes_worked(person, day, none, rules)
+    }
+  }
+
+  require every day in actual.keys() { weeks.any(week => week.start <= day < week.start + 7) }
+  require every week in weeks { rules.calendar.starts_week(week.start) }
+
+  claim list_all_work(weeks, person, rules)
+}
+
+// For `hold_just_the_faulty`, `hold_lone_punches` and `hold_overlaps`.
+proof fn faults_are_held(weeks: [Week], problems: [Problem], person: Person, rules: Policy) {
+  require list_all_problems(weeks, problems)
+  require every start: Day {
+    problems.any(problem => problem.held.has(start)) == has_fault_in(person, start, rules)
+      and problems.any(problem => problem.reachable.has(start))
+        == is_within_reach(person, start, rules)
+  }
+
+  claim hold_just_the_faulty(weeks, person, rules)
+  claim hold_lone_punches(weeks, person, rules)
+  claim hold_overlaps(weeks, person, rules)
+
+  prove every start: Day {
+    if problems.any(problem => problem.held.has(start)) { is_held(weeks, start) }
+  }
+
+  prove hold_just_the_faulty(weeks, person, rules)
+  prove every row, entry in person.entries {
+    every week in weeks {
+      if could_reach(entry, week.start, rules) { week.outcome is :held(_) }
+    }
+  } by {
+    prove row_reaches(person, row, week.start, rules)
+  }
+
+  prove every row in 0..person.entries.size {
+    every start: Day {
+      if holds_week(person, row, start, rules) { is_held(weeks, start) }
+    }
+  }
+}
+
+// For `show_all_holds`. Each problem is listed under a week of its own, and takes its reach there
+// with it.
 proof fn holds_are_shown(weeks: [Week], problems: [Problem]) {
   require list_all_problems(weeks, problems)
 
