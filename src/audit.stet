@@ -6,12 +6,12 @@ import ./calendar { Calendar, Day, Period, Span }
 import ./closing { show_open_holds }
 import ./meaning {
   bonuses_in, by_day, could_reach, has_fault_in, holds_week, is_payslip_for, is_wanted,
-  is_within_reach, limits_on, minutes_as, minutes_paid, minutes_worked, reaches_ahead, reaches_back,
-  row_reaches, rows_overlap, span_of,
+  is_within_reach, keeps_limits, limits_on, minutes_as, minutes_paid, minutes_worked, pays_for,
+  reaches_ahead, reaches_back, row_reaches, rows_overlap, span_of,
 }
 import ./overtime {
-  Category, DayLimits, Portion, Stint, Workday, capped, minutes_at, within_limits, worked,
-  worked_at,
+  Category, DayLimits, Portion, Stint, Workday, capped, doubled, minutes_at, minutes_in, ordinary,
+  within_limits, worked, worked_at,
 }
 import ./payslip { Bonus, Payslip, Position, WageLine }
 import ./policy { Policy }
@@ -282,6 +282,19 @@ fn price(
 
   claim if succeeds { result.bonuses == bonuses }
 
+  workdays = workdays_in(week, card, rules)
+  portions = overtime.classify(workdays, rules.weekly_limit)
+  slip = Payslip.price(portions, positions, bonuses, rules.multipliers)
+
+  // These are the two halves of `is_payslip_for`.
+  proof time_is_paid(slip, portions, workdays, week, card, positions)
+  proof limits_are_kept(slip, portions, workdays, week, card, positions, rules)
+  slip
+}
+
+fn workdays_in(week: Day, card: Timecard, rules: Policy) -> List<Workday> {
+  claim have_stints_of(result, week, card) and have_limits_of(result, rules)
+
   var workdays = List.filled_by(7, weekday => Workday {
     stints: card.get(week + weekday) else [],
     limits: rules.day_limits,
@@ -291,35 +304,5 @@ fn price(
     workdays[6].limits = rules.seventh_day_limits
   }
 
-  portions = overtime.classify(workdays, rules.weekly_limit)
-  slip = Payslip.price(portions, positions, bonuses, rules.multipliers)
-  prove every wanted: Position? {
-    minutes_paid(slip, wanted)
-      == range_list(0, 7).sum(weekday => time_on(card, week + weekday, positions, wanted))
-  } by {
-    same_time(portions, workdays, positions, wanted)
-    lines_match(slip.wages, portions, positions, wanted)
-    prove every weekday in 0..7 {
-      time_in(workdays[weekday].stints, positions, wanted)
-        == time_on(card, week + weekday, positions, wanted)
-    }
-  }
-
-  spec days = by_day(week, (day, wanted) => time_on(card, day, positions, wanted))
-  prove every weekday in 0..7 { days[weekday] == worked(workdays[weekday].stints) }
-  prove every weekday in 0..7 {
-    (days[weekday] > 0) == workdays[weekday].stints.any(stint => stint.minutes > 0)
-  }
-
-  prove every weekday in 0..7 { workdays[weekday].limits == limits_on(weekday, days, rules) }
-  prove every category: Category {
-    minutes_as(slip, category) == overtime.minutes_in(portions, category)
-  }
-
-  prove range_list(0, 7).sum(at => within_limits(days[at], limits_on(at, days, rules)))
-    == workdays.sum(day => overtime.ordinary(day.stints, day.limits))
-  prove range_list(0, 7)
-      .sum(at => days[at] - capped(days[at], limits_on(at, days, rules).double_time))
-    == workdays.sum(day => overtime.doubled(day.stints, day.limits))
-  slip
+  workdays
 }

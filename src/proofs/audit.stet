@@ -34,17 +34,29 @@ spec fn portions_time(portions: [Portion], positions: [Position], wanted: Positi
   })
 }
 
+spec fn are_lines_for(wages: [WageLine], portions: [Portion], positions: [Position]) -> Bool {
+  wages.size == portions.size and every at in 0..portions.size {
+    wages[at].minutes == portions[at].minutes
+      and wages[at].category == portions[at].category
+      and positions.get(portions[at].position_index) == wages[at].position
+  }
+}
+
+// The portions have all the days' time, in all and at each position.
+spec fn have_time_of(portions: [Portion], days: [Workday]) -> Bool {
+  portions.sum(portion => portion.minutes) == days.sum(day => worked(day.stints))
+    and every index: Size {
+      minutes_at(portions, index) == days.sum(day => worked_at(day.stints, index))
+    }
+}
+
 proof fn lines_match(
   wages: [WageLine],
   portions: [Portion],
   positions: [Position],
   wanted: Position?,
 ) {
-  require wages.size == portions.size
-  require every at in 0..portions.size {
-    wages[at].minutes == portions[at].minutes
-      and positions.get(portions[at].position_index) == wages[at].position
-  }
+  require are_lines_for(wages, portions, positions)
 
   claim wages.sum(line => if is_wanted(line.position, wanted) { line.minutes } else { 0 })
     == portions_time(portions, positions, wanted)
@@ -53,10 +65,7 @@ proof fn lines_match(
 // `classify` knows a position by its index, which comes to the same as its job and rate.
 proof fn same_time(portions: [Portion], days: [Workday], positions: [Position], wanted: Position?) {
   require are_distinct(positions)
-  require portions.sum(portion => portion.minutes) == days.sum(day => worked(day.stints))
-  require every index: Size {
-    minutes_at(portions, index) == days.sum(day => worked_at(day.stints, index))
-  }
+  require have_time_of(portions, days)
 
   claim portions_time(portions, positions, wanted)
     == days.sum(day => time_in(day.stints, positions, wanted))
@@ -66,6 +75,86 @@ proof fn same_time(portions: [Portion], days: [Workday], positions: [Position], 
       prove portions_time(portions, positions, wanted) == minutes_at(portions, index)
     }
   }
+}
+
+spec fn have_stints_of(workdays: [Workday], week: Day, card: Timecard) -> Bool {
+  workdays.size == 7 and every weekday in 0..7 {
+    workdays[weekday].stints == (card.get(week + weekday) else [])
+  }
+}
+
+spec fn have_limits_of(workdays: [Workday], rules: Policy) -> Bool {
+  is_full_week = workdays.all(day => day.stints.any(stint => stint.minutes > 0))
+  every weekday, day in workdays {
+    day.limits
+      == if weekday == 6 and is_full_week { rules.seventh_day_limits } else { rules.day_limits }
+  }
+}
+
+// For the `pays_for` in `price`'s claim.
+proof fn time_is_paid(
+  slip: Payslip,
+  portions: [Portion],
+  workdays: [Workday],
+  week: Day,
+  card: Timecard,
+  positions: [Position],
+) {
+  require are_distinct(positions), have_stints_of(workdays, week, card)
+  require have_time_of(portions, workdays), are_lines_for(slip.wages, portions, positions)
+
+  claim pays_for(slip, week, (day, wanted) => time_on(card, day, positions, wanted))
+
+  prove every wanted: Position? {
+    minutes_paid(slip, wanted)
+      == range_list(0, 7).sum(weekday => time_on(card, week + weekday, positions, wanted))
+  } by {
+    same_time(portions, workdays, positions, wanted)
+    lines_match(slip.wages, portions, positions, wanted)
+    prove every weekday in 0..7 {
+      time_in(workdays[weekday].stints, positions, wanted)
+        == time_on(card, week + weekday, positions, wanted)
+    }
+  }
+}
+
+// For the `keeps_limits` in `price`'s claim. Its last three requirements are `classify`'s claims.
+proof fn limits_are_kept(
+  slip: Payslip,
+  portions: [Portion],
+  workdays: [Workday],
+  week: Day,
+  card: Timecard,
+  positions: [Position],
+  rules: Policy,
+) {
+  require have_stints_of(workdays, week, card), have_limits_of(workdays, rules)
+  require are_lines_for(slip.wages, portions, positions)
+  require minutes_in(portions, :regular)
+    == capped(workdays.sum(day => ordinary(day.stints, day.limits)), rules.weekly_limit)
+  require minutes_in(portions, :regular) + minutes_in(portions, :weekly_overtime)
+    == workdays.sum(day => ordinary(day.stints, day.limits))
+  require minutes_in(portions, :double_time) == workdays.sum(day => doubled(day.stints, day.limits))
+
+  claim keeps_limits(
+    slip,
+    by_day(week, (day, wanted) => time_on(card, day, positions, wanted)),
+    rules,
+  )
+
+  days = by_day(week, (day, wanted) => time_on(card, day, positions, wanted))
+  prove every weekday in 0..7 { days[weekday] == worked(workdays[weekday].stints) }
+  prove every weekday in 0..7 {
+    (days[weekday] > 0) == workdays[weekday].stints.any(stint => stint.minutes > 0)
+  }
+
+  prove every weekday in 0..7 { workdays[weekday].limits == limits_on(weekday, days, rules) }
+  prove every category: Category { minutes_as(slip, category) == minutes_in(portions, category) }
+  prove range_list(0, 7).sum(at => within_limits(days[at], limits_on(at, days, rules)))
+    == workdays.sum(day => ordinary(day.stints, day.limits))
+  prove range_list(0, 7)
+      .sum(at => days[at] - capped(days[at], limits_on(at, days, rules).double_time))
+    == workdays.sum(day => doubled(day.stints, day.limits))
 }
 
 proof fn same_week(week: Day, a: fn(Int, Position?) -> Int, b: fn(Int, Position?) -> Int) {
