@@ -79,7 +79,7 @@ spec fn has_week(period: Period, person: Person, weeks: [Week], rules: Policy) -
   has_held_week(period, person, rules) or weeks.any(week => week.period == period)
 }
 
-// The amounts and the verdict are those that NOTES.md gives.
+// The amounts and the verdict are those that README.md gives.
 spec fn is_right(found: Check, person: Person, weeks: [Week], rules: Policy) -> Bool {
   (paid, due) = (cents_paid(found.period, person.payments), cents_due(found.period, weeks))
   tolerance = rules.payroll_tolerance.units
