@@ -98,7 +98,7 @@ Given what payroll is about to pay, the command says whose pay is wrong, by how 
       Ben Okafor: paid 384.00, unchecked, with 1 held week
       Agreed: 1 of 2. Short 0.00, over 0.00.
 
-What's due is the rounded gross of the person's priced weeks in the period. Here a week in a missing punch's reach counts as held, even if the report doesn't list it. Each person gets one verdict:
+What's due is the rounded gross of the person's priced weeks in the period. Here a week in a missing punch's reach counts as held, even if the report doesn't list it. Each person that a block covers gets one verdict:
 - Someone with a held week in the period is `short at least` some amount if they're paid less than is due by more than `payroll_tolerance`. Otherwise they're `unchecked`.
 - Someone with no week in the period is `unchecked`, even if their pay is negative or within the tolerance.
 - Anyone else is agreed, and gets no line, if they're paid what's due to within the tolerance. Otherwise they're `short` or `over` by the whole difference.
