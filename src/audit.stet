@@ -5,9 +5,9 @@ import time { Date }
 import ./calendar { Calendar, Day, Period, Span }
 import ./closing { show_open_holds }
 import ./meaning {
-  bonuses_in, by_day, could_reach, has_fault_in, holds_week, is_payslip_for, is_wanted,
-  is_within_reach, keeps_limits, limits_on, minutes_as, minutes_paid, minutes_worked, pays_for,
-  reaches_ahead, reaches_back, row_reaches, rows_overlap, span_of,
+  bonuses_in, by_day, could_reach, has_fault_in, is_payslip_for, is_wanted, is_within_reach,
+  keeps_limits, limits_on, minutes_as, minutes_paid, minutes_worked, pays_for, reaches_ahead,
+  reaches_back, row_reaches, rows_overlap, span_of,
 }
 import ./overtime {
   Category, DayLimits, Portion, Stint, Workday, capped, doubled, minutes_at, minutes_in, ordinary,

@@ -165,7 +165,6 @@ pub fn Trend.of(weeks: [Week], rules: Policy) -> Trend {
 fn rules_out_chance(losses: [Money], weeks: [Week]) -> Bool {
   claim result == rules_out_chance_spec(in_cents(losses), weeks)
 
-  prove losses.all(loss => loss >= 0) == every loss in in_cents(losses) { loss >= 0 }
   if losses.all(loss => loss >= 0) { return true }
 
   for at, week in reverse weeks {

@@ -111,10 +111,6 @@ proof fn time_is_paid(
   } by {
     same_time(portions, workdays, positions, wanted)
     lines_match(slip.wages, portions, positions, wanted)
-    prove every weekday in 0..7 {
-      time_in(workdays[weekday].stints, positions, wanted)
-        == time_on(card, week + weekday, positions, wanted)
-    }
   }
 }
 
@@ -254,12 +250,6 @@ proof fn faults_are_held(weeks: [Week], problems: [Problem], person: Person, rul
     }
   } by {
     prove row_reaches(person, row, week.start, rules)
-  }
-
-  prove every row in 0..person.entries.size {
-    every start: Day {
-      if holds_week(person, row, start, rules) { is_held(weeks, start) }
-    }
   }
 }
 
